@@ -1,0 +1,66 @@
+// A line that has been measured, so that a place on it can be named by its distance from the start.
+
+import ./geometry { Point }
+
+// A closed path ends with its first point. Its distances and its vertices' numbers go on past both
+// ends, lap after lap, so that a stretch across the seam is like any other.
+pub type Path {
+  pub readonly points: List<Point>,
+  pub readonly is_closed: Bool,
+  pub readonly length: F64,
+  distances: List<F64>,
+}
+
+// A point on the segment that runs from vertex `segment` to the next one.
+pub data Position { segment: Int, distance: F64, point: Point }
+
+pub fn Path.new(take points: List<Point>) -> Path {
+  var distances = List<F64>(), length = 0.0
+  for index, vertex in points {
+    if index > 0 { length += (vertex - points[index - 1]).length() }
+    distances.push(length)
+  }
+
+  is_closed = length > 0.0 and points[0] == points[points.size - 1]
+  Path { points, is_closed, length, distances }
+}
+
+pub fn Path.segment_count(self) -> Int { max(@points.size - 1, 0) }
+
+pub fn Path.has_vertex(self, index: Int) -> Bool { @is_closed or 0 <= index < @points.size }
+
+pub fn Path.vertex(self, index: Int) -> Point {
+  if 0 <= index < @points.size { return @points[index] }
+  if not @is_closed { panic("an open path has no vertex past its ends") }
+  @points[index.floor_mod(@segment_count())]
+}
+
+pub fn Path.distance_to(self, index: Int) -> F64 {
+  if 0 <= index < @distances.size { return @distances[index] }
+  if not @is_closed { panic("an open path has no vertex past its ends") }
+  lap = index.floor_div(@segment_count())
+  @distances[index.floor_mod(@segment_count())] + F64(lap) * @length
+}
+
+// Returns the position that's a fraction of the way along a segment.
+pub fn Path.on_segment(self, segment: Int, fraction: F64) -> Position {
+  start = @vertex(segment)
+  before = @distance_to(segment)
+  Position {
+    segment,
+    distance: before + (@distance_to(segment + 1) - before) * fraction,
+    point: start + (@vertex(segment + 1) - start) * fraction,
+  }
+}
+
+// Returns none past the ends of an open path, and anywhere on a path that has no length. The
+// position on a closed path is in its first lap.
+pub fn Path.at(self, distance: F64) -> Position? {
+  along = if @is_closed { distance.floor_mod(@length) } else { distance }
+  if @length == 0.0 or not 0.0 <= along <= @length { return none }
+
+  // A point that's repeated makes a segment with no length, which this never chooses.
+  end = @distances.partition_point(each => each < along or each == 0.0)
+  before = @distances[end - 1]
+  @on_segment(end - 1, (along - before) / (@distances[end] - before))
+}
