@@ -1,0 +1,84 @@
+// The lines and areas that labels keep off, indexed by where they are.
+
+import ../contours { Area }
+import ./box_tree { BoxTree }
+import ./geometry { Bounds, Point, Rectangle, point }
+import ./path { Path }
+
+// The most entries that are spent on dividing long segments.
+const spare_entries = 250_000.0
+
+// Segment `index` of line `line`.
+pub data Segment { line: Int, index: Int, start: Point, end: Point }
+
+pub type Lines { segments: BoxTree<Segment> }
+
+// A long diagonal segment has bounds that cover most of the map, and every search would find it. So
+// it's entered several times, for parts that are about as long as `search_size`.
+pub fn Lines.new(paths: [Path], search_size: F64) -> Lines {
+  part_length = max(search_size, paths.sum(path => path.length) / spare_entries)
+  var entries = List<(Bounds, Segment)>()
+  for line, path in paths {
+    // A line of one point is still something to keep off.
+    points = if path.points.size == 1 { path.points + path.points } else { path.points }
+    for index in 0..points.size - 1 {
+      segment = Segment { line, index, start: points[index], end: points[index + 1] }
+      along = segment.end - segment.start
+      parts = if along.length() > part_length { (along.length() / part_length).ceil() } else { 1.0 }
+      for part in 0..(parts.to_int() else panic("no segment is longer than all the lines")) {
+        from = segment.start + along * (F64(part) / parts)
+        entries.push((Bounds.between(from, from + along / parts), segment))
+      }
+    }
+  }
+
+  Lines { segments: BoxTree.new(entries) }
+}
+
+pub fn Lines.touch(self, box: Rectangle, is_exempt: fn(Segment) -> Bool) -> Bool {
+  @segments.any_near(box.bounds(), segment => {
+    not is_exempt(segment) and box.touches_segment(segment.start, segment.end)
+  })
+}
+
+pub type Areas { outlines: List<BoxTree<Edge>>, by_place: BoxTree<Int> }
+
+data Edge { start: Point, end: Point }
+
+pub fn Areas.new(areas: [Area]) -> Areas {
+  outlines = areas.map(area => outline_of(area.corners))
+  var entries = List<(Bounds, Int)>()
+  for index, outline in outlines {
+    if outline.bounds() is some(bounds) { entries.push((bounds, index)) }
+  }
+
+  Areas { outlines, by_place: BoxTree.new(entries) }
+}
+
+// A box that touches no edge of an area is all inside it or all outside, so its center says which.
+pub fn Areas.touch(self, box: Rectangle) -> Bool {
+  bounds = box.bounds()
+  @by_place.any_near(bounds, index => {
+    @outlines[index].any_near(bounds, edge => box.touches_segment(edge.start, edge.end))
+      or surrounds(@outlines[index], box.center)
+  })
+}
+
+fn outline_of(corners: [Point]) -> BoxTree<Edge> {
+  BoxTree.new(List.filled_by(corners.size, index => {
+    (start, end) = (corners[index], corners[(index + 1) % corners.size])
+    (Bounds.between(start, end), Edge { start, end })
+  }))
+}
+
+// Counts the edges that are crossed on the way out from a place, along the x axis.
+fn surrounds(outline: BoxTree<Edge>, place: Point) -> Bool {
+  var is_inside = false
+  outline.each_near(Bounds { low: place, high: point(F64.infinity(), place.y) }, edge => {
+    if (edge.start.y > place.y) == (edge.end.y > place.y) { return }
+    along = edge.end - edge.start
+    if (along.cross(place - edge.start) > 0.0) == (along.y > 0.0) { is_inside = not is_inside }
+  })
+
+  is_inside
+}

@@ -1,0 +1,37 @@
+fn small_box(x: F64, y: F64) -> Rectangle {
+  Rectangle { center: point(x, y), axis: point(1, 0), half_width: 2.0, half_height: 1.0 }
+}
+
+test "a long diagonal is found all along its length, and only there" {
+  lines = Lines([Path([point(0, 0), point(1000, 1000)])], 10.0)
+  for at in 0..=1000 {
+    expect lines.touch(small_box(F64(at), F64(at)), _ => false)
+    expect not lines.touch(small_box(F64(at), F64(at) + 3.1), _ => false)
+  }
+
+  expect not lines.touch(small_box(5, 5), segment => segment.line == 0)
+}
+
+test "a line of one point is an obstacle, and one of none isn't" {
+  lines = Lines([Path([]), Path([point(5, 5)])], each(0.0, 10.0))
+  expect lines.touch(small_box(4, 5), _ => false) and not lines.touch(small_box(0, 0), _ => false)
+}
+
+test "an area covers its inside and its edge, but not its bay" {
+  // A U, with its bay between x = 10 and x = 20.
+  var corners = [(0, 0), (30, 0), (30, 30), (20, 30), (20, 10), (10, 10), (10, 30), (0, 30)].map(
+    ((x, y)) => point(F64(x), F64(y))
+  )
+
+  if each(false, true) { corners.reverse() }
+  areas = Areas([Area { corners: [] }, Area { corners }])
+  expect areas.touch(small_box(5, 10)) and areas.touch(small_box(25, 20))
+  expect areas.touch(small_box(-2, 15))
+  expect not areas.touch(small_box(15, 20)) and not areas.touch(small_box(15, 30))
+}
+
+test "overlapping areas don't cancel, and a tiny one under a box counts" {
+  square = Area.rectangle(point(0, 0), point(20, 20))
+  expect Areas([square, square]).touch(small_box(10, 10))
+  expect Areas([Area { corners: [point(10.5, 10)] }]).touch(small_box(10, 10))
+}
