@@ -1,0 +1,123 @@
+// Finds the places where a label would fit, if it were the only label on the map.
+
+import ../contours { Level, Options }
+import ./chart { Chart }
+import ./cutting { Gap }
+import ./geometry { Bounds, Point, Rectangle }
+import ./obstacles { Segment }
+import ./path { Path, Position }
+
+// A line is tried at points that are this many label heights apart.
+const sample_step = 0.25
+
+// Every margin has this share of the label's height added, so that rounding can't make it touch.
+const slack = 1e-4
+
+pub data Spot {
+  line: Int,
+  // How far along the line the label's center is.
+  distance: F64,
+  // The label and its clearance. The axis points the way that the line runs.
+  box: Rectangle,
+  gap: Gap,
+  // How far the line in the gap strays from the axis, in label heights.
+  bend: F64,
+}
+
+// Returns the spots at evenly spaced points of a line, in order. Its midpoint is one of those
+// points, since that's where a short line has most room.
+pub fn spots_on(chart: Chart, line: Int) -> List<Spot> {
+  level = chart.level(line) else return []
+  middle = chart.paths[line].length / 2.0
+  step = level.height * sample_step
+  count = (middle / step).to_int() else panic("a label is at least a billionth of its line")
+  var spots = List<Spot>()
+  for index in -count..=count {
+    if spot_at(chart, line, middle + F64(index) * step) is some(spot) { spots.push(spot) }
+  }
+
+  spots
+}
+
+// Returns none unless the line is straight enough there, and has room on both sides.
+pub fn spot_at(chart: Chart, line: Int, distance: F64) -> Spot? {
+  path = chart.paths[line]
+  spot = try straight_stretch(path, line, distance, try chart.level(line), chart.options)
+  if chart.options.frame is some(frame) {
+    if not Bounds.between(frame.from, frame.to).encloses(spot.box.bounds()) { return none }
+  }
+
+  if chart.lines.touch(spot.box, segment => is_cut_by(spot, path, segment)) { return none }
+  if chart.areas.touch(spot.box) { return none }
+  spot
+}
+
+// What's left of the segments at a gap's two ends leads away from the label, so those are exempt
+// too.
+fn is_cut_by(spot: Spot, path: Path, segment: Segment) -> Bool {
+  (first, last) = (spot.gap.from.segment, spot.gap.to.segment)
+  segment.line == spot.line
+    and (segment.index - first).floor_mod(path.segment_count()) <= last - first
+}
+
+fn straight_stretch(path: Path, line: Int, distance: F64, level: Level, options: Options) -> Spot? {
+  margin = (options.clearance + slack) * level.height
+  half_gap = level.width / 2.0 + max(options.padding * level.height, margin + slack * level.height)
+  if path.length <= 2.0 * half_gap { return none }
+
+  center = try path.at(distance)
+  behind = try path.at(distance - half_gap)
+  ahead = try path.at(distance + half_gap)
+  axis = try (ahead.point - behind.point).normalize()
+
+  // The line has to run through this from end to end.
+  lane = Rectangle {
+    center: center.point,
+    axis,
+    half_width: half_gap,
+    half_height: options.max_bend * level.height + slack * level.height,
+  }
+
+  (from, stray_behind) = try exit_from(lane, path, center, -1)
+  (to, stray_ahead) = try exit_from(lane, path, center, 1)
+
+  // A label at the very end of a line wouldn't look like a part of it.
+  has_stubs = from.distance >= level.height and to.distance <= path.length - level.height
+  if not path.is_closed and not has_stubs { return none }
+
+  Spot {
+    line,
+    distance: center.distance,
+    box: Rectangle {
+      ..lane,
+      half_width: level.width / 2.0 + margin,
+      half_height: level.height / 2.0 + margin,
+    },
+    gap: Gap { from, to },
+    bend: max(stray_behind, stray_ahead) / level.height,
+  }
+}
+
+// Follows the path from the lane's center, forward if `step` is 1 and back if it's -1. Returns
+// where it leaves by that end of the lane, and the furthest that it strayed from the axis. Returns
+// none if it stops short, leaves another way, or winds for more than twice the straight distance.
+fn exit_from(lane: Rectangle, path: Path, center: Position, step: Int) -> (Position, F64)? {
+  end = lane.half_width * F64(step)
+  var vertex = if step == 1 { center.segment + 1 } else { center.segment }, stray = 0.0
+  loop {
+    if not path.has_vertex(vertex) { return none }
+    local = lane.local(path.vertex(vertex))
+    if local.x * F64(step) >= lane.half_width { break }
+
+    stray = max(stray, local.y.abs())
+    if stray > lane.half_height or local.x.abs() >= lane.half_width { return none }
+    if (path.distance_to(vertex) - center.distance).abs() > 2.0 * lane.half_width { return none }
+    vertex += step
+  }
+
+  segment = if step == 1 { vertex - 1 } else { vertex }
+  (before, after) = (lane.local(path.vertex(segment)).x, lane.local(path.vertex(segment + 1)).x)
+  exit = path.on_segment(segment, (end - before) / (after - before))
+  stray = max(stray, lane.local(exit.point).y.abs())
+  if stray <= lane.half_height { (exit, stray) } else { none }
+}

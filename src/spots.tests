@@ -1,0 +1,65 @@
+import ../contours { Area, Frame, Line }
+import ./geometry { point }
+
+// With these, a label needs 33 by 13 of clear space, and its gap is 36 long.
+const level = Level { value: 1.0, width: 30.0, height: 10.0 }
+const defaults = Options { min_distance: 100.0 }
+
+fn line(value: F64, pairs: [(F64, F64)]) -> Line {
+  Line { value, points: pairs.map(((x, y)) => point(x, y)) }
+}
+
+fn straight() -> Line { line(1, [(0, 0), (200, 0)]) }
+
+fn fits(lines: [Line], distance: F64, avoid: [Area] = [], options: Options = defaults) -> Bool {
+  spot_at(Chart(lines, [level], avoid, options), 0, distance) is not none
+}
+
+test "a spot is centered on its line, in a gap as long as the label and its padding" {
+  spot = spot_at(Chart([straight()], [level], [], defaults), 0, 100.0) else panic("it fits")
+  expect spot.box.center == point(100, 0) and spot.box.axis == point(1, 0) and spot.bend == 0.0
+  expect spot.gap.from.point.x.is_near(82.0, 1e-9) and spot.gap.to.point.x.is_near(118.0, 1e-9)
+}
+
+test "a gap is never shorter than the clearance" {
+  options = Options { ..defaults, padding: 0.0, clearance: 1.0 }
+  spot = spot_at(Chart([straight()], [level], [], options), 0, 100.0) else panic("it fits")
+  expect 125.0 < spot.gap.to.point.x < 125.01
+}
+
+test "a label's height of line is left at each end" {
+  expect fits([straight()], 28.1) and fits([straight()], 171.9)
+  expect not fits([straight()], each(-5.0, 10.0, 27.9, 172.1, 205.0))
+  expect spots_on(Chart([line(1, [(0, 0), (56.1, 0)])], [level], [], defaults), 0).size == 1
+}
+
+test "a label goes over a slight bend, but not a corner or a tight zigzag" {
+  expect fits([line(1, [(0, 0), (100, 0), (200, 30)])], 100.0)
+  expect not fits([line(1, [(0, 0), (100, 0), (200, 40)])], 100.0)
+  zigzag = List.filled_by(400, index => point(F64(index) / 2.0, F64(index % 2) * 2.0))
+  expect not fits([Line { value: 1.0, points: zigzag }], 400.0)
+}
+
+test "a label needs room on both sides, even from a line that has no label" {
+  side = each(-1.0, 1.0)
+  expect fits([straight(), line(2, [(0, 6.6 * side), (200, 6.6 * side)])], 100.0)
+  expect not fits([straight(), line(2, [(0, 6.5 * side), (200, 6.5 * side)])], 100.0)
+}
+
+test "a label keeps off another part of its own line" {
+  expect not fits([line(1, [(0, 0), (200, 0), (200, 5), (0, 5)])], 100.0)
+  expect not fits([line(1, [(0, 0), (200, 0), (200, 5), (0, 5), (0, 0)])], 100.0)
+  expect fits([line(1, [(0, 0), (200, 0), (200, 7), (0, 7)])], 100.0)
+}
+
+test "a label can lie across a ring's seam" {
+  ring = line(1, [(100, 0), (200, 0), (200, 50), (0, 50), (0, 0), (100, 0)])
+  expect fits([ring], each(0.0, 5.0, 495.0))
+}
+
+test "a label keeps out of areas and inside the frame" {
+  avoid = [Area.rectangle(point(110, -50), point(190, 50))]
+  expect fits([straight()], 93.0, avoid) and not fits([straight()], each(94.0, 150.0), avoid)
+  options = Options { ..defaults, frame: Frame { from: point(110, 50), to: point(0, -50) } }
+  expect fits([straight()], 93.0, [], options) and not fits([straight()], 94.0, [], options)
+}
