@@ -11,7 +11,7 @@ import ./path { Path, Position }
 const sample_step = 0.25
 
 // Every margin has this share of the label's height added, so that rounding can't make it touch.
-const slack = 1e-4
+pub const slack = 1e-4
 
 pub data Spot {
   line: Int,

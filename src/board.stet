@@ -1,0 +1,75 @@
+// The labels that have been placed so far. It refuses one that would touch another, or come too
+// soon after another on its line.
+
+import ./chart { Chart }
+import ./geometry { Point, Rectangle }
+import ./spacing { Opening, Spacing }
+import ./spots { Spot, slack }
+
+pub type Board {
+  // A label's id is its position here.
+  pub readonly spots: List<Spot>,
+  // One for each line.
+  pub readonly spacings: List<Spacing>,
+  // The ids of the labels whose centers are in each cell of a grid. No label is larger than a cell,
+  // so two that touch are in the same cell or in neighboring ones.
+  cells: Map<(Int, Int), List<Int>>,
+  cell_size: F64,
+}
+
+pub fn Board.new(chart: Chart) -> Board {
+  spacings = List.filled_by(chart.paths.size, line => {
+    path = chart.paths[line]
+    rounding = slack * (chart.level(line)?.height else 0.0)
+    Spacing(chart.options.min_distance + rounding, if path.is_closed { path.length } else { none })
+  })
+
+  var cell_size = 0.0
+  for level in chart.levels {
+    margins = 4.0 * (chart.options.clearance + slack) * level.height
+    cell_size = max(cell_size, level.width + level.height + margins)
+  }
+
+  Board { spots: [], spacings, cells: Map(), cell_size }
+}
+
+pub fn Board.count_on(self, line: Int) -> Int { @spacings[line].openings.size }
+
+pub fn Board.has_room(self, spot: Spot) -> Bool {
+  @spacings[spot.line].has_room(spot.gap) and @touching(spot.box).is_empty()
+}
+
+// Returns the new label's id, or none if there's no room for it.
+pub fn Board.try_add(edit self, spot: Spot) -> Int? {
+  id = @spots.size
+  if not @touching(spot.box).is_empty() { return none }
+  if not @spacings[spot.line].try_add(Opening { gap: spot.gap, label: id }) { return none }
+  @cells.get_or_insert(@cell_of(spot.box.center), []).push(id)
+  @spots.push(spot)
+  id
+}
+
+// Returns the ids of the labels that a box touches.
+pub fn Board.touching(self, box: Rectangle) -> List<Int> {
+  (column, row) = @cell_of(box.center)
+  var found = List<Int>()
+  for x in column - 1..=column + 1 {
+    for y in row - 1..=row + 1 {
+      ids = @cells.get((x, y)) else continue
+      for id in ids {
+        if @spots[id].box.touches(box) { found.push(id) }
+      }
+    }
+  }
+
+  found
+}
+
+fn Board.cell_of(self, place: Point) -> (Int, Int) {
+  (cell_number(place.x, @cell_size), cell_number(place.y, @cell_size))
+}
+
+fn cell_number(coordinate: F64, cell_size: F64) -> Int {
+  (coordinate / cell_size).floor().to_int()
+    else panic("a label is at least a billionth of the map's size")
+}

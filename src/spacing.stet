@@ -1,0 +1,47 @@
+// Keeps the gaps in one line apart.
+
+import ./cutting { Gap }
+
+// A gap, and the id of the label that it's for.
+pub data Opening { gap: Gap, label: Int }
+
+pub type Spacing {
+  pub readonly min_distance: F64,
+  // The line's length, if it's closed.
+  pub readonly lap: F64?,
+  // In order along the line.
+  pub readonly openings: List<Opening>,
+}
+
+pub fn Spacing.new(min_distance: F64, lap: F64?) -> Spacing {
+  Spacing { min_distance, lap, openings: [] }
+}
+
+pub fn Spacing.has_room(self, gap: Gap) -> Bool { @slot_for(gap, @min_distance) is not none }
+
+// Returns false, and changes nothing, if the gap is too near another.
+pub fn Spacing.try_add(edit self, opening: Opening) -> Bool {
+  slot = @slot_for(opening.gap, @min_distance) else return false
+  @openings.insert(slot, opening)
+  true
+}
+
+// Returns where the gap belongs in the list, if it's at least `distance` from all the others.
+fn Spacing.slot_for(self, gap: Gap, distance: F64) -> Int? {
+  count = @openings.size
+  slot = @openings.partition_point(each => each.gap.from.distance < gap.from.distance)
+  if slot > 0 and not is_well_before(@openings[slot - 1].gap, gap, distance) { return none }
+  if slot < count and not is_well_before(gap, @openings[slot].gap, distance) { return none }
+
+  if @lap is some(lap) and count > 0 {
+    first = if slot == 0 { gap } else { @openings[0].gap }
+    last = if slot == count { gap } else { @openings[count - 1].gap }
+    if not last.to.distance + distance <= first.from.distance + lap { return none }
+  }
+
+  slot
+}
+
+fn is_well_before(a: Gap, b: Gap, distance: F64) -> Bool {
+  a.to.distance + distance <= b.from.distance
+}
