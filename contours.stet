@@ -6,7 +6,21 @@
 
 pub module
 
+import ./src/chart { Chart }
+import ./src/checks { check_input }
+import ./src/cutting
 import ./src/geometry
+import ./src/placing { arrange }
+import ./src/results { layout_of }
+
+// Labels the lines, and cuts them open beneath their labels. The same input always gives the same
+// layout. The work grows with the number of points, and with the lines' length in label heights.
+pub fn place(lines: [Line], levels: [Level], avoid: [Area], options: Options) -> Layout
+    fails InputError {
+  check_input(lines, levels, avoid, options)
+  chart = Chart(lines, levels, avoid, options)
+  layout_of(chart, arrange(chart))
+}
 
 // Has an `x` and a `y`.
 pub type Point = geometry.Point
@@ -63,6 +77,38 @@ pub data Options {
   // The longest step from one label of a ladder to the next. 0 turns ladders off.
   ladder_reach: F64 = 10.0,
 }
+
+pub data Layout {
+  // In the order of their lines, and then of the gaps in each line.
+  labels: List<Label>,
+  // One for each line that was given. Draw their pieces in its place.
+  lines: List<CutLine>,
+  // Each line that has no label, in order.
+  unlabeled: List<Unlabeled>,
+}
+
+// Draw the text centered on `center`, and turned about that point by `angle`.
+pub data Label {
+  line: Int,
+  level: Int,
+  value: F64,
+  center: Point,
+  // The way that the text reads, in degrees from the x axis toward the y axis, from -180 to 180.
+  angle: F64,
+}
+
+// Has `pieces`, which are left to draw, and `gaps`, which were cut out. Each is a list of points.
+pub type CutLine = cutting.CutLine
+
+pub data Unlabeled { line: Int, reason: Reason }
+
+pub type Reason =
+  // No Level has the line's value.
+  | no_level
+  // No stretch was found that's long, straight and clear enough.
+  | no_room
+  // There was such a stretch, but other labels are in the way.
+  | crowded
 
 // Input that can't be laid out. Each number is a position in the list that was given.
 pub type InputError =

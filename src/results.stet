@@ -1,0 +1,36 @@
+// Turns the finished board into what the caller gets.
+
+import ../contours { Label, Layout, Reason, Unlabeled }
+import ./board { Board }
+import ./chart { Chart }
+import ./cutting { CutLine, cut_open }
+import ./spots { Spot, spots_on }
+
+pub fn layout_of(chart: Chart, board: Board) -> Layout {
+  var labels = List<Label>(), lines = List<CutLine>(), unlabeled = List<Unlabeled>()
+  for line, spacing in board.spacings {
+    for opening in spacing.openings { labels.push(label_at(chart, board.spots[opening.label])) }
+    lines.push(cut_open(chart.paths[line], spacing.openings.map(opening => opening.gap)))
+    if spacing.openings.is_empty() {
+      unlabeled.push(Unlabeled { line, reason: why_unlabeled(chart, line) })
+    }
+  }
+
+  Layout { labels, lines, unlabeled }
+}
+
+fn label_at(chart: Chart, spot: Spot) -> Label {
+  reading = if spot.box.axis.x < 0.0 { -spot.box.axis } else { spot.box.axis }
+  Label {
+    line: spot.line,
+    level: chart.level_of[spot.line] else panic("only a line with a level has spots"),
+    value: chart.values[spot.line],
+    center: spot.box.center,
+    angle: reading.y.atan2(reading.x).to_degrees(),
+  }
+}
+
+fn why_unlabeled(chart: Chart, line: Int) -> Reason {
+  if chart.level_of[line] is none { return :no_level }
+  if spots_on(chart, line).is_empty() { :no_room } else { :crowded }
+}

@@ -1,0 +1,28 @@
+// Small maps that the tests share.
+
+import contours { Level, Line, Options, Point }
+import math { tau }
+
+pub const usual = Options { min_distance: 150.0 }
+
+pub fn at(x: F64, y: F64) -> Point { Point { x, y } }
+
+// A label that's 30 by 10.
+pub fn level(value: F64, is_major: Bool = false) -> Level {
+  Level { value, width: 30.0, height: 10.0, is_major }
+}
+
+// A line that runs along the x axis.
+pub fn across(value: F64, y: F64, from: F64 = 0.0, to: F64 = 200.0) -> Line {
+  Line { value, points: [at(from, y), at(to, y)] }
+}
+
+pub fn circle(value: F64, radius: F64) -> Line {
+  Line {
+    value,
+    points: List.filled_by(91, index => {
+      turn = tau * F64(index % 90) / 90.0
+      at(turn.cos(), turn.sin()) * radius
+    }),
+  }
+}
