@@ -1,0 +1,165 @@
+import contours { Area, Frame, Layout, Level, Line, Options, Point, place }
+import math { tau }
+import random { Rng }
+import ./maps { across, at, level, usual }
+import ./rules { Job, faults }
+
+// Nested rings, as round a hill.
+fn hill(edit rng: Rng) -> List<Line> {
+  (spacing, lobes, depth) = (7.0 + 20.0 * rng.float(), F64(rng.below(5)), 0.2 * rng.float())
+  corners = rng.between(3, 50)
+  List.filled_by(rng.between(1, 6), ring => Line {
+    value: F64(5 - ring),
+    points: List.filled_by(corners + 1, index => {
+      turn = tau * F64(index % corners) / F64(corners)
+      radius = (20.0 + spacing * F64(ring)) * (1.0 + depth * (lobes * turn).sin())
+      at(turn.cos(), turn.sin()) * radius
+    }),
+  })
+}
+
+// Waves side by side, as on a slope.
+fn slope(edit rng: Rng) -> List<Line> {
+  (spacing, swell) = (6.0 + 14.0 * rng.float(), 30.0 * rng.float())
+  List.filled_by(rng.between(1, 7), row => Line {
+    value: F64(row),
+    points: List.filled_by(rng.between(4, 25), index => {
+      at(F64(index) * 14.0 - 150.0, F64(row) * spacing + swell * (F64(index) / 4.0).sin())
+    }),
+  })
+}
+
+// Lines that no terrain has. They cross, double back and repeat points, and since their corners
+// are on a coarse grid, they often tie.
+fn scribbles(edit rng: Rng) -> List<Line> {
+  List.filled_by(rng.below(6), _ => {
+    var points = List.filled_by(rng.below(7), _ => grid_point(edit rng))
+    if rng.chance(0.4) and points.size > 0 { points.push(points[0]) }
+    Line { value: F64(rng.below(4)), points }
+  })
+}
+
+fn grid_point(edit rng: Rng) -> Point {
+  at(F64(rng.between(-2, 2)), F64(rng.between(-2, 2))) * 50.0
+}
+
+fn pick(edit rng: Rng, choices: [F64]) -> F64 { choices[rng.below(choices.size)] }
+
+fn random_job(seed: Int) -> Job {
+  var rng = random.new(seed)
+  var lines = match rng.below(4) {
+    0 => hill(edit rng)
+    1 => slope(edit rng)
+    2 => scribbles(edit rng)
+    else => slope(edit rng) + hill(edit rng)
+  }
+
+  for edit line in lines {
+    if rng.chance(0.5) { line.points.reverse() }
+  }
+
+  rng.shuffle(edit lines)
+  var levels = List.filled_by(7, value => Level {
+    value: F64(value),
+    width: 4.0 + 36.0 * rng.float(),
+    height: pick(edit rng, [6.0, 10.0, 10.0, 14.0]),
+    is_major: rng.chance(0.3),
+  })
+
+  levels.retain(_ => rng.chance(0.9))
+  avoid = List.filled_by(rng.below(3), _ => Area {
+    corners: List.filled_by(rng.below(6), _ => grid_point(edit rng)),
+  })
+
+  options = Options {
+    min_distance: pick(edit rng, [0.0, 20.0, 100.0, 100.0, F64.infinity()]),
+    frame: if rng.chance(0.3) { Frame { from: at(90, -70), to: at(-80, 100) } } else { none },
+    y_axis: if rng.chance(0.5) { :down } else { :up },
+    max_tilt: pick(edit rng, [90.0, 100.0, 180.0]),
+    clearance: pick(edit rng, [0.0, 0.15, 0.6]),
+    padding: pick(edit rng, [0.0, 0.3, 2.0]),
+    max_bend: pick(edit rng, [0.0, 0.3, 0.5, 0.5]),
+    ladder_reach: pick(edit rng, [0.0, 3.0, 10.0, F64.infinity()]),
+  }
+
+  Job { lines, levels, avoid, options }
+}
+
+fn run(job: Job) -> Layout { place(job.lines, job.levels, job.avoid, job.options) }
+
+// The same map in other units, far from the origin.
+fn moved(take job: Job, scale: F64, shift: F64) -> Job {
+  for edit line in job.lines {
+    line.points = line.points.map(point => (point + at(shift, shift)) * scale)
+  }
+
+  for edit each in job.levels {
+    each = Level { ..each, width: each.width * scale, height: each.height * scale }
+  }
+
+  Job {
+    ..job,
+    avoid: [],
+    options: Options { ..job.options, frame: none, min_distance: job.options.min_distance * scale },
+  }
+}
+
+test "the rules hold on any map" (seed: Int) {
+  job = random_job(seed)
+  expect faults(job, run(job)) == []
+}
+
+test "the rules hold on three hundred fixed maps, which do get labels" {
+  var labels = 0
+  for seed in 0..300 {
+    job = random_job(seed)
+    layout = run(job)
+    expect faults(job, layout) == []
+    labels += layout.labels.size
+  }
+
+  expect labels > 1500
+}
+
+test "the rules hold in huge and tiny units, and where rounding is coarse" {
+  (scale, shift) = each((1e-95, 0.0), (1e95, 0.0), (1.0, 3e9))
+  var labels = 0
+  for seed in 0..40 {
+    job = moved(random_job(seed), scale, shift)
+    layout = run(job)
+    expect faults(job, layout) == []
+    labels += layout.labels.size
+  }
+
+  expect labels > 200
+}
+
+test "the checker notices each kind of fault" {
+  job = Job {
+    lines: [across(1, 0, to: 600), across(2, 20)],
+    levels: [level(1)],
+    avoid: [],
+    options: usual,
+  }
+
+  good = run(job)
+  expect faults(job, good) == [] and good.labels.size >= 2
+  center = good.labels[0].center
+
+  var bad = copy good
+  bad.labels[0].center.y += 0.1
+  expect faults(job, bad) == ["label 0 is off its line"]
+  bad = copy good
+  bad.labels[0].center.x += 2.0
+  expect faults(job, bad) == ["label 0 touches line 0"]
+  bad = copy good
+  bad.lines[0].pieces[0][0].x += 1.0
+  expect faults(job, bad) == ["line 0 isn't made up by its pieces and gaps"]
+  expect faults(job, Layout { ..good, unlabeled: [] }) == ["line 1 is listed wrongly"]
+  expect faults(Job { ..job, avoid: [Area { corners: [center] }] }, good)
+    == ["label 0 touches an area"]
+  expect faults(Job { ..job, options: Options { min_distance: 600.0 } }, good)
+    == ["line 0 repeats too soon"]
+  expect faults(Job { ..job, lines: [job.lines[0], across(2, 6, to: 600)] }, good)
+    .has("label 0 touches line 1")
+}

@@ -1,0 +1,179 @@
+// The rules of NOTES.md, checked the slow way on a finished layout. This sees only what a caller
+// does, and shares no geometry with the package.
+
+import contours { Area, Label, Layout, Level, Line, Options, Point }
+import ./maps { at }
+
+pub data Job { lines: List<Line>, levels: List<Level>, avoid: List<Area>, options: Options }
+
+// Returns a description of each rule that's broken.
+pub fn faults(job: Job, layout: Layout) -> List<Text> {
+  var found = List<Text>()
+  for index, label in layout.labels {
+    if label_fault(job, layout, index) is some(fault) { found.push("label {index} {fault}") }
+    if index > 0 and layout.labels[index - 1].line > label.line {
+      found.push("labels out of order")
+    }
+  }
+
+  if layout.lines.size != job.lines.size { return found + ["a line is missing"] }
+  for index in 0..job.lines.size {
+    if line_fault(job, layout, index) is some(fault) { found.push("line {index} {fault}") }
+  }
+
+  found
+}
+
+fn label_fault(job: Job, layout: Layout, index: Int) -> Text? {
+  label = layout.labels[index]
+  level = job.levels[label.level]
+  if label.value != job.lines[label.line].value or label.value != level.value {
+    return "has the wrong value"
+  }
+
+  gaps = layout.lines[label.line].gaps
+  gap = gaps.get(layout.labels[..index].count(other => other.line == label.line))
+    else return "has no gap"
+  if distance_to_line(label.center, gap) > 1e-6 * level.height { return "is off its line" }
+  if label.angle.abs() > job.options.max_tilt { return "is upside down" }
+
+  box = outline(label, level, job.options.clearance * level.height)
+  for line, given in job.lines {
+    drawn = if line == label.line { layout.lines[line].pieces } else { [given.points] }
+    if drawn.any(points => meets(box, points)) { return "touches line {line}" }
+  }
+
+  for other in layout.labels[..index] {
+    other_box = outline(other, job.levels[other.level], 0.0)
+    if overlaps(box, other_box) { return "touches another label" }
+  }
+
+  for area in job.avoid {
+    if overlaps(box, area.corners + area.corners.first_items(1)) { return "touches an area" }
+  }
+
+  if job.options.frame is some(frame) {
+    edge = Area.rectangle(frame.from, frame.to).corners + [frame.from]
+    if not box.all(corner => is_inside(corner, edge)) { return "leaves the frame" }
+  }
+
+  none
+}
+
+fn line_fault(job: Job, layout: Layout, index: Int) -> Text? {
+  (given, cut) = (job.lines[index].points, layout.lines[index])
+  count = layout.labels.count(label => label.line == index)
+  if layout.unlabeled.count(each => each.line == index) != Int(count == 0) {
+    return "is listed wrongly"
+  }
+
+  if cut.gaps.size != count { return "has a gap with no label" }
+  if count == 0 {
+    return if cut.pieces == [given] { none } else { "was changed" }
+  }
+
+  is_ring = given.first() == given.last()
+  if cut.pieces.size != count + Int(not is_ring) { return "has the wrong number of pieces" }
+  between_gaps = if not is_ring {
+    cut.pieces[1..count]
+  } else if count > 1 {
+    cut.pieces[..]
+  } else {
+    cut.pieces[..0]
+  }
+
+  if between_gaps.any(piece => length(piece) < job.options.min_distance) {
+    return "repeats too soon"
+  }
+
+  var chain = List<List<Point>>()
+  if not is_ring { chain.push(cut.pieces[0]) }
+  for position, gap in cut.gaps {
+    chain.push(gap)
+    chain.push(cut.pieces[position + Int(not is_ring)])
+  }
+
+  if is_same_line(chain, given, is_ring) { none } else { "isn't made up by its pieces and gaps" }
+}
+
+// The stretches have to join up, and pass through just the given points. If they're also no longer
+// than the line, each cut is on the line and none doubles back.
+fn is_same_line(chain: [List<Point>], given: [Point], is_ring: Bool) -> Bool {
+  for index in 1..chain.size {
+    if chain[index - 1].last() != chain[index].first() { return false }
+  }
+
+  if not chain.sum(stretch => length(stretch)).is_near(length(given), 1e-9 * length(given)) {
+    return false
+  }
+
+  (start, end) = (chain[0][0], chain[chain.size - 1].last() else return false)
+  inner = chain.flat_map(stretch => copy stretch[1..stretch.size - 1])
+  if not is_ring { return [start] + inner + [end] == given }
+  for turn in 0..inner.size {
+    if inner[turn..] + inner[..turn] == given[1..] { return start == end }
+  }
+
+  false
+}
+
+// The corners of a label with a margin, and the first of them again.
+fn outline(label: Label, level: Level, margin: F64) -> List<Point> {
+  (cos, sin) = (label.angle.to_radians().cos(), label.angle.to_radians().sin())
+  along = at(cos, sin) * (level.width / 2.0 + margin)
+  up = at(-sin, cos) * (level.height / 2.0 + margin)
+  [along + up, along - up, -along - up, up - along, along + up].map(offset => label.center + offset)
+}
+
+fn overlaps(box: [Point], polygon: [Point]) -> Bool {
+  meets(box, polygon) or is_inside(box[0], polygon)
+}
+
+// Whether a line has a point in a box, or crosses one of its sides.
+fn meets(box: [Point], line: [Point]) -> Bool {
+  radius = length(box) / 4.0
+  if distance_to_line((box[0] + box[2]) / 2, line) > radius { return false }
+  if line.any(point => is_inside(point, box)) { return true }
+  for index in 1..line.size {
+    for side in 1..box.size {
+      (a, b, c, d) = (line[index - 1], line[index], box[side - 1], box[side])
+      if is_left(a, b, c) != is_left(a, b, d) and is_left(c, d, a) != is_left(c, d, b) {
+        return true
+      }
+    }
+  }
+
+  false
+}
+
+fn is_left(from: Point, to: Point, point: Point) -> Bool { (to - from).cross(point - from) > 0.0 }
+
+// By the even-odd rule, going out along the y axis. The polygon ends with its first corner.
+fn is_inside(point: Point, polygon: [Point]) -> Bool {
+  var crossings = 0
+  for index in 1..polygon.size {
+    (a, b) = (polygon[index - 1], polygon[index])
+    if (a.x <= point.x) == (b.x <= point.x) { continue }
+    if a.y + (b.y - a.y) * ((point.x - a.x) / (b.x - a.x)) > point.y { crossings += 1 }
+  }
+
+  crossings % 2 == 1
+}
+
+fn distance_to_line(point: Point, line: [Point]) -> F64 {
+  var nearest = F64.infinity()
+  for index, end in line {
+    start = line[max(index - 1, 0)]
+    along = end - start
+    share = if start == end { 0.0 } else { (point - start).dot(along) / along.dot(along) }
+    nearest = min(nearest, (start + along * share.clamp(0.0, 1.0) - point).length())
+  }
+
+  nearest
+}
+
+fn length(line: [Point]) -> F64 {
+  var total = 0.0
+  for index in 1..line.size { total += (line[index] - line[index - 1]).length() }
+  total
+}
