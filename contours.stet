@@ -95,6 +95,9 @@ pub data Label {
   center: Point,
   // The way that the text reads, in degrees from the x axis toward the y axis, from -180 to 180.
   angle: F64,
+  // Whether the top of the text is toward higher values. It's false where that would tilt the text
+  // too far, and where nothing shows which side is higher.
+  faces_uphill: Bool,
 }
 
 // Has `pieces`, which are left to draw, and `gaps`, which were cut out. Each is a list of points.

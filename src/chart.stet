@@ -1,15 +1,18 @@
 // The caller's input, measured and indexed. Nothing here changes while labels are placed.
 
-import ../contours { Area, Level, Line, Options }
+import ../contours { Area, Level, Line, Options, Side }
 import ./checks { value_key }
+import ./geometry { Point, perpendicular }
 import ./obstacles { Areas, Lines }
 import ./path { Path }
+import ./slope { find_uphill_sides }
 
-// `paths`, `values` and `level_of` have an item for each line.
+// `paths`, `values`, `level_of` and `uphill` have an item for each line.
 pub data Chart {
   paths: List<Path>,
   values: List<F64>,
   level_of: List<Int?>,
+  uphill: List<Side?>,
   levels: List<Level>,
   lines: Lines,
   areas: Areas,
@@ -24,15 +27,28 @@ pub fn Chart.new(lines: [Line], levels: [Level], avoid: [Area], options: Options
   }
 
   paths = lines.map(line => Path(line.points))
-  Chart {
+  var chart = Chart {
     lines: Lines(paths, widest),
     paths,
     values: lines.map(line => line.value),
     level_of: lines.map(line => by_value.get(value_key(line.value))),
+    uphill: lines.map(line => line.uphill),
     levels,
     areas: Areas(avoid),
     options,
   }
+
+  chart.uphill = find_uphill_sides(chart)
+  chart
 }
 
 pub fn Chart.level(self, line: Int) -> Level? { @levels[try @level_of[line]] }
+
+// Returns the direction that's to one side of `heading`, as seen on the page.
+pub fn Chart.toward(self, side: Side, heading: Point) -> Point {
+  if (side == :left) == (@options.y_axis == :up) {
+    perpendicular(heading)
+  } else {
+    -perpendicular(heading)
+  }
+}

@@ -41,6 +41,42 @@ pub fn Lines.touch(self, box: Rectangle, is_exempt: fn(Segment) -> Bool) -> Bool
   })
 }
 
+// Where a ray crosses a segment, `range` from its origin.
+pub data Crossing { line: Int, segment: Int, fraction: F64, range: F64 }
+
+// Returns the crossings from `near` to `far` along a ray, nearest first. One may be listed twice.
+// `direction` is a unit vector.
+pub fn Lines.crossings(
+  self,
+  origin: Point,
+  direction: Point,
+  near: F64,
+  far: F64,
+) -> List<Crossing> {
+  var found = List<Crossing>()
+  @segments.each_near(
+    Bounds.between(origin + direction * near, origin + direction * far),
+    segment => {
+      (a, b) = (direction.cross(segment.start - origin), direction.cross(segment.end - origin))
+      if a == b or min(a, b) > 0.0 or max(a, b) < 0.0 { return }
+      fraction = a / (a - b)
+      range = direction.dot(segment.start + (segment.end - segment.start) * fraction - origin)
+      if near <= range <= far {
+        found.push(Crossing { line: segment.line, segment: segment.index, fraction, range })
+      }
+    },
+  )
+
+  found.sort_by(crossing => crossing.range)
+  found
+}
+
+// No two points of the lines are further apart than this.
+pub fn Lines.span(self) -> F64 {
+  bounds = @segments.bounds() else return 0.0
+  (bounds.high - bounds.low).length()
+}
+
 pub type Areas { outlines: List<BoxTree<Edge>>, by_place: BoxTree<Int> }
 
 data Edge { start: Point, end: Point }

@@ -44,12 +44,11 @@ pub fn Path.distance_to(self, index: Int) -> F64 {
 
 // Returns the position that's a fraction of the way along a segment.
 pub fn Path.on_segment(self, segment: Int, fraction: F64) -> Position {
-  start = @vertex(segment)
   before = @distance_to(segment)
   Position {
     segment,
     distance: before + (@distance_to(segment + 1) - before) * fraction,
-    point: start + (@vertex(segment + 1) - start) * fraction,
+    point: @vertex(segment) + @along(segment) * fraction,
   }
 }
 
@@ -64,3 +63,6 @@ pub fn Path.at(self, distance: F64) -> Position? {
   before = @distances[end - 1]
   @on_segment(end - 1, (along - before) / (@distances[end] - before))
 }
+
+// The vector from a segment's start to its end.
+pub fn Path.along(self, segment: Int) -> Point { @vertex(segment + 1) - @vertex(segment) }

@@ -4,6 +4,7 @@ import ../contours { Label, Layout, Reason, Unlabeled }
 import ./board { Board }
 import ./chart { Chart }
 import ./cutting { CutLine, cut_open }
+import ./facing { facing_at }
 import ./spots { Spot, spots_on }
 
 pub fn layout_of(chart: Chart, board: Board) -> Layout {
@@ -20,13 +21,14 @@ pub fn layout_of(chart: Chart, board: Board) -> Layout {
 }
 
 fn label_at(chart: Chart, spot: Spot) -> Label {
-  reading = if spot.box.axis.x < 0.0 { -spot.box.axis } else { spot.box.axis }
+  facing = facing_at(chart, spot)
   Label {
     line: spot.line,
     level: chart.level_of[spot.line] else panic("only a line with a level has spots"),
     value: chart.values[spot.line],
     center: spot.box.center,
-    angle: reading.y.atan2(reading.x).to_degrees(),
+    angle: facing.angle,
+    faces_uphill: facing.is_uphill,
   }
 }
 

@@ -1,0 +1,25 @@
+// Chooses which of the two ways along its line a label reads.
+
+import ../contours { Side }
+import ./chart { Chart }
+import ./spots { Spot }
+
+pub data Facing { angle: F64, is_uphill: Bool }
+
+pub fn facing_at(chart: Chart, spot: Spot) -> Facing {
+  heading = spot.box.axis.y.atan2(spot.box.axis.x).to_degrees()
+  facing(heading, chart.uphill[spot.line], chart.options.max_tilt)
+}
+
+// `heading` is the angle at which the line runs. The top of a text is on its left as it's read, so
+// it faces uphill if it reads along a line whose left side is uphill, or against one whose right
+// is.
+fn facing(heading: F64, uphill: Side?, max_tilt: F64) -> Facing {
+  against = if heading > 0.0 { heading - 180.0 } else { heading + 180.0 }
+  if uphill is some(side) {
+    angle = if side == :left { heading } else { against }
+    if angle.abs() <= max_tilt { return Facing { angle, is_uphill: true } }
+  }
+
+  Facing { angle: if heading.abs() <= 90.0 { heading } else { against }, is_uphill: false }
+}

@@ -1,0 +1,91 @@
+// Works out which side of each line is uphill, from the values of its neighbors.
+
+import ../contours { Side }
+import ./chart { Chart }
+import ./geometry { Point }
+import ./obstacles { Crossing }
+import ./path { Position }
+
+// Each line looks to both sides from this many points. One view can mislead, as where it leaves the
+// map or passes the loose end of a line, so they vote.
+const viewpoints = 16
+
+// Looking to `side` of a line, the first thing in view is line `seen`, which shows its `seen_side`.
+data View { side: Side, seen: Int, seen_side: Side }
+
+// Returns a side for each line, or none where there's no telling or no label to turn. A side that
+// the chart already has is kept.
+pub fn find_uphill_sides(chart: Chart) -> List<Side?> {
+  views = List.filled_by(chart.paths.size, line => views_from(chart, line))
+  by_values = List.filled_by(views.size, line => {
+    chart.uphill[line]
+      else majority(views[line].filter_map(view => vote_by_value(chart, line, view)))
+  })
+
+  // A ring inside another of the same value, as in a crater, sees no other value.
+  List.filled_by(views.size, line => {
+    by_values[line]
+      else majority(views[line].filter_map(view => vote_by_twin(chart, line, view, by_values)))
+  })
+}
+
+pub fn opposite(side: Side) -> Side {
+  if side == :left { :right } else { :left }
+}
+
+fn vote_by_value(chart: Chart, line: Int, view: View) -> Side? {
+  (own, seen) = (chart.values[line], chart.values[view.seen])
+  if seen > own { view.side } else if seen < own { opposite(view.side) } else { none }
+}
+
+// The ground between two lines of one value is uphill from both, or downhill from both.
+fn vote_by_twin(chart: Chart, line: Int, view: View, known: [Side?]) -> Side? {
+  if chart.values[view.seen] != chart.values[line] { return none }
+  if (try known[view.seen]) == view.seen_side { view.side } else { opposite(view.side) }
+}
+
+fn majority(votes: [Side]) -> Side? {
+  lead = votes.count(side => side == :left) - votes.count(side => side == :right)
+  if lead > 0 { :left } else if lead < 0 { :right } else { none }
+}
+
+fn views_from(chart: Chart, line: Int) -> List<View> {
+  level = chart.level(line) else return []
+  if chart.uphill[line] is not none { return [] }
+
+  path = chart.paths[line]
+  var views = List<View>()
+  for index in 0..viewpoints {
+    position = path.at(path.length * (F64(index) + 0.5) / F64(viewpoints)) else continue
+    heading = path.along(position.segment).normalize() else continue
+    for side in Side.all {
+      direction = chart.toward(side, heading)
+      hit = first_crossing(chart, line, position, direction, level.height) else continue
+      left_of_seen = chart.toward(:left, chart.paths[hit.line].along(hit.segment))
+      seen_side: Side = if left_of_seen.dot(direction) < 0.0 { :left } else { :right }
+      views.push(View { side, seen: hit.line, seen_side })
+    }
+  }
+
+  views
+}
+
+// Looks a short way first, and then twice as far each time, since a long ray is slow to search.
+fn first_crossing(
+  chart: Chart,
+  line: Int,
+  from: Position,
+  direction: Point,
+  first_range: F64,
+) -> Crossing? {
+  var near = 0.0, far = first_range
+  while near <= chart.lines.span() {
+    for hit in chart.lines.crossings(from.point, direction, near, far) {
+      if hit.line != line or hit.segment != from.segment { return hit }
+    }
+
+    (near, far) = (far, far * 2.0)
+  }
+
+  none
+}

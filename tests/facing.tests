@@ -1,0 +1,74 @@
+import contours { Label, Line, Options, Point, YAxis, place }
+import ./maps { across, at, circle, level, usual }
+
+// The direction from a label's center to the top of its text.
+fn top_of(label: Label, y_axis: YAxis = :down) -> Point {
+  turn = label.angle.to_radians()
+  at(-turn.sin(), turn.cos()) * if y_axis == :up { 1.0 } else { -1.0 }
+}
+
+fn either_way(take line: Line) -> Line {
+  if each(false, true) { line.points.reverse() }
+  line
+}
+
+const always_uphill = Options { min_distance: 60.0, max_tilt: 180.0 }
+
+test "labels face a summit and turn from a pit, whichever way the lines and the y axis run" {
+  (rise, y_axis) = (each(1.0, -1.0), each(YAxis.all))
+  lines = [either_way(circle(rise, 80)), either_way(circle(0, 120))]
+  layout = place(lines, [level(0), level(rise)], [], Options { ..always_uphill, y_axis })
+  expect layout.labels.size >= 8
+  for label in layout.labels {
+    expect label.faces_uphill and top_of(label, y_axis).dot(label.center) * rise < 0.0
+  }
+}
+
+test "a label that would be upside down reads upright instead" {
+  // Values rise down the screen.
+  lines = [either_way(across(1, 0)), across(2, 30)]
+  upright = place(lines, [level(1)], [], usual).labels[0]
+  expect upright.angle == 0.0 and not upright.faces_uphill
+  turned = place(lines, [level(1)], [], always_uphill).labels[0]
+  expect turned.angle.abs() == 180.0 and turned.faces_uphill
+}
+
+test "a label leans a little past vertical to face uphill, but no further" {
+  degrees = each(80.0, 95.0, 105.0, -95.0, -105.0)
+  heading = at(degrees.to_radians().cos(), degrees.to_radians().sin())
+  line = Line { value: 1.0, points: [at(0, 0), heading * 100.0], uphill: :left }
+  label = place([line], [level(1)], [], usual).labels[0]
+  expect label.faces_uphill == (degrees.abs() < 100.0)
+  expect label.angle.is_near(
+    if label.faces_uphill { degrees } else { degrees - 180.0 * degrees.sign() },
+    1e-9,
+  )
+}
+
+test "a ring's one label goes where it's both upright and facing uphill" {
+  lines = [either_way(circle(2, 80)), circle(1, 120)]
+  label = place(lines, [level(2)], [], Options { min_distance: 1000.0 }).labels[0]
+  expect label.faces_uphill and label.angle.abs() < 10.0 and label.center.y > 75.0
+}
+
+test "a crater's inner ring takes its slope from the rim's outer one" {
+  lines = [either_way(circle(2, 80)), either_way(circle(2, 120)), circle(1, 160)]
+  layout = place(lines, [level(2)], [], always_uphill)
+  expect layout.unlabeled.size == 1
+  for label in layout.labels {
+    expect label.faces_uphill and (top_of(label).dot(label.center) > 0.0) == (label.line == 0)
+  }
+}
+
+test "a distant neighbor shows the slope, and with none the label is just upright" {
+  line = either_way(across(1, 0))
+  expect place([line, across(2, -1e6)], [level(1)], [], usual).labels[0].faces_uphill
+  alone = place([line], [level(1)], [], always_uphill).labels[0]
+  expect alone.angle == 0.0 and not alone.faces_uphill
+}
+
+test "the caller's side is believed over the neighbors" {
+  lines = [Line { ..across(1, 0), uphill: :left }, across(2, 30)]
+  label = place(lines, [level(1)], [], always_uphill).labels[0]
+  expect label.angle == 0.0 and label.faces_uphill
+}
