@@ -1,0 +1,9 @@
+import system { FakeLog, FakeStdout }
+
+test "the demo draws a map with numbers on it" {
+  var stdout = FakeStdout.new()
+  code = with Console = edit stdout, Log = FakeLog.new() { main() }
+  svg = stdout.out.utf8_lossy()
+  expect code == 0 and svg.starts_with("<svg") and svg.ends_with("</svg>\n")
+  expect svg.contains(">500</text>") and svg.count("<text") > 80
+}
