@@ -83,6 +83,8 @@ pub data Layout {
   labels: List<Label>,
   // One for each line that was given. Draw their pieces in its place.
   lines: List<CutLine>,
+  // Labels that are lined up across the slope, two or more to a ladder, from low values to high.
+  ladders: List<List<Int>>,
   // Each line that has no label, in order.
   unlabeled: List<Unlabeled>,
 }

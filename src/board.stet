@@ -2,17 +2,19 @@
 // soon after another on its line.
 
 import ./chart { Chart }
-import ./geometry { Point, Rectangle }
+import ./geometry { Point, Rectangle, point }
 import ./spacing { Opening, Spacing }
 import ./spots { Spot, slack }
 
 pub type Board {
   // A label's id is its position here.
   pub readonly spots: List<Spot>,
+  // The ids of labels that were placed together, from the lowest value to the highest.
+  pub readonly ladders: List<List<Int>>,
   // One for each line.
   pub readonly spacings: List<Spacing>,
-  // The ids of the labels whose centers are in each cell of a grid. No label is larger than a cell,
-  // so two that touch are in the same cell or in neighboring ones.
+  // The ids of the labels whose centers are in each cell of a grid. No label reaches as far as half
+  // a cell from its center.
   cells: Map<(Int, Int), List<Int>>,
   cell_size: F64,
 }
@@ -30,7 +32,7 @@ pub fn Board.new(chart: Chart) -> Board {
     cell_size = max(cell_size, level.width + level.height + margins)
   }
 
-  Board { spots: [], spacings, cells: Map(), cell_size }
+  Board { spots: [], ladders: [], spacings, cells: Map(), cell_size }
 }
 
 pub fn Board.count_on(self, line: Int) -> Int { @spacings[line].openings.size }
@@ -49,12 +51,23 @@ pub fn Board.try_add(edit self, spot: Spot) -> Int? {
   id
 }
 
+// Adds those of the rungs that there's room for.
+pub fn Board.add_ladder(edit self, rungs: [Spot]) {
+  var ids = List<Int>()
+  for rung in rungs {
+    if @try_add(rung) is some(id) { ids.push(id) }
+  }
+
+  @ladders.push(ids)
+}
+
 // Returns the ids of the labels that a box touches.
 pub fn Board.touching(self, box: Rectangle) -> List<Int> {
-  (column, row) = @cell_of(box.center)
+  (bounds, reach) = (box.bounds(), point(@cell_size, @cell_size) / 2)
+  (low, high) = (@cell_of(bounds.low - reach), @cell_of(bounds.high + reach))
   var found = List<Int>()
-  for x in column - 1..=column + 1 {
-    for y in row - 1..=row + 1 {
+  for x in low.0..=high.0 {
+    for y in low.1..=high.1 {
       ids = @cells.get((x, y)) else continue
       for id in ids {
         if @spots[id].box.touches(box) { found.push(id) }

@@ -1,5 +1,4 @@
 import ../contours { Level, Line, Options }
-import ./geometry { point }
 import ./spots { spot_at }
 
 // Two level lines, near enough that labels on both would touch. They cross the grid's origin.

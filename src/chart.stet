@@ -44,6 +44,13 @@ pub fn Chart.new(lines: [Line], levels: [Level], avoid: [Area], options: Options
 
 pub fn Chart.level(self, line: Int) -> Level? { @levels[try @level_of[line]] }
 
+// For a line that has a spot, and so must have a level.
+pub fn Chart.label_height(self, line: Int) -> F64 {
+  @level(line)?.height else panic("only a line with a level has spots")
+}
+
+pub fn Chart.is_major(self, line: Int) -> Bool { @level(line) is some(level) and level.is_major }
+
 // Returns the direction that's to one side of `heading`, as seen on the page.
 pub fn Chart.toward(self, side: Side, heading: Point) -> Point {
   if (side == :left) == (@options.y_axis == :up) {

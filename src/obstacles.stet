@@ -44,15 +44,28 @@ pub fn Lines.touch(self, box: Rectangle, is_exempt: fn(Segment) -> Bool) -> Bool
 // Where a ray crosses a segment, `range` from its origin.
 pub data Crossing { line: Int, segment: Int, fraction: F64, range: F64 }
 
-// Returns the crossings from `near` to `far` along a ray, nearest first. One may be listed twice.
-// `direction` is a unit vector.
-pub fn Lines.crossings(
-  self,
-  origin: Point,
-  direction: Point,
-  near: F64,
-  far: F64,
-) -> List<Crossing> {
+// A ray starts on a line. `direction` is a unit vector, and `reach` may be infinite.
+pub data Ray { origin: Point, direction: Point, reach: F64 }
+
+// Offers a ray's crossings to `pick`, nearest first, and returns its first answer. A crossing may
+// be offered twice. A long ray is slow to search, so this looks as far as `stride` first, and then
+// twice as far each time.
+pub fn Lines.first_along<T: Owned>(self, ray: Ray, stride: F64, pick: fn(Crossing) -> T?) -> T? {
+  bounds = try @segments.bounds()
+  reach = min(ray.reach, (bounds.high - bounds.low).length() + stride)
+  var near = 0.0, far = stride
+  while near < reach {
+    for crossing in @crossings(ray.origin, ray.direction, near, min(far, reach)) {
+      if pick(crossing) is some(answer) { return answer }
+    }
+
+    (near, far) = (far, far * 2.0)
+  }
+
+  none
+}
+
+fn Lines.crossings(self, origin: Point, direction: Point, near: F64, far: F64) -> List<Crossing> {
   var found = List<Crossing>()
   @segments.each_near(
     Bounds.between(origin + direction * near, origin + direction * far),
@@ -69,12 +82,6 @@ pub fn Lines.crossings(
 
   found.sort_by(crossing => crossing.range)
   found
-}
-
-// No two points of the lines are further apart than this.
-pub fn Lines.span(self) -> F64 {
-  bounds = @segments.bounds() else return 0.0
-  (bounds.high - bounds.low).length()
 }
 
 pub type Areas { outlines: List<BoxTree<Edge>>, by_place: BoxTree<Int> }

@@ -1,25 +1,75 @@
-// Chooses which spots get labels.
+// Chooses which spots get labels: the best ladders first, and then one for each line that they
+// missed.
 
 import ./board { Board }
 import ./chart { Chart }
-import ./facing { facing_at }
+import ./ladders { ladder_through }
+import ./merit { has_elbow_room, merit }
 import ./spots { Spot, spots_on }
 
-pub fn arrange(chart: Chart) -> Board {
-  var spots = List<Spot>()
-  for line in 0..chart.paths.size { spots.append(spots_on(chart, line)) }
-  spots.sort_by(spot => -merit(chart, spot))
+// Ladders are tried from the best spot in each stretch of this many label heights.
+const seed_stretch = 2.0
 
+// A ladder is judged by this many rungs on each side of its seed, though it's built in full.
+const judged_steps = 6
+
+// How many minor rungs a major one is worth.
+const major_weight = 3.0
+
+// A spot that a ladder may start from, and that ladder's worth when it was last judged.
+data Seed { spot: Spot, worth: F64 }
+
+pub fn arrange(chart: Chart) -> Board {
   var board = Board(chart)
-  for spot in spots { _ = board.try_add(spot) }
+  for is_major in [true, false] { build_ladders(chart, edit board, is_major) }
+  for line in 0..chart.paths.size {
+    if board.count_on(line) > 0 { continue }
+    spots = spots_on(chart, line).filter(spot => board.has_room(spot))
+    best =
+      spots.max_by(spot => (has_elbow_room(chart, board, spot), merit(chart, spot))) else continue
+    _ = board.try_add(best)
+  }
+
   board
 }
 
-// How good a label would look at a spot by itself. A straight, level stretch where it can face
-// uphill is best, and the middle of an open line breaks ties.
-fn merit(chart: Chart, spot: Spot) -> F64 {
-  path = chart.paths[spot.line]
-  off_middle = if path.is_closed { 0.0 } else { (spot.distance / path.length - 0.5).abs() }
-  uphill = if facing_at(chart, spot).is_uphill { 0.6 } else { 0.0 }
-  2.0 + uphill - 2.0 * spot.bend - 0.5 * spot.box.axis.y.abs() - 0.4 * off_middle
+// Builds the ladders that start on major lines, or those that start on minor ones, best first. A
+// label with no neighbor is a ladder of one rung.
+fn build_ladders(chart: Chart, edit board: Board, is_major: Bool) {
+  var seeds = Heap<Seed>()
+  for line in 0..chart.paths.size {
+    if chart.is_major(line) != is_major { continue }
+    for spot in seed_spots(chart, line) {
+      if judge(chart, board, spot) is some(seed) { seeds.push(seed, is_better) }
+    }
+  }
+
+  // Each new ladder takes room from others, so a seed is judged again when its turn comes.
+  while seeds.pop(is_better) is some(stale) {
+    seed = judge(chart, board, stale.spot) else continue
+    if seed.worth < stale.worth {
+      seeds.push(seed, is_better)
+    } else {
+      board.add_ladder(ladder_through(chart, board, seed.spot, Int.max_value()))
+    }
+  }
 }
+
+fn seed_spots(chart: Chart, line: Int) -> List<Spot> {
+  spots = spots_on(chart, line)
+  spots
+    .chunks_by(spot => (spot.distance / (seed_stretch * chart.label_height(line))).floor().bits())
+    .filter_map(stretch => stretch.max_by(spot => merit(chart, spot)))
+}
+
+// Returns none if the spot has no room left.
+fn judge(chart: Chart, board: Board, spot: Spot) -> Seed? {
+  rungs = ladder_through(chart, board, spot, judged_steps)
+  if rungs.is_empty() { return none }
+  worth = rungs.sum(
+    rung => merit(chart, rung) * if chart.is_major(rung.line) { major_weight } else { 1.0 }
+  )
+  Seed { spot, worth }
+}
+
+fn is_better(a: Seed, b: Seed) -> Bool { a.worth > b.worth }

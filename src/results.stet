@@ -9,15 +9,21 @@ import ./spots { Spot, spots_on }
 
 pub fn layout_of(chart: Chart, board: Board) -> Layout {
   var labels = List<Label>(), lines = List<CutLine>(), unlabeled = List<Unlabeled>()
+  var position_of = Map<Int, Int>()
   for line, spacing in board.spacings {
-    for opening in spacing.openings { labels.push(label_at(chart, board.spots[opening.label])) }
+    for opening in spacing.openings {
+      position_of[opening.label] = labels.size
+      labels.push(label_at(chart, board.spots[opening.label]))
+    }
+
     lines.push(cut_open(chart.paths[line], spacing.openings.map(opening => opening.gap)))
     if spacing.openings.is_empty() {
       unlabeled.push(Unlabeled { line, reason: why_unlabeled(chart, line) })
     }
   }
 
-  Layout { labels, lines, unlabeled }
+  ladders = board.ladders.map(ids => ids.filter_map(id => position_of.get(id)))
+  Layout { labels, lines, ladders: ladders.filter(ladder => ladder.size >= 2), unlabeled }
 }
 
 fn label_at(chart: Chart, spot: Spot) -> Label {

@@ -2,9 +2,7 @@
 
 import ../contours { Side }
 import ./chart { Chart }
-import ./geometry { Point }
-import ./obstacles { Crossing }
-import ./path { Position }
+import ./obstacles { Ray }
 
 // Each line looks to both sides from this many points. One view can mislead, as where it leaves the
 // map or passes the loose end of a line, so they vote.
@@ -29,7 +27,7 @@ pub fn find_uphill_sides(chart: Chart) -> List<Side?> {
   })
 }
 
-pub fn opposite(side: Side) -> Side {
+fn opposite(side: Side) -> Side {
   if side == :left { :right } else { :left }
 }
 
@@ -60,7 +58,15 @@ fn views_from(chart: Chart, line: Int) -> List<View> {
     heading = path.along(position.segment).normalize() else continue
     for side in Side.all {
       direction = chart.toward(side, heading)
-      hit = first_crossing(chart, line, position, direction, level.height) else continue
+      ray = Ray { origin: position.point, direction, reach: F64.infinity() }
+      hit = chart.lines.first_along(ray, 2.0 * level.height, crossing => {
+        if crossing.line == line and crossing.segment == position.segment {
+          none
+        } else {
+          some(crossing)
+        }
+      }) else continue
+
       left_of_seen = chart.toward(:left, chart.paths[hit.line].along(hit.segment))
       seen_side: Side = if left_of_seen.dot(direction) < 0.0 { :left } else { :right }
       views.push(View { side, seen: hit.line, seen_side })
@@ -68,24 +74,4 @@ fn views_from(chart: Chart, line: Int) -> List<View> {
   }
 
   views
-}
-
-// Looks a short way first, and then twice as far each time, since a long ray is slow to search.
-fn first_crossing(
-  chart: Chart,
-  line: Int,
-  from: Position,
-  direction: Point,
-  first_range: F64,
-) -> Crossing? {
-  var near = 0.0, far = first_range
-  while near <= chart.lines.span() {
-    for hit in chart.lines.crossings(from.point, direction, near, far) {
-      if hit.line != line or hit.segment != from.segment { return hit }
-    }
-
-    (near, far) = (far, far * 2.0)
-  }
-
-  none
 }

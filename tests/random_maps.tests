@@ -109,9 +109,9 @@ test "the rules hold on any map" (seed: Int) {
   expect faults(job, run(job)) == []
 }
 
-test "the rules hold on three hundred fixed maps, which do get labels" {
+test "the rules hold on six hundred fixed maps, which do get labels" {
   var labels = 0
-  for seed in 0..300 {
+  for seed in 0..600 {
     job = random_job(seed)
     layout = run(job)
     expect faults(job, layout) == []
@@ -124,7 +124,7 @@ test "the rules hold on three hundred fixed maps, which do get labels" {
 test "the rules hold in huge and tiny units, and where rounding is coarse" {
   (scale, shift) = each((1e-95, 0.0), (1e95, 0.0), (1.0, 3e9))
   var labels = 0
-  for seed in 0..40 {
+  for seed in 0..100 {
     job = moved(random_job(seed), scale, shift)
     layout = run(job)
     expect faults(job, layout) == []

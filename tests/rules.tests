@@ -16,6 +16,15 @@ pub fn faults(job: Job, layout: Layout) -> List<Text> {
     }
   }
 
+  for ladder in layout.ladders {
+    values = ladder.map(index => layout.labels[index].value)
+    if values.size < 2
+        or not values.is_sorted()
+        or values.any(value => values.count(each => each == value) > 1) {
+      found.push("a ladder doesn't climb")
+    }
+  }
+
   if layout.lines.size != job.lines.size { return found + ["a line is missing"] }
   for index in 0..job.lines.size {
     if line_fault(job, layout, index) is some(fault) { found.push("line {index} {fault}") }

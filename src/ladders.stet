@@ -1,0 +1,95 @@
+// Lines labels up across neighboring contours, by walking straight up and down the slope from one.
+
+import ./board { Board }
+import ./chart { Chart }
+import ./facing { facing_at }
+import ./geometry { Point, perpendicular }
+import ./merit { has_elbow_room }
+import ./obstacles { Crossing, Ray }
+import ./spots { Spot, spot_at }
+
+// The most degrees by which a rung's text turns from the one before. This also ends a ladder where
+// its text would flip over.
+const max_turn = 30.0
+
+// Where a rung is tried, in label heights along its line from where the ladder crosses it.
+const shifts = [0.0, 0.5, -0.5]
+
+// Returns the ladder through `seed`, from its lowest rung to its highest, with at most `max_steps`
+// on each side of the seed. It's empty if the seed itself has no room.
+pub fn ladder_through(chart: Chart, board: Board, seed: Spot, max_steps: Int) -> List<Spot> {
+  if not is_free(chart, board, seed) { return [] }
+  side = chart.uphill[seed.line] else return [seed]
+  uphill = chart.toward(side, seed.box.axis)
+  below = climb(chart, board, seed, -uphill, -1.0, max_steps)
+  below.reversed() + [seed] + climb(chart, board, seed, uphill, 1.0, max_steps)
+}
+
+// `rise` is 1 on the way up and -1 on the way down.
+fn climb(
+  chart: Chart,
+  board: Board,
+  seed: Spot,
+  first_direction: Point,
+  rise: F64,
+  max_steps: Int,
+) -> List<Spot> {
+  var rungs = List<Spot>(), last = seed, direction = first_direction
+  while rungs.size < max_steps {
+    rung =
+      next_rung(chart, board, last, direction, rise, may_replace: not rungs.is_empty()) else break
+    if rung.box.touches(last.box) { _ = rungs.pop() }
+    rungs.push(rung)
+
+    // Leaving each line at right angles bends the ladder with the slope.
+    across = perpendicular(rung.box.axis)
+    direction = if across.dot(direction) > 0.0 { across } else { -across }
+    last = rung
+  }
+
+  rungs
+}
+
+type Step = rung(Spot) | end
+
+// Steps over lines that have no room, and stops where the slope turns. Where lines are too close
+// for a label on each, a major rung may touch a minor `last`, and then takes its place.
+fn next_rung(
+  chart: Chart,
+  board: Board,
+  last: Spot,
+  direction: Point,
+  rise: F64,
+  may_replace: Bool,
+) -> Spot? {
+  height = chart.label_height(last.line)
+  ray = Ray { origin: last.box.center, direction, reach: chart.options.ladder_reach * height }
+  var passed = last.line
+  step = try chart.lines.first_along<Step>(ray, 2.0 * height, crossing => {
+    if crossing.line == passed { return none }
+    if (chart.values[crossing.line] - chart.values[passed]) * rise <= 0.0 { return :end }
+    passed = crossing.line
+
+    rung = try rung_at(chart, board, crossing, last)
+    outranks = may_replace and chart.is_major(rung.line) and not chart.is_major(last.line)
+    if outranks or not rung.box.touches(last.box) { :rung(rung) } else { none }
+  })
+
+  if step is :rung(rung) { rung } else { none }
+}
+
+fn rung_at(chart: Chart, board: Board, crossing: Crossing, last: Spot) -> Spot? {
+  level = try chart.level(crossing.line)
+  distance = chart.paths[crossing.line].on_segment(crossing.segment, crossing.fraction).distance
+  for shift in shifts {
+    rung = spot_at(chart, crossing.line, distance + shift * level.height) else continue
+    turn = (facing_at(chart, rung).angle - facing_at(chart, last).angle).abs()
+    if min(turn, 360.0 - turn) <= max_turn and is_free(chart, board, rung) { return rung }
+  }
+
+  none
+}
+
+fn is_free(chart: Chart, board: Board, spot: Spot) -> Bool {
+  board.spacings[spot.line].has_room(spot.gap) and has_elbow_room(chart, board, spot)
+}

@@ -1,0 +1,70 @@
+import contours { Area, Layout, Level, Line, Options, place }
+import ./maps { across, at, circle, level }
+
+const once = Options { min_distance: F64.infinity() }
+
+// Lines with the values 0, 1, 2 and so on, rising up the screen. Each starts and ends further along
+// than the last, so that their middles don't line up.
+fn staggered(count: Int, spacing: F64) -> List<Line> {
+  List.filled_by(count, row => {
+    across(F64(row), -spacing * F64(row), from: 7.0 * F64(row), to: 400.0 + 7.0 * F64(row))
+  })
+}
+
+fn levels(count: Int) -> List<Level> { List.filled_by(count, value => level(F64(value))) }
+
+fn ladder_values(layout: Layout) -> List<List<F64>> {
+  layout.ladders.map(ladder => ladder.map(index => layout.labels[index].value))
+}
+
+fn is_one_column(layout: Layout) -> Bool {
+  layout.labels.all(label => label.center.x.is_near(layout.labels[0].center.x, 1e-6))
+}
+
+test "labels line up across a whole slope, whatever order the lines come in" {
+  var lines = staggered(30, 20.0)
+  if each(false, true) { lines.reverse() }
+  layout = place(lines, levels(30), [], once)
+  expect ladder_values(layout) == [List.filled_by(30, value => F64(value))]
+  expect is_one_column(layout)
+}
+
+test "ladders run out from a summit like spokes" {
+  lines = List.filled_by(5, ring => circle(F64(4 - ring), 150.0 + 20.0 * F64(ring)))
+  layout = place(lines, levels(5), [], Options { min_distance: 200.0 })
+  expect layout.ladders.count(ladder => ladder.size == 5) >= 3
+  for ladder in layout.ladders {
+    spoke = layout.labels[ladder[0]].center.normalize_or_zero()
+    expect ladder.all(index => spoke.cross(layout.labels[index].center).abs() < 2.0)
+  }
+}
+
+test "a ladder goes where every rung has room" {
+  avoid = [Area.rectangle(at(0, -45), at(340, -35))]
+  layout = place(staggered(5, 20.0), levels(5), avoid, once)
+  expect ladder_values(layout) == [[0.0, 1.0, 2.0, 3.0, 4.0]] and layout.labels[0].center.x > 350.0
+}
+
+test "a ladder steps over lines that have no level" {
+  layout = place(staggered(9, 15.0), [level(0), level(4), level(8)], [], once)
+  expect ladder_values(layout) == [[0.0, 4.0, 8.0]] and is_one_column(layout)
+}
+
+test "on close lines a ladder skips rungs, but not the major ones" {
+  var all = levels(8)
+  for value in [0, 3, 6] { all[value].is_major = true }
+  layout = place(staggered(8, 9.0), all, [], once)
+  expect ladder_values(layout).has([0.0, 3.0, 6.0]) and layout.unlabeled.is_empty()
+}
+
+test "a ladder ends at a ridge" {
+  lines = List.filled_by(6, row => across(F64(min(row, 5 - row)), 20.0 * F64(row), to: 600))
+  expect ladder_values(place(lines, levels(3), [], once)) == [[0.0, 1.0, 2.0], [0.0, 1.0, 2.0]]
+}
+
+test "a ladder takes no step longer than its reach" {
+  expect place(staggered(3, 99.0), levels(3), [], once).ladders.size == 1
+  expect place(staggered(3, 101.0), levels(3), [], once).ladders.is_empty()
+  none_wanted = place(staggered(3, 20.0), levels(3), [], Options { ..once, ladder_reach: 0.0 })
+  expect none_wanted.ladders.is_empty() and none_wanted.labels.size == 3
+}
