@@ -7,7 +7,7 @@ import ./spacing { Opening, Spacing }
 import ./spots { Spot, slack }
 
 pub type Board {
-  // A label's id is its position here.
+  // A label's id is its position here. One that's removed stays in this list and in `ladders`.
   pub readonly spots: List<Spot>,
   // The ids of labels that were placed together, from the lowest value to the highest.
   pub readonly ladders: List<List<Int>>,
@@ -49,6 +49,12 @@ pub fn Board.try_add(edit self, spot: Spot) -> Int? {
   @cells.get_or_insert(@cell_of(spot.box.center), []).push(id)
   @spots.push(spot)
   id
+}
+
+pub fn Board.remove(edit self, id: Int) {
+  spot = @spots[id]
+  @spacings[spot.line].remove(id)
+  @cells.get_or_insert(@cell_of(spot.box.center), []).retain(other => other != id)
 }
 
 // Adds those of the rungs that there's room for.

@@ -45,9 +45,11 @@ pub fn Chart.new(lines: [Line], levels: [Level], avoid: [Area], options: Options
 pub fn Chart.level(self, line: Int) -> Level? { @levels[try @level_of[line]] }
 
 // For a line that has a spot, and so must have a level.
-pub fn Chart.label_height(self, line: Int) -> F64 {
-  @level(line)?.height else panic("only a line with a level has spots")
+pub fn Chart.level_index(self, line: Int) -> Int {
+  @level_of[line] else panic("only a line with a level has spots")
 }
+
+pub fn Chart.label_height(self, line: Int) -> F64 { @levels[@level_index(line)].height }
 
 pub fn Chart.is_major(self, line: Int) -> Bool { @level(line) is some(level) and level.is_major }
 

@@ -4,7 +4,8 @@
 import ./board { Board }
 import ./chart { Chart }
 import ./ladders { ladder_through }
-import ./merit { has_elbow_room, merit }
+import ./merit { merit }
+import ./rescue { rescue_lines }
 import ./spots { Spot, spots_on }
 
 // Ladders are tried from the best spot in each stretch of this many label heights.
@@ -22,14 +23,7 @@ data Seed { spot: Spot, worth: F64 }
 pub fn arrange(chart: Chart) -> Board {
   var board = Board(chart)
   for is_major in [true, false] { build_ladders(chart, edit board, is_major) }
-  for line in 0..chart.paths.size {
-    if board.count_on(line) > 0 { continue }
-    spots = spots_on(chart, line).filter(spot => board.has_room(spot))
-    best =
-      spots.max_by(spot => (has_elbow_room(chart, board, spot), merit(chart, spot))) else continue
-    _ = board.try_add(best)
-  }
-
+  rescue_lines(chart, edit board)
   board
 }
 

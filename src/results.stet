@@ -30,7 +30,7 @@ fn label_at(chart: Chart, spot: Spot) -> Label {
   facing = facing_at(chart, spot)
   Label {
     line: spot.line,
-    level: chart.level_of[spot.line] else panic("only a line with a level has spots"),
+    level: chart.level_index(spot.line),
     value: chart.values[spot.line],
     center: spot.box.center,
     angle: facing.angle,

@@ -17,18 +17,20 @@ pub fn Spacing.new(min_distance: F64, lap: F64?) -> Spacing {
   Spacing { min_distance, lap, openings: [] }
 }
 
-pub fn Spacing.has_room(self, gap: Gap) -> Bool { @slot_for(gap, @min_distance) is not none }
+pub fn Spacing.has_room(self, gap: Gap) -> Bool { @slot_for(gap) is not none }
 
 // Returns false, and changes nothing, if the gap is too near another.
 pub fn Spacing.try_add(edit self, opening: Opening) -> Bool {
-  slot = @slot_for(opening.gap, @min_distance) else return false
+  slot = @slot_for(opening.gap) else return false
   @openings.insert(slot, opening)
   true
 }
 
-// Returns where the gap belongs in the list, if it's at least `distance` from all the others.
-fn Spacing.slot_for(self, gap: Gap, distance: F64) -> Int? {
-  count = @openings.size
+pub fn Spacing.remove(edit self, label: Int) { @openings.retain(opening => opening.label != label) }
+
+// Returns where the gap belongs in the list, if it's far enough from all the others.
+fn Spacing.slot_for(self, gap: Gap) -> Int? {
+  (count, distance) = (@openings.size, @min_distance)
   slot = @openings.partition_point(each => each.gap.from.distance < gap.from.distance)
   if slot > 0 and not is_well_before(@openings[slot - 1].gap, gap, distance) { return none }
   if slot < count and not is_well_before(gap, @openings[slot].gap, distance) { return none }

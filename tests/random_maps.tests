@@ -1,4 +1,4 @@
-import contours { Area, Frame, Layout, Level, Line, Options, Point, place }
+import contours { Area, Frame, Label, Layout, Level, Line, Options, Point, place }
 import math { tau }
 import random { Rng }
 import ./maps { across, at, level, usual }
@@ -132,6 +132,57 @@ test "the rules hold in huge and tiny units, and where rounding is coarse" {
   }
 
   expect labels > 200
+}
+
+// Short lines, packed so that labels on neighbors would touch.
+fn cramped_job(seed: Int) -> Job {
+  var rng = random.new(seed)
+  lines = List.filled_by(rng.between(2, 9), row => {
+    from = F64(rng.below(50))
+    across(
+      F64(rng.below(5)),
+      8.0 * F64(row),
+      from,
+      from + pick(edit rng, [57.0, 57.0, 75.0, 160.0]),
+    )
+  })
+
+  levels = List.filled_by(5, value => level(F64(value), is_major: rng.chance(0.5)))
+  Job { lines, levels, avoid: [], options: Options { min_distance: 10.0 } }
+}
+
+// These lines all have room at their middles, so only other labels can keep one off. Returns the
+// labels that are in the way there.
+fn rivals_of(job: Job, layout: Layout, line: Int) -> List<Label> {
+  middle = (job.lines[line].points[0] + job.lines[line].points[1]) / 2
+  layout.labels.filter(label => {
+    (label.center.x - middle.x).abs() < 33.01 and (label.center.y - middle.y).abs() < 13.01
+  })
+}
+
+test "a line goes without only for labels that matter at least as much" {
+  var crowded = 0
+  for seed in 0..2000 {
+    job = cramped_job(seed)
+    layout = run(job)
+    expect faults(job, layout) == []
+    for bare in layout.unlabeled {
+      crowded += 1
+      value = job.lines[bare.line].value
+      is_major = job.levels.any(each => each.value == value and each.is_major)
+      is_level_bare = layout.labels.all(label => label.value != value)
+      rivals = rivals_of(job, layout, bare.line)
+      others = layout.labels.filter(label => not rivals.has(label))
+      expect bare.reason == :crowded
+      expect rivals.any(rival => {
+        others.all(other => other.line != rival.line)
+          and (not is_major or job.levels[rival.level].is_major)
+          and (not (is_major and is_level_bare) or others.all(other => other.value != rival.value))
+      })
+    }
+  }
+
+  expect crowded > 1000
 }
 
 test "the checker notices each kind of fault" {

@@ -1,0 +1,24 @@
+import contours { Line, Options, Unlabeled, place }
+import ./maps { across, level, usual }
+
+test "where there's room for one of two labels, the major one gets it" {
+  major = each(0, 1)
+  levels = [level(0, is_major: major == 0), level(1, is_major: major == 1)]
+  layout = place([across(0, 0, to: 60), across(1, 8, to: 60)], levels, [], usual)
+  expect layout.unlabeled == [Unlabeled { line: 1 - major, reason: :crowded }]
+}
+
+test "a major level's only label goes before a second line of another major level" {
+  var lines: List<Line> = [across(0, 0, to: 60), across(1, 8, to: 60)]
+  twice = each(0.0, 1.0)
+  lines.push(across(twice, 500, to: 60))
+  layout = place(lines, [level(0, is_major: true), level(1, is_major: true)], [], usual)
+  expect layout.unlabeled.map(each => lines[each.line].value) == [twice]
+}
+
+test "a repeat gives way to a line's only label, even a minor one" {
+  from = F64(each(0..20)) * 10.0
+  lines = [across(0, 0, to: 600), across(1, 8, from, from + 57.0)]
+  layout = place(lines, [level(0, is_major: true), level(1)], [], Options { min_distance: 0.0 })
+  expect layout.unlabeled.is_empty() and layout.lines[0].gaps.size >= 4
+}
