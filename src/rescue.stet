@@ -1,5 +1,5 @@
-// Gives a label to each line that the ladders missed, and takes the room for it from labels that
-// matter less.
+// Gives a label to each line that the ladders missed. Labels in its way are removed if they matter
+// less, and otherwise moved along their own lines if they can be.
 
 import ./board { Board }
 import ./chart { Chart }
@@ -7,7 +7,7 @@ import ./merit { has_elbow_room, merit }
 import ./spots { Spot, spots_on }
 
 // What the map loses without a label, from least to most.
-type Loss = nothing | repeat | minor_line | major_line | major_level
+type Loss = repeat | minor_line | major_line | major_level
 
 // Each rescue mends a greater loss than any that it causes, so this ends.
 pub fn rescue_lines(chart: Chart, edit board: Board) {
@@ -33,35 +33,71 @@ pub fn rescue_lines(chart: Chart, edit board: Board) {
 
 // Returns whether the line got a label.
 fn rescue(chart: Chart, edit board: Board, edit counts: List<Int>, line: Int, need: Loss) -> Bool {
-  offers = spots_on(chart, line).map(spot => (spot, cost(chart, board, counts, spot)))
-  (spot, loss) = offers.min_by(((each, its_loss)) => {
-    (Int(its_loss), not has_elbow_room(chart, board, each), -merit(chart, each))
-  }) else return false
+  spots = best_first(chart, board, line).sorted_by(spot => {
+    losses(chart, board, counts, spot).sum(((_, loss)) => 1 + Int(loss))
+  })
 
-  if Int(loss) >= Int(need) { return false }
-  for id in board.touching(spot.box) {
-    counts[chart.level_index(board.spots[id].line)] -= 1
-    board.remove(id)
+  var elsewhere = Map<Int, List<Spot>>()
+  for spot in spots {
+    to_move = losses(chart, board, counts, spot).filter_map(((other, loss)) => {
+      if Int(loss) >= Int(need) { some(other) } else { none }
+    })
+
+    added = plan_moves(chart, board, spot, to_move, edit elsewhere) else continue
+    for id in board.touching(spot.box) {
+      counts[chart.level_index(board.spots[id].line)] -= 1
+      board.remove(id)
+    }
+
+    for each in added {
+      _ = board.try_add(each) else panic("the labels that were in the way are gone")
+      counts[chart.level_index(each.line)] += 1
+    }
+
+    return true
   }
 
-  _ = board.try_add(spot) else panic("the labels that were in the way are gone")
-  counts[chart.level_index(line)] += 1
-  true
+  false
 }
 
-// The worst loss from removing all the labels that are in a spot's way.
-fn cost(chart: Chart, board: Board, counts: [Int], spot: Spot) -> Loss {
-  lines = board.touching(spot.box).map(id => board.spots[id].line)
-  var worst = Loss.nothing
+// Returns `spot` and a new spot for each of `lines`, which all fit once the labels in the way of
+// `spot` are gone. `elsewhere` remembers each line's spots from one call to the next.
+fn plan_moves(
+  chart: Chart,
+  board: Board,
+  spot: Spot,
+  lines: [Int],
+  edit elsewhere: Map<Int, List<Spot>>,
+) -> List<Spot>? {
+  leaving = board.touching(spot.box)
+  var added: List<Spot> = [spot]
   for line in lines {
+    choices = elsewhere.get_or_insert_by(line, () => best_first(chart, board, line))
+    moved = try choices.first_where(choice => {
+      added.all(other => not other.box.touches(choice.box))
+        and board.touching(choice.box).all(id => leaving.has(id))
+    })
+
+    added.push(moved)
+  }
+
+  added
+}
+
+fn best_first(chart: Chart, board: Board, line: Int) -> List<Spot> {
+  spots_on(chart, line)
+    .sorted_by(spot => (not has_elbow_room(chart, board, spot), -merit(chart, spot)))
+}
+
+// Each line that has a label in a spot's way, and what it would lose if all of those were removed.
+fn losses(chart: Chart, board: Board, counts: [Int], spot: Spot) -> List<(Int, Loss)> {
+  lines = board.touching(spot.box).map(id => board.spots[id].line)
+  Set.of(lines).keys().map(line => {
     level = chart.level_index(line)
     left_on_line = board.count_on(line) - lines.count(other => other == line)
     left_on_level = counts[level] - lines.count(other => chart.level_index(other) == level)
-    loss = if left_on_line > 0 { Loss.repeat } else { loss_if_bare(chart, line, left_on_level) }
-    if Int(loss) > Int(worst) { worst = loss }
-  }
-
-  worst
+    (line, if left_on_line > 0 { Loss.repeat } else { loss_if_bare(chart, line, left_on_level) })
+  })
 }
 
 // What's lost if a line has no label, while other lines of its level have `others` between them.

@@ -22,3 +22,19 @@ test "a repeat gives way to a line's only label, even a minor one" {
   layout = place(lines, [level(0, is_major: true), level(1)], [], Options { min_distance: 0.0 })
   expect layout.unlabeled.is_empty() and layout.lines[0].gaps.size >= 4
 }
+
+test "a line's only label moves aside for a line that has nowhere else to go" {
+  // The ladder on the outer lines would pass right over the short one.
+  lines = [across(0, 16, to: 400), across(1, 8, from: 171.5, to: 228.5), across(2, 0, to: 400)]
+  levels = [
+    level(0, is_major: true),
+    level(1, is_major: each(false, true)),
+    level(2, is_major: true),
+  ]
+  layout = place(lines, levels, [], Options {
+    min_distance: F64.infinity(),
+    ladder_reach: each(0.0, 10.0),
+  })
+
+  expect layout.unlabeled.is_empty()
+}
