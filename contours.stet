@@ -17,6 +17,14 @@ import ./src/results { layout_of }
 // layout. The work grows with the number of points, and with the lines' length in label heights.
 pub fn place(lines: [Line], levels: [Level], avoid: [Area], options: Options) -> Layout
     fails InputError {
+  // Each line has a label or is listed as unlabeled, and never both.
+  claim if succeeds {
+    result.lines.size == lines.size and every line in 0..lines.size {
+      result.unlabeled.any(each => each.line == line)
+        != result.labels.any(label => label.line == line)
+    }
+  }
+
   check_input(lines, levels, avoid, options)
   chart = Chart(lines, levels, avoid, options)
   layout_of(chart, arrange(chart))

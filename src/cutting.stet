@@ -39,8 +39,32 @@ data Cut { after: Int, point: Point }
 
 // Returns the stretches before, between and after the cuts.
 fn split(points: [Point], cuts: [Cut]) -> List<List<Point>> {
+  require points.size >= 2, cuts.all(cut => cut.after < points.size - 1)
+
+  // The stretches meet at the cuts, and between them they pass through each point once, in order.
+  claim result.size == cuts.size + 1 and every stretch in result { stretch.size >= 2 }
+  claim identical(result[0][0], points[0]) and identical(result[cuts.size].last(), points.last())
+  claim every index, cut in cuts {
+    identical(result[index].last(), some(cut.point)) and identical(result[index + 1][0], cut.point)
+  }
+
+  claim identical(inner_points(result), points[1..points.size - 1])
+
   var stretches = List<List<Point>>(), start = points[0], next = 1
-  for cut in cuts {
+  for done, cut in cuts {
+    invariant stretches.size == done and 1 <= next < points.size
+    invariant every stretch in stretches { stretch.size >= 2 }
+    invariant identical(start, if done == 0 { points[0] } else { cuts[done - 1].point })
+    invariant every index in 0..done {
+      identical(stretches[index].last(), some(cuts[index].point))
+        and identical(
+          stretches[index][0],
+          if index == 0 { points[0] } else { cuts[index - 1].point },
+        )
+    }
+
+    invariant identical(inner_points(stretches), points[1..next])
+
     stretches.push([start] + points[next..cut.after + 1] + [cut.point])
     start = cut.point
     next = cut.after + 1
@@ -48,6 +72,13 @@ fn split(points: [Point], cuts: [Cut]) -> List<List<Point>> {
 
   stretches.push([start] + points[next..])
   stretches
+}
+
+// The points of all the stretches, without the two ends of each.
+spec fn inner_points(stretches: [List<Point>]) -> [Point] {
+  last = stretches.last() else return []
+  inner_points(stretches[..stretches.size - 1])
+    + if last.size < 2 { [] } else { last[1..last.size - 1] }
 }
 
 // Deals the stretches out into two lists.

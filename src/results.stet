@@ -8,14 +8,26 @@ import ./facing { facing_at }
 import ./spots { Spot, spots_on }
 
 pub fn layout_of(chart: Chart, board: Board) -> Layout {
+  // Each line has a label or is listed, and never both.
+  claim result.lines.size == board.spacings.size
+  claim every line in 0..result.lines.size {
+    result.unlabeled.any(each => each.line == line)
+      != result.labels.any(label => label.line == line)
+  }
+
   var labels = List<Label>(), lines = List<CutLine>(), unlabeled = List<Unlabeled>()
   var position_of = Map<Int, Int>()
   for line, spacing in board.spacings {
-    for opening in spacing.openings {
-      position_of[opening.label] = labels.size
-      labels.push(label_at(chart, board.spots[opening.label]))
+    invariant lines.size == line
+    invariant labels.all(label => label.line < line) and unlabeled.all(each => each.line < line)
+    invariant every done in 0..line {
+      unlabeled.any(each => each.line == done) != labels.any(label => label.line == done)
     }
 
+    for index, opening in spacing.openings { position_of[opening.label] = labels.size + index }
+    labels.append(
+      spacing.openings.map(opening => label_at(chart, line, board.spots[opening.label]))
+    )
     lines.push(cut_open(chart.paths[line], spacing.openings.map(opening => opening.gap)))
     if spacing.openings.is_empty() {
       unlabeled.push(Unlabeled { line, reason: why_unlabeled(chart, line) })
@@ -26,12 +38,12 @@ pub fn layout_of(chart: Chart, board: Board) -> Layout {
   Layout { labels, lines, ladders: ladders.filter(ladder => ladder.size >= 2), unlabeled }
 }
 
-fn label_at(chart: Chart, spot: Spot) -> Label {
+fn label_at(chart: Chart, line: Int, spot: Spot) -> Label {
   facing = facing_at(chart, spot)
   Label {
-    line: spot.line,
-    level: chart.level_index(spot.line),
-    value: chart.values[spot.line],
+    line,
+    level: chart.level_index(line),
+    value: chart.values[line],
     center: spot.box.center,
     angle: facing.angle,
     faces_uphill: facing.is_uphill,

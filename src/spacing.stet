@@ -12,8 +12,26 @@ pub type Spacing {
   // In order along the line.
   pub readonly openings: List<Opening>,
 }
+  claim @min_distance >= 0.0
+  claim every opening in @openings { opening.gap.from.distance <= opening.gap.to.distance }
+  // Any two gaps are the minimum distance apart, and on a ring they are the other way round too.
+  claim every later in 0..@openings.size {
+    every earlier in 0..later {
+      @openings[earlier].gap.to.distance + @min_distance <= @openings[later].gap.from.distance
+    }
+  }
+  claim if @lap is some(lap) {
+    every later in 0..@openings.size {
+      every earlier in 0..later {
+        @openings[later].gap.to.distance + @min_distance
+          <= @openings[earlier].gap.from.distance + lap
+      }
+    }
+  }
 
 pub fn Spacing.new(min_distance: F64, lap: F64?) -> Spacing {
+  require min_distance >= 0.0
+
   Spacing { min_distance, lap, openings: [] }
 }
 
@@ -21,6 +39,8 @@ pub fn Spacing.has_room(self, gap: Gap) -> Bool { @slot_for(gap) is not none }
 
 // Returns false, and changes nothing, if the gap is too near another.
 pub fn Spacing.try_add(edit self, opening: Opening) -> Bool {
+  require opening.gap.from.distance <= opening.gap.to.distance
+
   slot = @slot_for(opening.gap) else return false
   @openings.insert(slot, opening)
   true
