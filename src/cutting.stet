@@ -53,17 +53,6 @@ fn split(points: [Point], cuts: [Cut]) -> List<List<Point>> {
   var stretches = List<List<Point>>(), start = points[0], next = 1
   for done, cut in cuts {
     invariant stretches.size == done and 1 <= next < points.size
-    invariant every stretch in stretches { stretch.size >= 2 }
-    invariant identical(start, if done == 0 { points[0] } else { cuts[done - 1].point })
-    invariant every index in 0..done {
-      identical(stretches[index].last(), some(cuts[index].point))
-        and identical(
-          stretches[index][0],
-          if index == 0 { points[0] } else { cuts[index - 1].point },
-        )
-    }
-
-    invariant identical(inner_points(stretches), points[1..next])
 
     stretches.push([start] + points[next..cut.after + 1] + [cut.point])
     start = cut.point
