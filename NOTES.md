@@ -14,3 +14,15 @@
 5. Every line has a label or is listed as unlabeled, and never both.
 6. A major level never goes without a label to leave room for a minor one or for a repeat.
 7. No label is turned further from horizontal than the caller allows.
+
+## Other rules
+- A line is tried at points a quarter of its label's height apart, so a stretch where the label only just fits can be missed, and reported as `no_room`.
+- When labels compete, a major level's only label comes first, then a major line's only label, then a minor line's, and repeats last. A label that can't be dropped is moved along its line if that makes room, but only one step deep: it never pushes a third label aside.
+- Repeats are optional. Each keeps about four label heights from the ends of labels outside its ladder, and two from their sides, even if the minimum distance is 0. A line's only label may come closer.
+- The minimum distance applies along one line. Two lines of the same value don't limit each other.
+- At least a label's height of an open line is left beyond each gap.
+- A label also keeps off the parts of other lines that were cut out.
+- A ladder steps over lines that have no room or no level. It ends where the slope turns, or where the next text would turn by more than 30 degrees.
+- A line whose ends nearly meet, but not exactly, is open.
+- A cut that falls exactly on one of a line's points repeats that point.
+- Coordinates and values have to be within 1e100 of zero, and a label's sides from 1e-100 to 1e100, since products of larger or smaller lengths don't fit in a float.
