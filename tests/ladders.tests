@@ -1,4 +1,4 @@
-import contours { Area, Layout, Level, Line, Options, place }
+import contours { Area, Layout, Level, Line, Options, Unlabeled, place }
 import ./maps { across, at, circle, level }
 
 const once = Options { min_distance: F64.infinity() }
@@ -67,4 +67,83 @@ test "a ladder takes no step longer than its reach" {
   expect place(staggered(3, 101.0), levels(3), [], once).ladders.is_empty()
   none_wanted = place(staggered(3, 20.0), levels(3), [], Options { ..once, ladder_reach: 0.0 })
   expect none_wanted.ladders.is_empty() and none_wanted.labels.size == 3
+}
+
+// Short lines with the values 1, 2, 3 and so on, which only have room at their middles.
+fn rows(ys: [F64]) -> List<Line> {
+  List.filled_by(ys.size, row => across(F64(row + 1), ys[row], to: 60))
+}
+
+fn levels_for(lines: [Line], majors: [F64]) -> List<Level> {
+  lines.map(line => level(line.value, is_major: majors.has(line.value)))
+}
+
+fn is_only_crowded(layout: Layout, line: Int) -> Bool {
+  layout.unlabeled == [Unlabeled { line, reason: :crowded }]
+}
+
+test "a major label that takes a minor one's place is in the ladder only if it's within reach" {
+  (ys, ladder_reach, is_within) = each(
+    ([0.0, 95.0, 104.0], 10.0, false),
+    ([0.0, 85.0, 94.0], 10.0, true),
+    ([0.0, 91.0, 100.0], 10.0, true),
+    ([0.0, 28.0, 37.0], 3.0, false),
+  )
+
+  lines = rows(ys)
+  layout = place(lines, levels_for(lines, [1, 3]), [], Options { ..once, ladder_reach })
+  expect is_only_crowded(layout, 1)
+  expect ladder_values(layout) == if is_within { [[1.0, 3.0]] } else { [] }
+}
+
+test "a major label that takes a minor one's place isn't in the ladder if it turns too far" {
+  lines = [
+    across(1, 0, to: 60),
+    Line { value: 2, points: [at(2, 28), at(58, 52)] },
+    Line { value: 3, points: [at(1, 36), at(47, 72)] },
+  ]
+
+  layout = place(lines, levels_for(lines, [1, 3]), [], once)
+  expect is_only_crowded(layout, 1)
+  expect layout.labels.map(label => label.angle.round()) == [0.0, 38.0]
+  expect layout.ladders == []
+}
+
+test "the labels on each side of a long step are ladders of their own" {
+  lines = rows([0, 20, 115, 124, 144])
+  layout = place(lines, levels_for(lines, [1, 4]), [], once)
+  expect is_only_crowded(layout, 2)
+  expect ladder_values(layout) == [[1.0, 2.0], [4.0, 5.0]]
+}
+
+test "a ladder steps over a line whose label would turn too far" {
+  lines = [
+    across(1, 0, to: 60),
+    Line { value: 2, points: [at(5, 15), at(55, 65)] },
+    across(3, 80, to: 60),
+  ]
+
+  layout = place(lines, levels_for(lines, [1]), [], once)
+  expect layout.unlabeled.is_empty() and ladder_values(layout) == [[1.0, 3.0]]
+}
+
+test "a step is measured between the labels, and not between their lines" {
+  (from, ladders) = each((0.0, 1), (5.0, 0))
+  lines = [across(1, 0, to: 60), across(2, 100, from, from + 60.0)]
+  layout = place(lines, levels_for(lines, [1]), [], once)
+  expect layout.unlabeled.is_empty() and layout.ladders.size == ladders
+}
+
+test "a ladder whose middle label is moved aside holds only if the other two are within reach" {
+  (spacing, ladders) = each((50.0, 1), (60.0, 0))
+  lines = [
+    across(1, 0, to: 60),
+    across(2, spacing, from: -170, to: 230),
+    across(3, spacing + 8.0, from: 32, to: 89),
+    across(4, 2.0 * spacing, to: 60),
+  ]
+
+  layout = place(lines, levels_for(lines, [1]), [], once)
+  expect layout.unlabeled.is_empty() and layout.labels[1].center.x < 30.0
+  expect ladder_values(layout) == List.filled(ladders, [1.0, 4.0])
 }
