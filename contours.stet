@@ -10,6 +10,7 @@ import ./src/chart { Chart }
 import ./src/checks { check_input }
 import ./src/cutting
 import ./src/geometry
+import ./src/ladders { are_lined_up }
 import ./src/placing { arrange }
 import ./src/results { layout_of }
 
@@ -22,6 +23,20 @@ pub fn place(lines: [Line], levels: [Level], avoid: [Area], options: Options) ->
     result.lines.size == lines.size and every line in 0..lines.size {
       result.unlabeled.any(each => each.line == line)
         != result.labels.any(label => label.line == line)
+    }
+  }
+
+  // A ladder has two or more labels, and each is lined up with the one before.
+  claim if succeeds {
+    every ladder in result.ladders {
+      ladder.size >= 2 and every rung in 1..ladder.size {
+        are_lined_up(
+          result.labels[ladder[rung - 1]],
+          result.labels[ladder[rung]],
+          levels,
+          options.ladder_reach,
+        )
+      }
     }
   }
 

@@ -1,5 +1,6 @@
 // Lines labels up across neighboring contours, by walking straight up and down the slope from one.
 
+import ../contours { Label, Level }
 import ./board { Board }
 import ./chart { Chart }
 import ./facing { facing_at }
@@ -8,12 +9,24 @@ import ./merit { has_elbow_room }
 import ./obstacles { Crossing, Ray }
 import ./spots { Spot, spot_at }
 
-// The most degrees by which a rung's text turns from the one before. This also ends a ladder where
-// its text would flip over.
+// The most degrees by which a rung's text turns from the one before. Text that flips over has
+// turned too, however straight the lines are.
 const max_turn = 30.0
 
 // Where a rung is tried, in label heights along its line from where the ladder crosses it.
 const shifts = [0.0, 0.5, -0.5]
+
+// Whether two labels may be neighbors in a ladder. `reach` is in heights of the taller label.
+pub fn are_lined_up(a: Label, b: Label, levels: [Level], reach: F64) -> Bool {
+  height = max(levels[a.level].height, levels[b.level].height)
+  (b.center - a.center).length() <= reach * height and turn_between(a.angle, b.angle) <= max_turn
+}
+
+// The smaller angle between two directions, which are in degrees from -180 to 180.
+fn turn_between(a: F64, b: F64) -> F64 {
+  turn = (a - b).abs()
+  min(turn, 360.0 - turn)
+}
 
 // Returns the ladder through `seed`, from its lowest rung to its highest, with at most `max_steps`
 // on each side of the seed. It's empty if the seed itself has no room.
@@ -83,8 +96,8 @@ fn rung_at(chart: Chart, board: Board, crossing: Crossing, last: Spot) -> Spot? 
   distance = chart.paths[crossing.line].on_segment(crossing.segment, crossing.fraction).distance
   for shift in shifts {
     rung = spot_at(chart, crossing.line, distance + shift * level.height) else continue
-    turn = (facing_at(chart, rung).angle - facing_at(chart, last).angle).abs()
-    if min(turn, 360.0 - turn) <= max_turn and is_free(chart, board, rung) { return rung }
+    turn = turn_between(facing_at(chart, rung).angle, facing_at(chart, last).angle)
+    if turn <= max_turn and is_free(chart, board, rung) { return rung }
   }
 
   none

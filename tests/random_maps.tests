@@ -185,6 +185,40 @@ test "a line goes without only for labels that matter at least as much" {
   expect crowded > 1000
 }
 
+// Short lines that lean and bunch up, so that ladders lose rungs, and steps and turns come near
+// their limits.
+fn uneven_job(seed: Int) -> Job {
+  var rng = random.new(seed), lines = List<Line>(), y = 0.0, lean = 0.0
+  for row in 0..rng.between(3, 10) {
+    spacing = pick(edit rng, [9.0, 12.0, 28.0, 48.0, 95.0])
+    y += spacing
+    lean += min(spacing, 28.0) * pick(edit rng, [-1.0, 0.0, 0.0, 1.0])
+    middle = at(F64(rng.between(-8, 8)), y)
+    half = at(lean.to_radians().cos(), lean.to_radians().sin()) * pick(edit rng, [33.0, 60.0])
+    lines.push(Line { value: F64(row), points: [middle - half, middle + half] })
+  }
+
+  levels = lines.map(line => Level {
+    ..level(line.value, is_major: rng.chance(0.4)),
+    height: pick(edit rng, [8.0, 10.0]),
+  })
+
+  ladder_reach = pick(edit rng, [3.0, 5.0, 10.0, F64.infinity()])
+  Job { lines, levels, avoid: [], options: Options { min_distance: 10.0, ladder_reach } }
+}
+
+test "the rules hold on uneven slopes, which do get ladders" {
+  var ladders = 0
+  for seed in 0..2000 {
+    job = uneven_job(seed)
+    layout = run(job)
+    expect faults(job, layout) == []
+    ladders += layout.ladders.size
+  }
+
+  expect ladders > 1500
+}
+
 test "the checker notices each kind of fault" {
   job = Job {
     lines: [across(1, 0, to: 600), across(2, 20)],
@@ -213,4 +247,25 @@ test "the checker notices each kind of fault" {
     == ["line 0 repeats too soon"]
   expect faults(Job { ..job, lines: [job.lines[0], across(2, 6, to: 600)] }, good)
     .has("label 0 touches line 1")
+}
+
+test "the checker notices each kind of fault in a ladder" {
+  job = Job {
+    lines: [across(1, 0), across(2, 50)],
+    levels: [level(1), level(2)],
+    avoid: [],
+    options: usual,
+  }
+
+  good = run(job)
+  expect faults(job, good) == [] and good.ladders == [[0, 1]]
+  expect faults(job, Layout { ..good, ladders: [[0]] }) == ["ladder 0 is too short"]
+  expect faults(job, Layout { ..good, ladders: [[1, 0]] }) == ["ladder 0 doesn't climb"]
+  expect faults(job, Layout { ..good, ladders: [[0, 1], [0, 1]] }) == ["a label is in two ladders"]
+  expect faults(Job { ..job, options: Options { ..usual, ladder_reach: 4.9 } }, good)
+    == ["ladder 0 steps too far"]
+
+  var bad = copy good
+  bad.labels[1].angle = 31.0
+  expect faults(job, bad).has("ladder 0 turns too far")
 }

@@ -16,14 +16,13 @@ pub fn faults(job: Job, layout: Layout) -> List<Text> {
     }
   }
 
-  for ladder in layout.ladders {
-    values = ladder.map(index => layout.labels[index].value)
-    if values.size < 2
-        or not values.is_sorted()
-        or values.any(value => values.count(each => each == value) > 1) {
-      found.push("a ladder doesn't climb")
-    }
+  for index, ladder in layout.ladders {
+    rungs = ladder.map(position => layout.labels[position])
+    if ladder_fault(job, rungs) is some(fault) { found.push("ladder {index} {fault}") }
   }
+
+  in_ladders = layout.ladders.flat_map(ladder => ladder)
+  if Set.of(in_ladders).size < in_ladders.size { found.push("a label is in two ladders") }
 
   if layout.lines.size != job.lines.size { return found + ["a line is missing"] }
   for index in 0..job.lines.size {
@@ -64,6 +63,23 @@ fn label_fault(job: Job, layout: Layout, index: Int) -> Text? {
   if job.options.frame is some(frame) {
     edge = Area.rectangle(frame.from, frame.to).corners + [frame.from]
     if not box.all(corner => is_inside(corner, edge)) { return "leaves the frame" }
+  }
+
+  none
+}
+
+fn ladder_fault(job: Job, rungs: [Label]) -> Text? {
+  if rungs.size < 2 { return "is too short" }
+  for index in 1..rungs.size {
+    (low, high) = (rungs[index - 1], rungs[index])
+    if low.value >= high.value { return "doesn't climb" }
+
+    step = length([low.center, high.center])
+    reaches = [low, high].map(label => job.options.ladder_reach * job.levels[label.level].height)
+    if reaches.all(reach => step > reach) { return "steps too far" }
+    if [-360.0, 0.0, 360.0].all(lap => (high.angle - low.angle + lap).abs() > 30.0) {
+      return "turns too far"
+    }
   }
 
   none

@@ -30,3 +30,19 @@ test "on traced hills the rules hold, labels face the real slope, and most are i
   expect layout.labels.size > 150 and layout.unlabeled.all(bare => bare.reason == :no_room)
   expect layout.ladders.sum(ladder => ladder.size) > layout.labels.size * 8 / 10
 }
+
+test "the rules hold on steep hills, where labels compete and ladders lose rungs" {
+  terrain = hills(120, 90, 8.0)
+  interval = each(8.0, 12.0, 16.0)
+  levels = List.filled_by(60, step => {
+    is_major = step % 5 == 0
+    height = if is_major { 10.0 } else { 8.0 }
+    Level { value: 200.0 + interval * F64(step), width: 24.0, height, is_major }
+  })
+
+  lines = levels.flat_map(level => terrain.trace(level.value))
+  options = Options { min_distance: 150.0, ladder_reach: each(3.0, 10.0) }
+  layout = place(lines, levels, [], options)
+  expect faults(Job { lines, levels, avoid: [], options }, layout) == []
+  expect layout.ladders.sum(ladder => ladder.size) > layout.labels.size / 2
+}
