@@ -22,6 +22,28 @@ pub fn are_lined_up(a: Label, b: Label, levels: [Level], reach: F64) -> Bool {
   (b.center - a.center).length() <= reach * height and turn_between(a.angle, b.angle) <= max_turn
 }
 
+// Splits a ladder between any neighbors that aren't lined up, and leaves out the labels that are
+// then alone. `rungs` are positions in `labels`.
+pub fn lined_up_parts(
+  rungs: [Int],
+  labels: [Label],
+  levels: [Level],
+  reach: F64,
+) -> List<List<Int>> {
+  var parts = List<List<Int>>(), start = 0
+  for next in 1..=rungs.size {
+    if next < rungs.size
+        and are_lined_up(labels[rungs[next - 1]], labels[rungs[next]], levels, reach) {
+      continue
+    }
+
+    if next - start >= 2 { parts.push(rungs[start..next]) }
+    start = next
+  }
+
+  parts
+}
+
 // The smaller angle between two directions, which are in degrees from -180 to 180.
 fn turn_between(a: F64, b: F64) -> F64 {
   turn = (a - b).abs()

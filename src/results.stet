@@ -5,6 +5,7 @@ import ./board { Board }
 import ./chart { Chart }
 import ./cutting { CutLine, cut_open }
 import ./facing { facing_at }
+import ./ladders { lined_up_parts }
 import ./spots { Spot, spots_on }
 
 pub fn layout_of(chart: Chart, board: Board) -> Layout {
@@ -34,8 +35,14 @@ pub fn layout_of(chart: Chart, board: Board) -> Layout {
     }
   }
 
-  ladders = board.ladders.map(ids => ids.filter_map(id => position_of.get(id)))
-  Layout { labels, lines, ladders: ladders.filter(ladder => ladder.size >= 2), unlabeled }
+  // Rungs may have been shifted, replaced or removed since they were found, so only now is it known
+  // which labels are neighbors.
+  ladders = board.ladders.flat_map(ids => {
+    rungs = ids.filter_map(id => position_of.get(id))
+    lined_up_parts(rungs, labels, chart.levels, chart.options.ladder_reach)
+  })
+
+  Layout { labels, lines, ladders, unlabeled }
 }
 
 fn label_at(chart: Chart, line: Int, spot: Spot) -> Label {
