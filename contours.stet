@@ -10,7 +10,7 @@ import ./src/chart { Chart }
 import ./src/checks { check_input }
 import ./src/cutting
 import ./src/geometry
-import ./src/ladders { are_lined_up }
+import ./src/ladders { is_ladder }
 import ./src/placing { arrange }
 import ./src/results { layout_of }
 
@@ -29,14 +29,7 @@ pub fn place(lines: [Line], levels: [Level], avoid: [Area], options: Options) ->
   // A ladder has two or more labels, and each is lined up with the one before.
   claim if succeeds {
     every ladder in result.ladders {
-      ladder.size >= 2 and every rung in 1..ladder.size {
-        are_lined_up(
-          result.labels[ladder[rung - 1]],
-          result.labels[ladder[rung]],
-          levels,
-          options.ladder_reach,
-        )
-      }
+      is_ladder(ladder, result.labels, levels, options.ladder_reach)
     }
   }
 

@@ -17,9 +17,21 @@ const max_turn = 30.0
 const shifts = [0.0, 0.5, -0.5]
 
 // Whether two labels may be neighbors in a ladder. `reach` is in heights of the taller label.
-pub fn are_lined_up(a: Label, b: Label, levels: [Level], reach: F64) -> Bool {
+fn are_lined_up(a: Label, b: Label, levels: [Level], reach: F64) -> Bool {
   height = max(levels[a.level].height, levels[b.level].height)
   (b.center - a.center).length() <= reach * height and turn_between(a.angle, b.angle) <= max_turn
+}
+
+// Whether there are two or more rungs, and each is lined up with the one before. `rungs` are
+// positions in `labels`.
+pub spec fn is_ladder(rungs: [Int], labels: [Label], levels: [Level], reach: F64) -> Bool {
+  rungs.size >= 2
+    and (every rung in rungs {
+      0 <= rung < labels.size and 0 <= labels[rung].level < levels.size
+    })
+    and every next in 1..rungs.size {
+      are_lined_up(labels[rungs[next - 1]], labels[rungs[next]], levels, reach)
+    }
 }
 
 // Splits a ladder between any neighbors that aren't lined up, and leaves out the labels that are
@@ -30,8 +42,16 @@ pub fn lined_up_parts(
   levels: [Level],
   reach: F64,
 ) -> List<List<Int>> {
+  claim every part in result { is_ladder(part, labels, levels, reach) }
+
   var parts = List<List<Int>>(), start = 0
-  for next in 1..=rungs.size {
+  for next in 1..rungs.size + 1 {
+    invariant 0 <= start < next
+    invariant every part in parts { is_ladder(part, labels, levels, reach) }
+    invariant if next - start >= 2 {
+      next <= rungs.size and is_ladder(rungs[start..next], labels, levels, reach)
+    }
+
     if next < rungs.size
         and are_lined_up(labels[rungs[next - 1]], labels[rungs[next]], levels, reach) {
       continue

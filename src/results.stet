@@ -5,7 +5,7 @@ import ./board { Board }
 import ./chart { Chart }
 import ./cutting { CutLine, cut_open }
 import ./facing { facing_at }
-import ./ladders { lined_up_parts }
+import ./ladders { is_ladder, lined_up_parts }
 import ./spots { Spot, spots_on }
 
 pub fn layout_of(chart: Chart, board: Board) -> Layout {
@@ -14,6 +14,10 @@ pub fn layout_of(chart: Chart, board: Board) -> Layout {
   claim every line in 0..result.lines.size {
     result.unlabeled.any(each => each.line == line)
       != result.labels.any(label => label.line == line)
+  }
+
+  claim every ladder in result.ladders {
+    is_ladder(ladder, result.labels, chart.levels, chart.options.ladder_reach)
   }
 
   var labels = List<Label>(), lines = List<CutLine>(), unlabeled = List<Unlabeled>()
