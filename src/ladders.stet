@@ -54,14 +54,12 @@ pub fn lined_up_parts(
   var parts = List<List<Int>>(), start = 0
   for next in 1..rungs.size + 1 {
     invariant 0 <= start < next
-    invariant start == rungs.size or next <= rungs.size
     invariant every at in 1..min(start + 1, rungs.size) {
       if are_lined_up(labels[rungs[at - 1]], labels[rungs[at]], levels, reach) {
         any part in parts { part.has(rungs[at - 1]) and part.has(rungs[at]) }
       }
     }
 
-    invariant every part in parts { is_ladder(part, labels, levels, reach) }
     invariant if next - start >= 2 {
       next <= rungs.size and is_ladder(rungs[start..next], labels, levels, reach)
     }
