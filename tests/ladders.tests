@@ -147,3 +147,13 @@ test "a ladder whose middle label is moved aside holds only if the other two are
   expect layout.unlabeled.is_empty() and layout.labels[1].center.x < 30.0
   expect ladder_values(layout) == List.filled(ladders, [1.0, 4.0])
 }
+
+test "a tall label reaches a short one as far as its own height allows, up or down the slope" {
+  (y, ladders) = each((200.0, 1), (200.001, 0))
+  lines = [across(1, 0), across(2, y)]
+  var all = levels_for(lines, [])
+  edit tall = all[each(0, 1)]
+  tall = Level { ..tall, height: 20.0, is_major: true }
+  layout = place(lines, all, [], once)
+  expect layout.unlabeled.is_empty() and layout.ladders.size == ladders
+}
