@@ -1,10 +1,7 @@
 # Notes
 
 ## Open questions about the spec
-- **How is the minimum distance measured?** Taken as the length of line that's left between two gaps, both ways round a closed line. The labels' centers are then further apart than that too.
-- **Which levels are major?** The caller marks them. The package doesn't count off every fifth level, since it can't know the map's interval or datum.
-- **Which way is uphill?** The spec's input doesn't say, so it's worked out from the values of neighboring lines, unless the caller gives it.
-- **When does facing uphill read well?** When the text turns at most 100 degrees from horizontal. The caller can choose from 90 to 180.
+None.
 
 ## Rules that must always hold
 1. A label sits on a line of its own value, in a gap that was cut for it.
@@ -14,15 +11,23 @@
 5. Every line has a label or is listed as unlabeled, and never both.
 6. A major level never goes without a label to leave room for a minor one or for a repeat.
 7. No label is turned further from horizontal than the caller allows.
+8. Neighbors in a ladder, as it's returned, are within the reach and within 30 degrees of each other. A step is the straight distance between their centers, and is at most the ladder reach times the taller label's height. A turn is the smaller angle between the ways that their texts read. Exactly the limit is allowed.
+9. A ladder has two or more labels, from low values to high, and no label is in two ladders.
 
 ## Other rules
+- The minimum distance is the length of line that's left between two gaps, both ways round a closed line. The labels' centers are then further apart along the line than that too.
+- The caller marks the major levels. The package doesn't count off every fifth level, since it can't know the map's interval or datum.
+- Uphill is worked out from the values of neighboring lines, unless the caller gives it.
+- Facing uphill reads well when the text turns at most 100 degrees from horizontal. The caller can choose from 90 to 180.
 - A line is tried at points a quarter of its label's height apart, so a stretch where the label only just fits can be missed, and reported as `no_room`.
 - When labels compete, a major level's only label comes first, then a major line's only label, then a minor line's, and repeats last. A label that can't be dropped is moved along its line if that makes room, but only one step deep: it never pushes a third label aside.
-- Repeats are optional. Each keeps about four label heights from the ends of labels outside its ladder, and two from their sides, even if the minimum distance is 0. A line's only label may come closer.
+- Repeats are optional. Each keeps about four label heights from the ends of labels outside its ladder, and two from their sides, even if the minimum distance is 0. A line's only label may come closer, and so may the parts of a ladder that was split.
 - The minimum distance applies along one line. Two lines of the same value don't limit each other.
 - At least a label's height of an open line is left beyond each gap.
 - A label also keeps off the parts of other lines that were cut out.
-- A ladder steps over lines that have no room or no level. It ends where the slope turns, or where the next text would turn by more than 30 degrees.
+- A ladder steps over lines that have no room or no level, or whose text would turn by more than 30 degrees. It ends where the slope turns, or where no next label is found within reach.
+- The search for a ladder's next label goes the reach times the height of the label that it starts from. So a taller label beyond that can be missed, though the step would be allowed.
+- Where two neighbors in a finished ladder would break rule 8, it's split between them, and both stay on the map. Each part with two or more labels is a ladder of its own, and a label left alone is in none. The returned centers and angles decide this, with no allowance for rounding.
 - A line whose ends nearly meet, but not exactly, is open.
 - A cut that falls exactly on one of a line's points repeats that point.
 - Coordinates and values have to be within 1e100 of zero, and a label's sides from 1e-100 to 1e100, since products of larger or smaller lengths don't fit in a float.

@@ -42,7 +42,7 @@ Give everything in the units that you draw in. A line is closed if its last poin
 |-|-|
 | `labels` | Draw each text centered on `center`, and turned by `angle` degrees from the x axis toward the y axis. |
 | `lines` | For each line, the `pieces` to draw and the `gaps` that were cut out. |
-| `ladders` | The labels that were lined up, from low to high. |
+| `ladders` | The labels that were lined up, two or more to a ladder, from low to high. Neighbors are within `ladder_reach` and 30 degrees of each other. |
 | `unlabeled` | Each line with no label, and why: `no_level`, `no_room` or `crowded`. |
 
 | Option | Default | |
@@ -54,7 +54,7 @@ Give everything in the units that you draw in. A line is closed if its last poin
 | `clearance` | 0.15 | The empty margin round a label. Raise it for thick lines. |
 | `padding` | 0.3 | How far a gap reaches past each end of its label. |
 | `max_bend` | 0.3 | How far the line under a label may stray from straight, up to 0.5. |
-| `ladder_reach` | 10 | The longest step in a ladder. 0 turns ladders off. |
+| `ladder_reach` | 10 | The longest step in a ladder, from center to center, by the taller of the two labels. 0 turns ladders off. |
 
 The last four are multiples of the label's height. Uphill is worked out from the neighboring lines, unless you set a line's `uphill`. `place` fails with an `InputError` for a number that's out of range, two levels with one value, or a label under a billionth of the map's size. contours.stet describes every field.
 
@@ -69,6 +69,7 @@ The work grows with the number of points, and with the lines' length in label he
 - Any two gaps that are accepted for a line are the minimum distance apart, both ways round a closed line. Measuring where along the line a gap lies is only tested.
 - Splitting a list of points at its cuts gives stretches that meet at those cuts, and that pass through each point once, in order. Finding the cuts, opening a ring at the first one, and sorting the stretches into pieces and gaps are only tested.
 - Given the angle of its line, a label reads along it one way or the other, turns no more than `max_tilt`, and is upright unless it's marked as facing uphill. Finding that angle and the uphill side is only tested.
+- Every ladder that's returned has two or more labels, and every two neighbors in it pass the check of their step and their turn. Splitting a ladder never parts neighbors that pass it. That check's arithmetic, and finding the ladders, are only tested.
 
 ## What's only tested
-A slow checker with its own geometry (tests/rules.tests) looks at the layouts of thousands of random maps, and of traced hills. It checks that each label sits on a line of its own value and touches no line, label or area, that it stays in the frame, that repeats keep their distance, and that pieces and gaps make up each line. Other tests cover the ladders, the priority of major levels, and facing uphill.
+A slow checker with its own geometry (tests/rules.tests) looks at the layouts of thousands of random maps, and of traced hills. It checks that each label sits on a line of its own value and touches no line, label or area, that it stays in the frame, that repeats keep their distance, and that pieces and gaps make up each line. It measures each ladder's steps and turns, and checks that ladders go from low to high and share no label. Other tests cover where ladders go, the priority of major levels, and facing uphill.

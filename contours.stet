@@ -90,7 +90,8 @@ pub data Options {
   padding: F64 = 0.3,
   // How far the line under a label may stray from the label's middle line. At most 0.5.
   max_bend: F64 = 0.3,
-  // The longest step from one label of a ladder to the next. 0 turns ladders off.
+  // The longest step from the center of one label of a ladder to the next, in heights of the taller
+  // of the two. 0 turns ladders off.
   ladder_reach: F64 = 10.0,
 }
 
@@ -100,6 +101,7 @@ pub data Layout {
   // One for each line that was given. Draw their pieces in its place.
   lines: List<CutLine>,
   // Labels that are lined up across the slope, two or more to a ladder, from low values to high.
+  // Neighbors are within `ladder_reach` and 30 degrees of each other. No label is in two ladders.
   ladders: List<List<Int>>,
   // Each line that has no label, in order.
   unlabeled: List<Unlabeled>,
