@@ -1,4 +1,4 @@
-import contours { Area, Label, Line, Options, Unlabeled, place }
+import contours { Area, Label, Level, Line, Options, Unlabeled, place }
 import ./maps { across, at, circle, level, usual }
 
 test "a short line gets one label in its middle, and is cut open beneath it" {
@@ -9,6 +9,25 @@ test "a short line gets one label in its middle, and is cut open beneath it" {
   expect layout.labels[0].value == 5.0
   expect layout.lines[0].pieces == [[at(0, 0), at(54, 0)], [at(90, 0), at(144, 0)]]
   expect layout.lines[0].gaps == [[at(54, 0), at(90, 0)]]
+}
+
+test "a gap reaches past each end of its label by the padding, or the clearance if that's more" {
+  (padding, clearance, past_end) =
+    each((0.0, 0.0, 0.0), (0.1, 0.0, 0.1), (2.0, 0.15, 2.0), (0.1, 0.5, 0.5))
+
+  height = each(10.0, 4.0)
+  options = Options { min_distance: F64.infinity(), padding, clearance }
+  layout = place([across(1, 0)], [Level { ..level(1), height }], [], options)
+  half_gap = 15.0 + past_end * height
+  expect layout.lines[0].gaps is [[from, to]]
+    and from.x.is_near(100.0 - half_gap, 0.003)
+    and to.x.is_near(100.0 + half_gap, 0.003)
+}
+
+test "a line needs room for the padding too" {
+  (to, labels) = each((90.1, 1), (89.9, 0))
+  layout = place([across(1, 0, to: to)], [level(1)], [], Options { ..usual, padding: 2.0 })
+  expect layout.labels.size == labels
 }
 
 test "a label goes on the straight stretch of a ragged line" {

@@ -249,6 +249,22 @@ test "the checker notices each kind of fault" {
     .has("label 0 touches line 1")
 }
 
+test "the checker notices each kind of fault in a gap" {
+  job = Job { lines: [across(1, 0, to: 60)], levels: [level(1)], avoid: [], options: usual }
+  good = run(job)
+  expect faults(job, good) == []
+  expect faults(Job { ..job, options: Options { ..usual, padding: each(0.29, 0.31) } }, good)
+    == ["label 0 has the wrong padding"]
+
+  var bad = copy good
+  bad.lines[0].gaps[0].insert(1, at(40, 0))
+  bad.lines[0].gaps[0].insert(2, at(44, 3.1))
+  expect faults(job, bad).has("label 0 is on a bend")
+  bad = copy good
+  bad.lines[0].pieces[0][0].x = 2.1
+  expect faults(job, bad) == ["line 0 is labeled too near its end"]
+}
+
 test "the checker notices each kind of fault in a ladder" {
   job = Job {
     lines: [across(1, 0), across(2, 50)],

@@ -65,6 +65,24 @@ fn label_fault(job: Job, layout: Layout, index: Int) -> Text? {
     if not box.all(corner => is_inside(corner, edge)) { return "leaves the frame" }
   }
 
+  gap_fault(label, level, gap, job.options)
+}
+
+// The package adds a few ten-thousandths of a label's height to each margin, against rounding.
+fn gap_fault(label: Label, level: Level, gap: [Point], options: Options) -> Text? {
+  reading = at(label.angle.to_radians().cos(), label.angle.to_radians().sin())
+  ends = [gap[0], gap[gap.size - 1]].map(end => reading.dot(end - label.center))
+  padding = max(options.padding, options.clearance)
+  for reach in [-min(ends[0], ends[1]), max(ends[0], ends[1])] {
+    past_end = (reach - level.width / 2.0) / level.height
+    if not padding - 1e-6 <= past_end <= padding + 3e-4 { return "has the wrong padding" }
+  }
+
+  most_stray = (options.max_bend + 3e-4) * level.height
+  if gap.any(point => reading.cross(point - label.center).abs() > most_stray) {
+    return "is on a bend"
+  }
+
   none
 }
 
@@ -109,6 +127,13 @@ fn line_fault(job: Job, layout: Layout, index: Int) -> Text? {
 
   if between_gaps.any(piece => length(piece) < job.options.min_distance) {
     return "repeats too soon"
+  }
+
+  level = job.levels.first_where(each => each.value == job.lines[index].value)
+    else return "has a label but no level"
+  stubs = [length(cut.pieces[0]), length(cut.pieces[cut.pieces.size - 1])]
+  if not is_ring and stubs.any(stub => stub < level.height * (1.0 - 1e-6)) {
+    return "is labeled too near its end"
   }
 
   var chain = List<List<Point>>()
