@@ -33,6 +33,16 @@ test "a label's height of line is left at each end" {
   expect spots_on(Chart([line(1, [(0, 0), (56.1, 0)])], [level], [], defaults), 0).size == 1
 }
 
+test "a line is tried every quarter of its label's height, both ways from its middle" {
+  height = each(4.0, 8.0)
+  spots = spots_on(Chart([straight()], [Level { ..level, height }], [], defaults), 0)
+
+  // A center has to be half the label, its padding and a stub from each end.
+  steps = if height == 4.0 { 79 } else { 37 }
+  expect spots.map(spot => spot.distance.round())
+    == List.filled_by(2 * steps + 1, index => 100.0 + F64(index - steps) * height / 4.0)
+}
+
 test "a label goes over a slight bend, but not a corner or a tight zigzag" {
   expect fits([line(1, [(0, 0), (100, 0), (200, 30)])], 100.0)
   expect not fits([line(1, [(0, 0), (100, 0), (200, 40)])], 100.0)

@@ -38,6 +38,17 @@ test "a label goes on the straight stretch of a ragged line" {
   expect layout.labels.size == 1 and 405.0 < layout.labels[0].center.x < 425.0
 }
 
+test "room that's a quarter of a height longer than a label needs is found, wherever it lies" {
+  // With its clearance the label is 33 long. The room stays clear of the line's ends.
+  from = 12.0 + F64(each(0..200)) * 0.7
+  avoid = [
+    Area.rectangle(at(-9, -9), at(from, 9)),
+    Area.rectangle(at(from + 33.0 + 2.51, -9), at(209, 9)),
+  ]
+
+  expect place([across(1, 0)], [level(1)], avoid, usual).labels.size == 1
+}
+
 test "a long line is labeled again and again, unless the minimum distance is infinite" {
   lines = [across(1, 700, to: 4000), circle(1, 640)]
   layout = place(lines, [level(1)], [], usual)
