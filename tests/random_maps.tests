@@ -238,6 +238,11 @@ test "the checker notices each kind of fault" {
   bad.labels[0].center.x += 2.0
   expect faults(job, bad) == ["label 0 touches line 0"]
   bad = copy good
+  bad.labels[1].center.x = center.x + 69.0
+  bad.lines[0].gaps[1] = good.lines[0].gaps[0].map(point => point + at(69, 0))
+  bad.lines[0].pieces[1] = []
+  expect faults(job, bad).has("label 1 crowds another repeat")
+  bad = copy good
   bad.lines[0].pieces[0][0].x += 1.0
   expect faults(job, bad) == ["line 0 isn't made up by its pieces and gaps"]
   expect faults(job, Layout { ..good, unlabeled: [] }) == ["line 1 is listed wrongly"]

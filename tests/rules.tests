@@ -54,6 +54,7 @@ fn label_fault(job: Job, layout: Layout, index: Int) -> Text? {
   for other in layout.labels[..index] {
     other_box = outline(other, job.levels[other.level], 0.0)
     if overlaps(box, other_box) { return "touches another label" }
+    if are_jammed(job, layout, label, other) { return "crowds another repeat" }
   }
 
   for area in job.avoid {
@@ -66,6 +67,22 @@ fn label_fault(job: Job, layout: Layout, index: Int) -> Text? {
   }
 
   gap_fault(label, level, gap, job.options)
+}
+
+// Whichever of two repeats came second kept its distance, unless they were placed as one ladder. A
+// split hides that from a caller, so this judges only those that can't have been.
+fn are_jammed(job: Job, layout: Layout, a: Label, b: Label) -> Bool {
+  (a.value == b.value or job.options.ladder_reach == 0.0)
+    and [a, b].all(label => layout.lines[label.line].gaps.size > 1)
+    and is_in_room_of(job, a, b)
+    and is_in_room_of(job, b, a)
+}
+
+// Whether `other` is within four of a label's heights of its ends, or two of its sides.
+fn is_in_room_of(job: Job, label: Label, other: Label) -> Bool {
+  level = job.levels[label.level]
+  room = Level { ..level, width: level.width + 8.0 * level.height, height: 5.0 * level.height }
+  overlaps(outline(label, room, 0.0), outline(other, job.levels[other.level], 0.0))
 }
 
 // The package adds a few ten-thousandths of a label's height to each margin, against rounding.
