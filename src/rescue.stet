@@ -43,7 +43,7 @@ fn rescue(chart: Chart, edit board: Board, edit counts: List<Int>, line: Int, ne
       if Int(loss) >= Int(need) { some(other) } else { none }
     })
 
-    added = plan_moves(chart, board, spot, to_move, edit elsewhere) else continue
+    added = plan_moves(chart, board, spot, need, to_move, edit elsewhere) else continue
     for id in board.touching(spot.box) {
       counts[chart.level_index(board.spots[id].line)] -= 1
       board.remove(id)
@@ -60,25 +60,37 @@ fn rescue(chart: Chart, edit board: Board, edit counts: List<Int>, line: Int, ne
   false
 }
 
-// Returns `spot` and a new spot for each of `lines`, which all fit once the labels in the way of
-// `spot` are gone. `elsewhere` remembers each line's spots from one call to the next.
+// Returns `spot` and new spots for `lines`, which all fit once the labels in the way of `spot` are
+// gone. It's none if a line that can't be moved would lose as much as `need`. `elsewhere` remembers
+// each line's spots from one call to the next.
 fn plan_moves(
   chart: Chart,
   board: Board,
   spot: Spot,
+  need: Loss,
   lines: [Int],
   edit elsewhere: Map<Int, List<Spot>>,
 ) -> List<Spot>? {
   leaving = board.touching(spot.box)
   var added: List<Spot> = [spot]
-  for line in lines {
+  for index, line in lines {
     choices = elsewhere.get_or_insert_by(line, () => best_first(chart, board, line))
-    moved = try choices.first_where(choice => {
+    free = choices.first_where(choice => {
       added.all(other => not other.box.touches(choice.box))
         and board.touching(choice.box).all(id => leaving.has(id))
     })
 
-    added.push(moved)
+    if free is some(moved) {
+      added.push(moved)
+      continue
+    }
+
+    // A level that has several lines in the way is saved by moving any one of them, before this or
+    // after it.
+    others = (added.map(each => each.line) + lines[index + 1..]).count(
+      other => chart.level_of[other] == chart.level_of[line]
+    )
+    if Int(loss_if_bare(chart, line, others)) >= Int(need) { return none }
   }
 
   added

@@ -1,5 +1,5 @@
-import contours { Line, Options, Unlabeled, place }
-import ./maps { across, level, usual }
+import contours { Level, Line, Options, Unlabeled, place }
+import ./maps { across, at, level, usual }
 
 test "where there's room for one of two labels, the major one gets it" {
   major = each(0, 1)
@@ -37,4 +37,17 @@ test "a line's only label moves aside for a line that has nowhere else to go" {
   })
 
   expect layout.unlabeled.is_empty()
+}
+
+test "a major level doesn't go without so that another can keep two lines' labels" {
+  // The leaning line comes last. Both neighbors are in its way, and the short one can't move.
+  lines = [
+    across(0, -7.5, from: 10, to: 50),
+    Line { value: 1, points: [at(0, -0.1), at(60, 0.1)], uphill: :right },
+    across(0, 7.5, from: -70, to: 130),
+  ]
+
+  levels = [Level { ..level(0, is_major: true), height: 3.0 }, level(1, is_major: true)]
+  layout = place(lines, levels, [], Options { min_distance: F64.infinity(), ladder_reach: 0.0 })
+  expect layout.unlabeled == [Unlabeled { line: 0, reason: :crowded }]
 }

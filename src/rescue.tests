@@ -1,0 +1,131 @@
+// Who gets a label when there isn't room for all, on curved and leaning lines with labels of many
+// sizes. Every spot of every bare line is judged by the labels that the caller is left with.
+
+import math { tau }
+import random { Rng }
+import ../contours { Label, Layout, Level, Line, Options, place }
+import ../tests/rules { Job, faults }
+import ./geometry { Rectangle, point }
+import ./spots { slack }
+
+// Short arcs round one center, packed so that labels on neighbors would touch.
+fn crowded_job(seed: Int) -> Job {
+  var rng = random.new(seed), radius = 60.0 + 200.0 * rng.float()
+  (middle, level_count) = (tau * rng.float(), rng.between(2, 6))
+  lines = List.filled_by(rng.between(2, 9), _ => {
+    radius += 6.5 + 4.0 * rng.float()
+    (from, length) = (-60.0 * rng.float(), 50.0 + 110.0 * rng.float().powi(3))
+    var points = List.filled_by(9, index => {
+      turn = middle + (from + length * F64(index) / 8.0) / radius
+      point(turn.cos(), turn.sin()) * radius
+    })
+
+    if rng.chance(0.5) { points.reverse() }
+    Line { value: F64(rng.below(level_count)), points }
+  })
+
+  levels = List.filled_by(level_count, value => Level {
+    value: F64(value),
+    width: 12.0 + 26.0 * rng.float(),
+    height: 6.0 + 4.0 * rng.float(),
+    is_major: rng.chance(0.6),
+  })
+
+  ladder_reach = if rng.chance(0.3) { 0.0 } else { 10.0 }
+  Job { lines, levels, avoid: [], options: Options { min_distance: 10.0, ladder_reach } }
+}
+
+fn run(job: Job) -> Layout { place(job.lines, job.levels, job.avoid, job.options) }
+
+fn box_of(job: Job, label: Label) -> Rectangle {
+  level = job.levels[label.level]
+  margin = (job.options.clearance + slack) * level.height
+  Rectangle {
+    center: label.center,
+    axis: point(label.angle.to_radians().cos(), label.angle.to_radians().sin()),
+    half_width: level.width / 2.0 + margin,
+    half_height: level.height / 2.0 + margin,
+  }
+}
+
+// How many major levels, major lines and minor lines have a label. More is better, in that order.
+fn standing(job: Job, labeled: [Int]) -> (Int, Int, Int) {
+  lines = Set.of(labeled).keys()
+  major_levels = lines.filter_map(line => {
+    job.levels.find_where(level => level.is_major and level.value == job.lines[line].value)
+  })
+
+  (Set.of(major_levels).size, major_levels.size, lines.size - major_levels.size)
+}
+
+// Which of those three counts a bare line would add to first.
+fn rank(job: Job, labeled: [Int], line: Int) -> Int {
+  (before, after) = (standing(job, labeled), standing(job, labeled + [line]))
+  if after.0 > before.0 { 0 } else if after.1 > before.1 { 1 } else { 2 }
+}
+
+// Whether `after` is ahead in the count of that rank, and behind in none that comes before it.
+fn is_gain(before: (Int, Int, Int), after: (Int, Int, Int), rank: Int) -> Bool {
+  gains = [after.0 - before.0, after.1 - before.1, after.2 - before.2]
+  gains[rank] > 0 and gains[..rank].all(gain => gain >= 0)
+}
+
+// Describes a way to label a bare line at the cost of lesser labels, if there is one. It may move
+// one of the labels in the way to a free spot.
+fn missed_chance(job: Job, layout: Layout) -> Text? {
+  chart = Chart(job.lines, job.levels, job.avoid, job.options)
+  labeled = layout.labels.map(label => label.line)
+  before = standing(job, labeled)
+  for bare in layout.unlabeled {
+    spots = spots_on(chart, bare.line)
+    if spots.is_empty() != (bare.reason == :no_room) {
+      return "line {bare.line} has the wrong reason"
+    }
+
+    need = rank(job, labeled, bare.line)
+    for spot in spots {
+      kept = layout.labels.filter(label => not box_of(job, label).touches(spot.box))
+      lines = kept.map(label => label.line) + [bare.line]
+      if is_gain(before, standing(job, lines), need) { return "line {bare.line} could push in" }
+
+      for rival in labeled.filter(line => not lines.has(line)) {
+        if not is_gain(before, standing(job, lines + [rival]), need) { continue }
+        can_move = spots_on(chart, rival).any(other => {
+          not other.box.touches(spot.box)
+            and kept.all(label => not box_of(job, label).touches(other.box))
+        })
+
+        if can_move { return "line {rival} could move aside for line {bare.line}" }
+      }
+    }
+  }
+
+  none
+}
+
+test "no line goes without for lesser labels, or for one that could move aside" (seed: Int) {
+  job = crowded_job(seed)
+  expect missed_chance(job, run(job)) is none
+}
+
+test "nor on fixed maps, where many lines and some major levels do go without" {
+  var crowded = 0, bare_major_levels = 0
+  for seed in 0..2000 {
+    job = crowded_job(seed)
+    layout = run(job)
+    expect faults(job, layout) == [] and missed_chance(job, layout) is none
+
+    labeled = layout.labels.map(label => label.line)
+    for bare in layout.unlabeled.filter(each => each.reason == :crowded) {
+      crowded += 1
+      if rank(job, labeled, bare.line) == 0 { bare_major_levels += 1 }
+    }
+  }
+
+  expect crowded > 600 and bare_major_levels > 20
+}
+
+test "nor where two lines of one major level are in the way, and only one can move" {
+  job = crowded_job(each(8283, 14944, 19490))
+  expect missed_chance(job, run(job)) is none
+}
