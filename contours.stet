@@ -26,6 +26,24 @@ pub fn place(lines: [Line], levels: [Level], avoid: [Area], options: Options) ->
     }
   }
 
+  // A label has its line's value, and names the level with that value.
+  claim if succeeds {
+    every label in result.labels {
+      0 <= label.line < lines.size
+        and 0 <= label.level < levels.size
+        and label.value == lines[label.line].value
+        and label.value == levels[label.level].value
+    }
+  }
+
+  // A line is listed as having no level just when no level has its value.
+  claim if succeeds {
+    every each in result.unlabeled {
+      0 <= each.line < lines.size
+        and (each.reason == :no_level) != levels.any(level => level.value == lines[each.line].value)
+    }
+  }
+
   // A ladder has two or more labels, and each is lined up with the one before.
   claim if succeeds {
     every ladder in result.ladders {

@@ -20,8 +20,26 @@ pub data Chart {
 }
 
 pub fn Chart.new(lines: [Line], levels: [Level], avoid: [Area], options: Options) -> Chart {
+  claim identical(result.levels, levels) and identical(result.options, options)
+  claim result.paths.size == lines.size
+  claim result.values.size == lines.size and result.level_of.size == lines.size
+  claim every index, line in lines { identical(result.values[index], line.value) }
+
+  // A line has the level with its value, if there is one.
+  claim every index, line in lines {
+    if not line.value.is_nan() {
+      match result.level_of[index] {
+        some(level) => 0 <= level < levels.size and levels[level].value == line.value
+        none => levels.all(level => level.value != line.value)
+      }
+    }
+  }
+
   var by_value = Map<u64, Int>(), widest = 0.0
   for index, level in levels {
+    invariant every key, at in by_value { 0 <= at < index and value_key(levels[at].value) == key }
+    invariant every at in 0..index { by_value.has(value_key(levels[at].value)) }
+
     by_value[value_key(level.value)] = index
     widest = max(widest, level.width)
   }

@@ -13,6 +13,10 @@ const smallest = 1e-100
 const smallest_share = 1e-9
 
 pub fn check_input(lines: [Line], levels: [Level], avoid: [Area], options: Options) {
+  claim if succeeds {
+    every line in lines { not line.value.is_nan() }
+  }
+
   check_options(options)
 
   // The largest coordinate or length of a line.
@@ -47,6 +51,10 @@ pub fn check_input(lines: [Line], levels: [Level], avoid: [Area], options: Optio
 // Two values have the same key exactly when they're equal. Tracers often give -0 for 0.
 pub fn value_key(value: F64) -> u64 {
   if value == 0.0 { 0 } else { value.bits() }
+}
+
+pub proof fn keys_match(a: F64, b: F64) {
+  claim if not a.is_nan() { (value_key(a) == value_key(b)) == (a == b) }
 }
 
 fn check_options(options: Options) {

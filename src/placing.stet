@@ -21,6 +21,8 @@ const major_weight = 3.0
 data Seed { spot: Spot, worth: F64 }
 
 pub fn arrange(chart: Chart) -> Board {
+  claim result.spacings.size == chart.paths.size
+
   var board = Board(chart)
   for is_major in [true, false] { build_ladders(chart, edit board, is_major) }
   rescue_lines(chart, edit board)

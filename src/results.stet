@@ -9,11 +9,24 @@ import ./ladders { is_ladder, lined_up_parts }
 import ./spots { Spot, spots_on }
 
 pub fn layout_of(chart: Chart, board: Board) -> Layout {
+  require board.spacings.size == chart.level_of.size == chart.values.size
+
   // Each line has a label or is listed, and never both.
   claim result.lines.size == board.spacings.size
   claim every line in 0..result.lines.size {
     result.unlabeled.any(each => each.line == line)
       != result.labels.any(label => label.line == line)
+  }
+
+  claim every label in result.labels {
+    0 <= label.line < result.lines.size
+      and chart.level_of[label.line] == label.level
+      and identical(label.value, chart.values[label.line])
+  }
+
+  claim every each in result.unlabeled {
+    0 <= each.line < result.lines.size
+      and (each.reason == :no_level) == (chart.level_of[each.line] is none)
   }
 
   claim every ladder in result.ladders {
@@ -25,6 +38,16 @@ pub fn layout_of(chart: Chart, board: Board) -> Layout {
   for line, spacing in board.spacings {
     invariant lines.size == line
     invariant labels.all(label => label.line < line) and unlabeled.all(each => each.line < line)
+    invariant every label in labels {
+      0 <= label.line
+        and chart.level_of[label.line] == label.level
+        and identical(label.value, chart.values[label.line])
+    }
+
+    invariant every each in unlabeled {
+      0 <= each.line and (each.reason == :no_level) == (chart.level_of[each.line] is none)
+    }
+
     invariant every done in 0..line {
       unlabeled.any(each => each.line == done) != labels.any(label => label.line == done)
     }
