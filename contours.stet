@@ -36,6 +36,13 @@ pub fn place(lines: [Line], levels: [Level], avoid: [Area], options: Options) ->
     }
   }
 
+  // No label turns further than the caller allows, or past upright unless it's to face uphill.
+  claim if succeeds {
+    every label in result.labels {
+      label.angle.abs() <= options.max_tilt and (label.faces_uphill or label.angle.abs() <= 90.0)
+    }
+  }
+
   // A line is listed as having no level just when no level has its value.
   claim if succeeds {
     every each in result.unlabeled {

@@ -17,6 +17,8 @@ pub fn check_input(lines: [Line], levels: [Level], avoid: [Area], options: Optio
     every line in lines { not line.value.is_nan() }
   }
 
+  claim if succeeds { options.max_tilt >= 90.0 }
+
   check_options(options)
 
   // The largest coordinate or length of a line.

@@ -7,6 +7,9 @@ import ./spots { Spot }
 pub data Facing { angle: F64, is_uphill: Bool }
 
 pub fn facing_at(chart: Chart, spot: Spot) -> Facing {
+  claim if chart.options.max_tilt >= 90.0 { result.angle.abs() <= chart.options.max_tilt }
+  claim result.is_uphill or result.angle.abs() <= 90.0
+
   heading = spot.box.axis.y.atan2(spot.box.axis.x).to_degrees()
   facing(heading, chart.uphill[spot.line], chart.options.max_tilt)
 }
@@ -15,14 +18,17 @@ pub fn facing_at(chart: Chart, spot: Spot) -> Facing {
 // it faces uphill if it reads along a line whose left side is uphill, or against one whose right
 // is.
 fn facing(heading: F64, uphill: Side?, max_tilt: F64) -> Facing {
-  claim if heading.abs() <= 180.0 and max_tilt >= 90.0 { result.angle.abs() <= max_tilt }
+  // `atan2` promises this, but the prover can't follow it there.
+  require heading.abs() <= 180.0
+
+  claim if max_tilt >= 90.0 { result.angle.abs() <= max_tilt }
 
   // The text runs along its line, one way or the other.
-  claim if heading.abs() <= 180.0 {
-    result.angle == heading or result.angle == heading - 180.0 or result.angle == heading + 180.0
-  }
+  claim result.angle == heading
+    or result.angle == heading - 180.0
+    or result.angle == heading + 180.0
 
-  claim if heading.abs() <= 180.0 and not result.is_uphill { result.angle.abs() <= 90.0 }
+  claim result.is_uphill or result.angle.abs() <= 90.0
 
   against = if heading > 0.0 { heading - 180.0 } else { heading + 180.0 }
   if uphill is some(side) {

@@ -24,6 +24,13 @@ pub fn layout_of(chart: Chart, board: Board) -> Layout {
       and identical(label.value, chart.values[label.line])
   }
 
+  claim if chart.options.max_tilt >= 90.0 {
+    every label in result.labels {
+      label.angle.abs() <= chart.options.max_tilt
+        and (label.faces_uphill or label.angle.abs() <= 90.0)
+    }
+  }
+
   claim every each in result.unlabeled {
     0 <= each.line < result.lines.size
       and (each.reason == :no_level) == (chart.level_of[each.line] is none)

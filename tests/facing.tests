@@ -72,3 +72,11 @@ test "the caller's side is believed over the neighbors" {
   label = place(lines, [level(1)], [], always_uphill).labels[0]
   expect label.angle == 0.0 and label.faces_uphill
 }
+
+test "a line that runs back along the x axis, or a hair off it, is labeled within the limit" {
+  (y, max_tilt) = (each(0.0, -0.0, 1e-300, -1e-300, 1e-14, -1e-14), each(90.0, 180.0))
+  line = Line { value: 1.0, points: [at(100, 0), at(0, y)], uphill: :left }
+  label = place([line], [level(1)], [], Options { ..usual, max_tilt }).labels[0]
+  expect label.faces_uphill == (max_tilt == 180.0)
+  expect label.angle.abs() == if label.faces_uphill { 180.0 } else { 0.0 }
+}

@@ -44,6 +44,7 @@ fn label_fault(job: Job, layout: Layout, index: Int) -> Text? {
     else return "has no gap"
   if distance_to_line(label.center, gap) > 1e-6 * level.height { return "is off its line" }
   if label.angle.abs() > job.options.max_tilt { return "is upside down" }
+  if label.angle.abs() > 90.0 and not label.faces_uphill { return "isn't upright" }
 
   box = outline(label, level, job.options.clearance * level.height)
   for line, given in job.lines {
