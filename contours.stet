@@ -12,7 +12,7 @@ import ./src/cutting
 import ./src/geometry
 import ./src/ladders { is_ladder }
 import ./src/placing { arrange }
-import ./src/results { layout_of }
+import ./src/results { labels_on, layout_of }
 
 // Labels the lines, and cuts them open beneath their labels. The same input always gives the same
 // layout. The work grows with the number of points, and with the lines' length in label heights.
@@ -33,6 +33,13 @@ pub fn place(lines: [Line], levels: [Level], avoid: [Area], options: Options) ->
         and 0 <= label.level < levels.size
         and label.value == lines[label.line].value
         and label.value == levels[label.level].value
+    }
+  }
+
+  // A line's pieces and gaps make up that line, and it has one gap for each of its labels.
+  claim if succeeds {
+    every line, cut in result.lines {
+      cut.makes_up(lines[line].points) and cut.gaps.size == labels_on(result.labels, line).size
     }
   }
 

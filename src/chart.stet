@@ -23,7 +23,10 @@ pub fn Chart.new(lines: [Line], levels: [Level], avoid: [Area], options: Options
   claim identical(result.levels, levels) and identical(result.options, options)
   claim result.paths.size == lines.size
   claim result.values.size == lines.size and result.level_of.size == lines.size
-  claim every index, line in lines { identical(result.values[index], line.value) }
+  claim every index, line in lines {
+    identical(result.values[index], line.value)
+      and identical(result.paths[index].points, line.points)
+  }
 
   // A line has the level with its value, if there is one.
   claim every index, line in lines {

@@ -11,12 +11,70 @@ pub data Gap { from: Position, to: Position }
 // gaps[0]. A line with no label is one piece.
 pub data CutLine { pieces: List<List<Point>>, gaps: List<List<Point>> }
 
+// Whether the pieces and gaps, put end to end, are the line through `points`.
+pub spec fn CutLine.makes_up(self, points: [Point]) -> Bool {
+  opaque
+
+  if @gaps.is_empty() {
+    @pieces.size == 1 and identical(@pieces[0][..], points)
+  } else if @pieces.size == @gaps.size {
+    goes_round(in_turn(@gaps, @pieces), points)
+  } else {
+    @pieces.size == @gaps.size + 1 and goes_along(in_turn(@pieces, @gaps), points)
+  }
+}
+
+// Whether the stretches lead from a line's first point to its last, through each of the others.
+spec fn goes_along(stretches: [List<Point>], points: [Point]) -> Bool {
+  points.size >= 2
+    and are_joined(stretches)
+    and identical(stretches[0][0], points[0])
+    and identical(stretches[stretches.size - 1].last(), points.last())
+    and identical(inner_points(stretches), points[1..points.size - 1])
+}
+
+// Whether the stretches lead once round a closed line, through each of its points.
+spec fn goes_round(stretches: [List<Point>], points: [Point]) -> Bool {
+  points.size >= 2
+    and points[0] == points[points.size - 1]
+    and are_joined(stretches)
+    and identical(stretches[stretches.size - 1].last(), some(stretches[0][0]))
+    and any start: Int { is_lap(inner_points(stretches), points, start) }
+}
+
+spec fn are_joined(stretches: [List<Point>]) -> Bool {
+  stretches.size >= 1
+    and (every stretch in stretches { stretch.size >= 2 })
+    and every next in 1..stretches.size {
+      identical(stretches[next - 1].last(), some(stretches[next][0]))
+    }
+}
+
+// Whether `lap` is a closed line's points from number `start` on. Either end stands for the seam.
+spec fn is_lap(lap: [Point], points: [Point], start: Int) -> Bool {
+  lap.size == points.size - 1 and every index, point in lap {
+    at = (start + index).floor_mod(lap.size)
+    identical(point, points[at]) or (at == 0 and identical(point, points[lap.size]))
+  }
+}
+
+// first[0], second[0], first[1] and so on.
+spec fn in_turn(first: [List<Point>], second: [List<Point>]) -> [List<Point>] {
+  range_list(0, first.size + second.size)
+    .map(index => (if index % 2 == 0 { first } else { second }).get(index / 2) else [])
+}
+
 // The gaps have to be in order along the path.
 pub fn cut_open(path: Path, gaps: [Gap]) -> CutLine {
+  claim result.makes_up(path.points)
+  claim result.gaps.size == gaps.size
+
   if gaps.is_empty() { return CutLine { pieces: [path.points], gaps: [] } }
 
   var cuts = List<Cut>()
-  for gap in gaps {
+  for done, gap in gaps {
+    invariant cuts.size == 2 * done
+
     cuts.push(Cut { after: gap.from.segment, point: gap.from.point })
     cuts.push(Cut { after: gap.to.segment, point: gap.to.point })
   }
@@ -30,7 +88,10 @@ pub fn cut_open(path: Path, gaps: [Gap]) -> CutLine {
   first = cuts[0]
   lap = List.filled_by(path.segment_count(), index => path.vertex(first.after + 1 + index))
   others = cuts[1..].map(cut => Cut { ..cut, after: cut.after - first.after })
-  (cut_out, pieces) = alternate(split([first.point] + lap + [first.point], others))
+  ring = [first.point] + lap + [first.point]
+  prove is_lap(ring[1..ring.size - 1], path.points, first.after + 1)
+  (cut_out, pieces) = alternate(split(ring, others))
+  prove is_lap(inner_points(in_turn(cut_out, pieces)), path.points, first.after + 1)
   CutLine { pieces, gaps: cut_out }
 }
 
@@ -72,8 +133,17 @@ spec fn inner_points(stretches: [List<Point>]) -> [Point] {
 
 // Deals the stretches out into two lists.
 fn alternate(take stretches: List<List<Point>>) -> (List<List<Point>>, List<List<Point>>) {
+  claim result.0.size == (old stretches.size + 1) / 2 and result.1.size == old stretches.size / 2
+  claim every index, stretch in result.0 { identical(stretch, (old stretches)[2 * index]) }
+  claim every index, stretch in result.1 { identical(stretch, (old stretches)[2 * index + 1]) }
+  claim identical(in_turn(result.0, result.1), old stretches[..])
+
   var even = List<List<Point>>(), odd = List<List<Point>>()
   for index, stretch in take stretches {
+    invariant even.size == (index + 1) / 2 and odd.size == index / 2
+    invariant every at, each in even { identical(each, (old stretches)[2 * at]) }
+    invariant every at, each in odd { identical(each, (old stretches)[2 * at + 1]) }
+
     if index % 2 == 0 { even.push(stretch) } else { odd.push(stretch) }
   }
 

@@ -10,13 +10,20 @@ pub type Path {
   pub readonly length: F64,
   distances: List<F64>,
 }
+  claim if @is_closed {
+    @points.size >= 2 and @points[0] == @points[@points.size - 1]
+  }
 
 // A point on the segment that runs from vertex `segment` to the next one.
 pub data Position { segment: Int, distance: F64, point: Point }
 
 pub fn Path.new(take points: List<Point>) -> Path {
+  claim identical(result.points, old points)
+
   var distances = List<F64>(), length = 0.0
   for index, vertex in points {
+    invariant if index <= 1 { length == 0.0 }
+
     if index > 0 { length += (vertex - points[index - 1]).length() }
     distances.push(length)
   }

@@ -9,7 +9,7 @@ import ./ladders { is_ladder, lined_up_parts }
 import ./spots { Spot, spots_on }
 
 pub fn layout_of(chart: Chart, board: Board) -> Layout {
-  require board.spacings.size == chart.level_of.size == chart.values.size
+  require board.spacings.size == chart.paths.size == chart.level_of.size == chart.values.size
 
   // Each line has a label or is listed, and never both.
   claim result.lines.size == board.spacings.size
@@ -36,6 +36,10 @@ pub fn layout_of(chart: Chart, board: Board) -> Layout {
       and (each.reason == :no_level) == (chart.level_of[each.line] is none)
   }
 
+  claim every line, cut in result.lines {
+    cut.makes_up(chart.paths[line].points) and cut.gaps.size == labels_on(result.labels, line).size
+  }
+
   claim every ladder in result.ladders {
     is_ladder(ladder, result.labels, chart.levels, chart.options.ladder_reach)
   }
@@ -55,14 +59,17 @@ pub fn layout_of(chart: Chart, board: Board) -> Layout {
       0 <= each.line and (each.reason == :no_level) == (chart.level_of[each.line] is none)
     }
 
+    invariant every done, cut in lines { cut.makes_up(chart.paths[done].points) }
+    invariant every done, cut in lines { cut.gaps.size == labels_on(labels, done).size }
+
     invariant every done in 0..line {
       unlabeled.any(each => each.line == done) != labels.any(label => label.line == done)
     }
 
     for index, opening in spacing.openings { position_of[opening.label] = labels.size + index }
-    labels.append(
-      spacing.openings.map(opening => label_at(chart, line, board.spots[opening.label]))
-    )
+    added = spacing.openings.map(opening => label_at(chart, line, board.spots[opening.label]))
+    proof adding_a_line(labels, added, line)
+    labels.append(added)
     lines.push(cut_open(chart.paths[line], spacing.openings.map(opening => opening.gap)))
     if spacing.openings.is_empty() {
       unlabeled.push(Unlabeled { line, reason: why_unlabeled(chart, line) })
@@ -77,6 +84,19 @@ pub fn layout_of(chart: Chart, board: Board) -> Layout {
   })
 
   Layout { labels, lines, ladders, unlabeled }
+}
+
+pub spec fn labels_on(labels: [Label], line: Int) -> [Label] {
+  labels.filter(label => label.line == line)
+}
+
+proof fn adding_a_line(labels: [Label], added: [Label], line: Int) {
+  require labels.all(label => label.line < line), added.all(label => label.line == line)
+
+  claim identical(labels_on(labels + added, line), added)
+  claim every done in 0..line {
+    identical(labels_on(labels + added, done), labels_on(labels, done))
+  }
 }
 
 fn label_at(chart: Chart, line: Int, spot: Spot) -> Label {
