@@ -11,6 +11,7 @@ import ./src/checks { check_input }
 import ./src/cutting
 import ./src/geometry
 import ./src/ladders { is_ladder }
+import ./src/path { Path }
 import ./src/placing { arrange }
 import ./src/results { labels_on, layout_of }
 
@@ -34,6 +35,11 @@ pub fn place(lines: [Line], levels: [Level], avoid: [Area], options: Options) ->
         and label.value == lines[label.line].value
         and label.value == levels[label.level].value
     }
+  }
+
+  // A label is centered on its line.
+  claim if succeeds {
+    every label in result.labels { Path(lines[label.line].points).passes_through(label.center) }
   }
 
   // A line's pieces and gaps make up that line, and it has one gap for each of its labels.

@@ -4,7 +4,7 @@
 import ./chart { Chart }
 import ./geometry { Point, Rectangle, point }
 import ./spacing { Opening, Spacing }
-import ./spots { Spot, slack }
+import ./spots { Spot, are_on, slack }
 
 pub type Board {
   // A label's id is its position here. One that's removed stays in this list and in `ladders`.
@@ -18,8 +18,23 @@ pub type Board {
   cells: Map<(Int, Int), List<Int>>,
   cell_size: F64,
 }
+  // Each gap in a line was cut for a label on that line.
+  claim every line, spacing in @spacings {
+    every opening in spacing.openings {
+      0 <= opening.label < @spots.size
+        and @spots[opening.label].line == line
+        and identical(@spots[opening.label].gap, opening.gap)
+    }
+  }
+
+// Whether this is a board for the chart, with each label on its own line.
+pub spec fn Board.is_on(self, chart: Chart) -> Bool {
+  @spacings.size == chart.paths.size and every spot in @spots { spot.is_on(chart) }
+}
 
 pub fn Board.new(chart: Chart) -> Board {
+  claim result.is_on(chart)
+
   spacings = List.filled_by(chart.paths.size, line => {
     path = chart.paths[line]
     rounding = slack * (chart.level(line)?.height else 0.0)
@@ -43,15 +58,23 @@ pub fn Board.has_room(self, spot: Spot) -> Bool {
 
 // Returns the new label's id, or none if there's no room for it.
 pub fn Board.try_add(edit self, spot: Spot) -> Int? {
+  claim every chart: Chart {
+    if (old self).is_on(chart) and spot.is_on(chart) { @is_on(chart) }
+  }
+
   id = @spots.size
   if not @touching(spot.box).is_empty() { return none }
   if not @spacings[spot.line].try_add(Opening { gap: spot.gap, label: id }) { return none }
-  @cells.get_or_insert(@cell_of(spot.box.center), []).push(id)
   @spots.push(spot)
+  @cells.get_or_insert(@cell_of(spot.box.center), []).push(id)
   id
 }
 
 pub fn Board.remove(edit self, id: Int) {
+  claim every chart: Chart {
+    if (old self).is_on(chart) { @is_on(chart) }
+  }
+
   spot = @spots[id]
   @spacings[spot.line].remove(id)
   @cells.get_or_insert(@cell_of(spot.box.center), []).retain(other => other != id)
@@ -59,8 +82,16 @@ pub fn Board.remove(edit self, id: Int) {
 
 // Adds those of the rungs that there's room for.
 pub fn Board.add_ladder(edit self, rungs: [Spot]) {
+  claim every chart: Chart {
+    if (old self).is_on(chart) and are_on(rungs, chart) { @is_on(chart) }
+  }
+
   var ids = List<Int>()
   for rung in rungs {
+    invariant every chart: Chart {
+      if (old self).is_on(chart) and are_on(rungs, chart) { @is_on(chart) }
+    }
+
     if @try_add(rung) is some(id) { ids.push(id) }
   }
 

@@ -25,7 +25,7 @@ pub fn Chart.new(lines: [Line], levels: [Level], avoid: [Area], options: Options
   claim result.values.size == lines.size and result.level_of.size == lines.size
   claim every index, line in lines {
     identical(result.values[index], line.value)
-      and identical(result.paths[index].points, line.points)
+      and identical(result.paths[index], Path(line.points))
   }
 
   // A line has the level with its value, if there is one.

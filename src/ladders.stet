@@ -7,7 +7,7 @@ import ./facing { facing_at }
 import ./geometry { Point, perpendicular }
 import ./merit { has_elbow_room }
 import ./obstacles { Crossing, Ray }
-import ./spots { Spot, spot_at }
+import ./spots { Spot, are_on, spot_at }
 
 // The most degrees by which a rung's text turns from the one before. Text that flips over has
 // turned too, however straight the lines are.
@@ -85,6 +85,8 @@ fn turn_between(a: F64, b: F64) -> F64 {
 // Returns the ladder through `seed`, from its lowest rung to its highest, with at most `max_steps`
 // on each side of the seed. It's empty if the seed itself has no room.
 pub fn ladder_through(chart: Chart, board: Board, seed: Spot, max_steps: Int) -> List<Spot> {
+  claim if seed.is_on(chart) { are_on(result, chart) }
+
   if not is_free(chart, board, seed) { return [] }
   side = chart.uphill[seed.line] else return [seed]
   uphill = chart.toward(side, seed.box.axis)
@@ -101,6 +103,8 @@ fn climb(
   rise: F64,
   max_steps: Int,
 ) -> List<Spot> {
+  claim are_on(result, chart)
+
   var rungs = List<Spot>(), last = seed, direction = first_direction
   while rungs.size < max_steps {
     rung =
@@ -129,6 +133,8 @@ fn next_rung(
   rise: F64,
   may_replace: Bool,
 ) -> Spot? {
+  claim if result is some(rung) { rung.is_on(chart) }
+
   height = chart.label_height(last.line)
   ray = Ray { origin: last.box.center, direction, reach: chart.options.ladder_reach * height }
   var passed = last.line
@@ -146,6 +152,8 @@ fn next_rung(
 }
 
 fn rung_at(chart: Chart, board: Board, crossing: Crossing, last: Spot) -> Spot? {
+  claim if result is some(rung) { rung.is_on(chart) }
+
   level = try chart.level(crossing.line)
   distance = chart.paths[crossing.line].on_segment(crossing.segment, crossing.fraction).distance
   for shift in shifts {

@@ -13,9 +13,38 @@ pub type Path {
   claim if @is_closed {
     @points.size >= 2 and @points[0] == @points[@points.size - 1]
   }
+  // The distances add up the segments' lengths.
+  claim @distances.size == @points.size and identical(@length, @distances.last() else 0.0)
+  claim every index, distance in @distances {
+    identical(
+      distance,
+      if index == 0 {
+        0.0
+      } else {
+        @distances[index - 1] + (@points[index] - @points[index - 1]).length()
+      },
+    )
+  }
 
-// A point on the segment that runs from vertex `segment` to the next one.
-pub data Position { segment: Int, distance: F64, point: Point }
+// A point that's `fraction` of the way from vertex `segment` to the next one.
+pub data Position { segment: Int, fraction: F64, distance: F64, point: Point }
+
+// Whether a position is on the path, with its point and its distance equally far along a segment.
+pub spec fn Path.has(self, position: Position) -> Bool {
+  opaque
+
+  (segment, fraction) = (position.segment, position.fraction)
+  if not 0.0 <= fraction <= 1.0 or segment >= Int.max_value() { return false }
+  if not @has_vertex(segment) or not @has_vertex(segment + 1) { return false }
+  (start, end) = (@vertex(segment), @vertex(segment + 1))
+  (before, after) = (@distance_to(segment), @distance_to(segment + 1))
+  identical(position.point, start + (end - start) * fraction)
+    and identical(position.distance, before + (after - before) * fraction)
+}
+
+pub spec fn Path.passes_through(self, point: Point) -> Bool {
+  any position: Position { @has(position) and identical(position.point, point) }
+}
 
 pub fn Path.new(take points: List<Point>) -> Path {
   claim identical(result.points, old points)
@@ -23,6 +52,13 @@ pub fn Path.new(take points: List<Point>) -> Path {
   var distances = List<F64>(), length = 0.0
   for index, vertex in points {
     invariant if index <= 1 { length == 0.0 }
+    invariant distances.size == index and identical(length, distances.last() else 0.0)
+    invariant every at, distance in distances {
+      identical(
+        distance,
+        if at == 0 { 0.0 } else { distances[at - 1] + (points[at] - points[at - 1]).length() },
+      )
+    }
 
     if index > 0 { length += (vertex - points[index - 1]).length() }
     distances.push(length)
@@ -51,9 +87,14 @@ pub fn Path.distance_to(self, index: Int) -> F64 {
 
 // Returns the position that's a fraction of the way along a segment.
 pub fn Path.on_segment(self, segment: Int, fraction: F64) -> Position {
+  require 0.0 <= fraction <= 1.0
+
+  claim @has(result)
+
   before = @distance_to(segment)
   Position {
     segment,
+    fraction,
     distance: before + (@distance_to(segment + 1) - before) * fraction,
     point: @vertex(segment) + @along(segment) * fraction,
   }
@@ -62,6 +103,8 @@ pub fn Path.on_segment(self, segment: Int, fraction: F64) -> Position {
 // Returns none past the ends of an open path, and anywhere on a path that has no length. The
 // position on a closed path is in its first lap.
 pub fn Path.at(self, distance: F64) -> Position? {
+  claim if result is some(position) { @has(position) }
+
   along = if @is_closed { distance.floor_mod(@length) } else { distance }
   if @length == 0.0 or not 0.0 <= along <= @length { return none }
 

@@ -6,7 +6,7 @@ import ./chart { Chart }
 import ./ladders { ladder_through }
 import ./merit { merit }
 import ./rescue { rescue_lines }
-import ./spots { Spot, spots_on }
+import ./spots { Spot, are_on, spots_on }
 
 // Ladders are tried from the best spot in each stretch of this many label heights.
 const seed_stretch = 2.0
@@ -21,7 +21,7 @@ const major_weight = 3.0
 data Seed { spot: Spot, worth: F64 }
 
 pub fn arrange(chart: Chart) -> Board {
-  claim result.spacings.size == chart.paths.size
+  claim result.is_on(chart)
 
   var board = Board(chart)
   for is_major in [true, false] { build_ladders(chart, edit board, is_major) }
@@ -32,16 +32,26 @@ pub fn arrange(chart: Chart) -> Board {
 // Builds the ladders that start on major lines, or those that start on minor ones, best first. A
 // label with no neighbor is a ladder of one rung.
 fn build_ladders(chart: Chart, edit board: Board, is_major: Bool) {
+  proved require board.is_on(chart)
+
+  claim board.is_on(chart)
+
   var seeds = Heap<Seed>()
   for line in 0..chart.paths.size {
+    invariant every seed in seeds.items() { seed.spot.is_on(chart) }
+
     if chart.is_major(line) != is_major { continue }
     for spot in seed_spots(chart, line) {
+      invariant every seed in seeds.items() { seed.spot.is_on(chart) }
+
       if judge(chart, board, spot) is some(seed) { seeds.push(seed, is_better) }
     }
   }
 
   // Each new ladder takes room from others, so a seed is judged again when its turn comes.
   while seeds.pop(is_better) is some(stale) {
+    invariant board.is_on(chart) and every each in seeds.items() { each.spot.is_on(chart) }
+
     seed = judge(chart, board, stale.spot) else continue
     if seed.worth < stale.worth {
       seeds.push(seed, is_better)
@@ -52,6 +62,8 @@ fn build_ladders(chart: Chart, edit board: Board, is_major: Bool) {
 }
 
 fn seed_spots(chart: Chart, line: Int) -> List<Spot> {
+  claim are_on(result, chart)
+
   spots = spots_on(chart, line)
   spots
     .chunks_by(spot => (spot.distance / (seed_stretch * chart.label_height(line))).floor().bits())
@@ -60,6 +72,8 @@ fn seed_spots(chart: Chart, line: Int) -> List<Spot> {
 
 // Returns none if the spot has no room left.
 fn judge(chart: Chart, board: Board, spot: Spot) -> Seed? {
+  claim if result is some(seed) { identical(seed.spot, spot) }
+
   rungs = ladder_through(chart, board, spot, judged_steps)
   if rungs.is_empty() { return none }
   worth = rungs.sum(

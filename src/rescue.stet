@@ -4,13 +4,17 @@
 import ./board { Board }
 import ./chart { Chart }
 import ./merit { has_elbow_room, merit }
-import ./spots { Spot, spots_on }
+import ./spots { Spot, are_on, spots_on }
 
 // What the map loses without a label, from least to most.
 type Loss = repeat | minor_line | major_line | major_level
 
 // Each rescue mends a greater loss than any that it causes, so this ends.
 pub fn rescue_lines(chart: Chart, edit board: Board) {
+  proved require board.is_on(chart)
+
+  claim board.is_on(chart)
+
   // How many labels each level has.
   var counts = List.filled(chart.levels.size, 0)
   for line, level in chart.level_of {
@@ -33,12 +37,18 @@ pub fn rescue_lines(chart: Chart, edit board: Board) {
 
 // Returns whether the line got a label.
 fn rescue(chart: Chart, edit board: Board, edit counts: List<Int>, line: Int, need: Loss) -> Bool {
+  proved require board.is_on(chart)
+
+  claim board.is_on(chart)
+
   spots = best_first(chart, board, line).sorted_by(spot => {
     losses(chart, board, counts, spot).sum(((_, loss)) => 1 + Int(loss))
   })
 
   var elsewhere = Map<Int, List<Spot>>()
   for spot in spots {
+    invariant every _, choices in elsewhere { are_on(choices, chart) }
+
     to_move = losses(chart, board, counts, spot).filter_map(((other, loss)) => {
       if Int(loss) >= Int(need) { some(other) } else { none }
     })
@@ -71,6 +81,11 @@ fn plan_moves(
   lines: [Int],
   edit elsewhere: Map<Int, List<Spot>>,
 ) -> List<Spot>? {
+  proved require spot.is_on(chart), every _, choices in elsewhere { are_on(choices, chart) }
+
+  claim if result is some(added) { are_on(added, chart) }
+  claim every _, choices in elsewhere { are_on(choices, chart) }
+
   leaving = board.touching(spot.box)
   var added: List<Spot> = [spot]
   for index, line in lines {
@@ -97,6 +112,8 @@ fn plan_moves(
 }
 
 fn best_first(chart: Chart, board: Board, line: Int) -> List<Spot> {
+  claim are_on(result, chart)
+
   spots_on(chart, line)
     .sorted_by(spot => (not has_elbow_room(chart, board, spot), -merit(chart, spot)))
 }

@@ -11,6 +11,8 @@ import ./spots { Spot, spots_on }
 pub fn layout_of(chart: Chart, board: Board) -> Layout {
   require board.spacings.size == chart.paths.size == chart.level_of.size == chart.values.size
 
+  proved require board.is_on(chart)
+
   // Each line has a label or is listed, and never both.
   claim result.lines.size == board.spacings.size
   claim every line in 0..result.lines.size {
@@ -40,6 +42,7 @@ pub fn layout_of(chart: Chart, board: Board) -> Layout {
     cut.makes_up(chart.paths[line].points) and cut.gaps.size == labels_on(result.labels, line).size
   }
 
+  claim every label in result.labels { chart.paths[label.line].passes_through(label.center) }
   claim every ladder in result.ladders {
     is_ladder(ladder, result.labels, chart.levels, chart.options.ladder_reach)
   }
@@ -62,6 +65,7 @@ pub fn layout_of(chart: Chart, board: Board) -> Layout {
     invariant every done, cut in lines { cut.makes_up(chart.paths[done].points) }
     invariant every done, cut in lines { cut.gaps.size == labels_on(labels, done).size }
 
+    invariant every label in labels { chart.paths[label.line].passes_through(label.center) }
     invariant every done in 0..line {
       unlabeled.any(each => each.line == done) != labels.any(label => label.line == done)
     }

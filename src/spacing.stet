@@ -41,6 +41,10 @@ pub fn Spacing.has_room(self, gap: Gap) -> Bool { @slot_for(gap) is not none }
 pub fn Spacing.try_add(edit self, opening: Opening) -> Bool {
   require opening.gap.from.distance <= opening.gap.to.distance
 
+  claim every each in @openings {
+    (result and identical(each, opening)) or any kept in old @openings { identical(each, kept) }
+  }
+
   slot = @slot_for(opening.gap) else return false
   @openings.insert(slot, opening)
   true
@@ -50,6 +54,17 @@ pub fn Spacing.remove(edit self, label: Int) { @openings.retain(opening => openi
 
 // Returns where the gap belongs in the list, if it's far enough from all the others.
 fn Spacing.slot_for(self, gap: Gap) -> Int? {
+  // It's compared with just its neighbors, and the first and last. That's enough to clear them all.
+  claim if result is some(slot) and gap.from.distance <= gap.to.distance {
+    0 <= slot <= @openings.size and every index, other in @openings {
+      if index < slot {
+        are_apart(other.gap, gap, @min_distance, @lap)
+      } else {
+        are_apart(gap, other.gap, @min_distance, @lap)
+      }
+    }
+  }
+
   (count, distance) = (@openings.size, @min_distance)
   slot = @openings.partition_point(each => each.gap.from.distance < gap.from.distance)
   if slot > 0 and not is_well_before(@openings[slot - 1].gap, gap, distance) { return none }
@@ -62,6 +77,17 @@ fn Spacing.slot_for(self, gap: Gap) -> Int? {
   }
 
   slot
+}
+
+// Whether `distance` is left from one gap to a later one, and on a ring from that round to the
+// first.
+pub spec fn are_apart(earlier: Gap, later: Gap, distance: F64, lap: F64?) -> Bool {
+  earlier.to.distance + distance <= later.from.distance
+    and if lap is some(length) {
+      later.to.distance + distance <= earlier.from.distance + length
+    } else {
+      true
+    }
 }
 
 fn is_well_before(a: Gap, b: Gap, distance: F64) -> Bool {

@@ -2,7 +2,7 @@ import ./geometry { point }
 import ./path { Position }
 
 fn at(distance: Int) -> Position {
-  Position { segment: 0, distance: F64(distance), point: point(0, 0) }
+  Position { segment: 0, fraction: 0.0, distance: F64(distance), point: point(0, 0) }
 }
 
 fn opening(from: Int, to: Int) -> Opening {

@@ -13,20 +13,35 @@ const sample_step = 0.25
 // Every margin has this share of the label's height added, so that rounding can't make it touch.
 pub const slack = 1e-4
 
-pub data Spot {
-  line: Int,
+// Only this module can make or change one, so no label gets past the checks in `spot_at`.
+pub type Spot {
+  pub readonly line: Int,
   // How far along the line the label's center is.
-  distance: F64,
+  pub readonly distance: F64,
   // The label and its clearance. The axis points the way that the line runs.
-  box: Rectangle,
-  gap: Gap,
+  pub readonly box: Rectangle,
+  pub readonly gap: Gap,
   // How far the line in the gap strays from the axis, in label heights.
-  bend: F64,
+  pub readonly bend: F64,
+}
+
+// Whether the label's center and both ends of its gap are on the spot's own line.
+pub spec fn Spot.is_on(self, chart: Chart) -> Bool {
+  opaque
+
+  path = chart.paths.get(@line) else return false
+  path.passes_through(@box.center) and path.has(@gap.from) and path.has(@gap.to)
+}
+
+pub spec fn are_on(spots: [Spot], chart: Chart) -> Bool {
+  every spot in spots { spot.is_on(chart) }
 }
 
 // Returns the spots at evenly spaced points of a line, in order. Its midpoint is one of those
 // points, since that's where a short line has most room.
 pub fn spots_on(chart: Chart, line: Int) -> List<Spot> {
+  claim are_on(result, chart)
+
   level = chart.level(line) else return []
   middle = chart.paths[line].length / 2.0
   step = level.height * sample_step
@@ -41,6 +56,8 @@ pub fn spots_on(chart: Chart, line: Int) -> List<Spot> {
 
 // Returns none unless the line is straight enough there, and has room on both sides.
 pub fn spot_at(chart: Chart, line: Int, distance: F64) -> Spot? {
+  claim if result is some(spot) { spot.line == line and spot.is_on(chart) }
+
   path = chart.paths[line]
   spot = try straight_stretch(path, line, distance, try chart.level(line), chart.options)
   if chart.options.frame is some(frame) {
@@ -102,6 +119,8 @@ fn straight_stretch(path: Path, line: Int, distance: F64, level: Level, options:
 // where it leaves by that end of the lane, and the furthest that it strayed from the axis. Returns
 // none if it stops short, leaves another way, or winds for more than twice the straight distance.
 fn exit_from(lane: Rectangle, path: Path, center: Position, step: Int) -> (Position, F64)? {
+  claim if result is some((exit, _)) { path.has(exit) }
+
   end = lane.half_width * F64(step)
   var vertex = if step == 1 { center.segment + 1 } else { center.segment }, stray = 0.0
   loop {
