@@ -8,12 +8,12 @@ pub module
 
 import ./src/chart { Chart }
 import ./src/checks { check_input }
-import ./src/cutting
+import ./src/cutting { makes_up }
 import ./src/geometry
 import ./src/ladders { is_ladder }
 import ./src/path { Path }
 import ./src/placing { arrange }
-import ./src/results { labels_on, layout_of }
+import ./src/results { is_well_cut, labels_on, layout_of }
 
 // Labels the lines, and cuts them open beneath their labels. The same input always gives the same
 // layout. The work grows with the number of points, and with the lines' length in label heights.
@@ -45,7 +45,14 @@ pub fn place(lines: [Line], levels: [Level], avoid: [Area], options: Options) ->
   // A line's pieces and gaps make up that line, and it has one gap for each of its labels.
   claim if succeeds {
     every line, cut in result.lines {
-      cut.makes_up(lines[line].points) and cut.gaps.size == labels_on(result.labels, line).size
+      makes_up(cut, lines[line].points) and cut.gaps.size == labels_on(result.labels, line).size
+    }
+  }
+
+  // Each cut is on its line, and any two gaps in a line are the minimum distance apart along it.
+  claim if succeeds {
+    every line, cut in result.lines {
+      is_well_cut(cut, Path(lines[line].points), options.min_distance)
     }
   }
 

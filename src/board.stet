@@ -27,12 +27,20 @@ pub type Board {
     }
   }
 
-// Whether this is a board for the chart, with each label on its own line.
+// Whether this is a board for the chart, with its minimum distance and each label on its own line.
 pub spec fn Board.is_on(self, chart: Chart) -> Bool {
-  @spacings.size == chart.paths.size and every spot in @spots { spot.is_on(chart) }
+  @spacings.size == chart.paths.size
+    and (every line, spacing in @spacings {
+      spacing.min_distance >= chart.options.min_distance >= 0.0
+        and identical(spacing.lap, chart.paths[line].lap())
+    })
+    and every spot in @spots { spot.is_on(chart) }
 }
 
 pub fn Board.new(chart: Chart) -> Board {
+  proved require chart.options.min_distance >= 0.0,
+    every level in chart.levels { level.height >= 0.0 }
+
   claim result.is_on(chart)
 
   spacings = List.filled_by(chart.paths.size, line => {

@@ -17,7 +17,11 @@ pub fn check_input(lines: [Line], levels: [Level], avoid: [Area], options: Optio
     every line in lines { not line.value.is_nan() }
   }
 
-  claim if succeeds { options.max_tilt >= 90.0 }
+  claim if succeeds { options.max_tilt >= 90.0 and options.min_distance >= 0.0 }
+
+  claim if succeeds {
+    every level in levels { level.height >= 0.0 }
+  }
 
   check_options(options)
 

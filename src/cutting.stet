@@ -12,15 +12,15 @@ pub data Gap { from: Position, to: Position }
 pub data CutLine { pieces: List<List<Point>>, gaps: List<List<Point>> }
 
 // Whether the pieces and gaps, put end to end, are the line through `points`.
-pub spec fn CutLine.makes_up(self, points: [Point]) -> Bool {
+pub spec fn makes_up(cut: CutLine, points: [Point]) -> Bool {
   opaque
 
-  if @gaps.is_empty() {
-    @pieces.size == 1 and identical(@pieces[0][..], points)
-  } else if @pieces.size == @gaps.size {
-    goes_round(in_turn(@gaps, @pieces), points)
+  if cut.gaps.is_empty() {
+    cut.pieces.size == 1 and identical(cut.pieces[0][..], points)
+  } else if cut.pieces.size == cut.gaps.size {
+    goes_round(in_turn(cut.gaps, cut.pieces), points)
   } else {
-    @pieces.size == @gaps.size + 1 and goes_along(in_turn(@pieces, @gaps), points)
+    cut.pieces.size == cut.gaps.size + 1 and goes_along(in_turn(cut.pieces, cut.gaps), points)
   }
 }
 
@@ -64,16 +64,61 @@ spec fn in_turn(first: [List<Point>], second: [List<Point>]) -> [List<Point>] {
     .map(index => (if index % 2 == 0 { first } else { second }).get(index / 2) else [])
 }
 
+// Whether each gap, and the piece after it, is the part of the path that `gaps` says it is.
+pub spec fn is_cut_at(cut: CutLine, gaps: [Gap], path: Path) -> Bool {
+  opaque
+
+  cut.gaps.size == gaps.size
+    and (gaps.is_empty() or cut.pieces.size == gaps.size + Int(not path.is_closed))
+    and every index, gap in gaps {
+      follows(cut.gaps[index], path, gap.from, gap.to.segment)
+        and follows(
+          cut.pieces[index + Int(not path.is_closed)],
+          path,
+          gap.to,
+          end_of_piece(gaps, index, path),
+        )
+    }
+}
+
+// The segment where the piece after a gap ends.
+spec fn end_of_piece(gaps: [Gap], index: Int, path: Path) -> Int {
+  if gaps.get(index + 1) is some(next) { return next.from.segment }
+  if path.is_closed and gaps.first() is some(first) {
+    return first.from.segment + path.points.size - 1
+  }
+
+  path.points.size - 2
+}
+
+// Whether a stretch starts at a position, and goes by the path's vertices as far as a segment.
+spec fn follows(stretch: [Point], path: Path, from: Position, last_segment: Int) -> Bool {
+  stretch.size >= 2
+    and stretch.size == last_segment - from.segment + 2
+    and last_segment <= Int.max_value()
+    and identical(stretch[0], from.point)
+    and every step in 1..stretch.size - 1 {
+      path.has_vertex(from.segment + step)
+        and identical(stretch[step], path.vertex(from.segment + step))
+    }
+}
+
 // The gaps have to be in order along the path.
 pub fn cut_open(path: Path, gaps: [Gap]) -> CutLine {
-  claim result.makes_up(path.points)
-  claim result.gaps.size == gaps.size
+  claim makes_up(result, path.points)
+  claim result.gaps.size == gaps.size and is_cut_at(result, gaps, path)
 
   if gaps.is_empty() { return CutLine { pieces: [path.points], gaps: [] } }
 
   var cuts = List<Cut>()
   for done, gap in gaps {
     invariant cuts.size == 2 * done
+    invariant every at in 0..done {
+      (cuts[2 * at].after == gaps[at].from.segment
+          and cuts[2 * at + 1].after == gaps[at].to.segment)
+        and identical(cuts[2 * at].point, gaps[at].from.point)
+        and identical(cuts[2 * at + 1].point, gaps[at].to.point)
+    }
 
     cuts.push(Cut { after: gap.from.segment, point: gap.from.point })
     cuts.push(Cut { after: gap.to.segment, point: gap.to.point })
@@ -111,9 +156,23 @@ fn split(points: [Point], cuts: [Cut]) -> List<List<Point>> {
 
   claim identical(inner_points(result), points[1..points.size - 1])
 
+  // Each cut falls after the point that it names.
+  claim every index, stretch in result {
+    has_between(
+      stretch,
+      points,
+      after_cut(cuts, index - 1, 0),
+      after_cut(cuts, index, points.size - 2),
+    )
+  }
+
   var stretches = List<List<Point>>(), start = points[0], next = 1
   for done, cut in cuts {
     invariant stretches.size == done and 1 <= next < points.size
+    invariant next == after_cut(cuts, done - 1, 0) + 1
+    invariant every index, stretch in stretches {
+      has_between(stretch, points, after_cut(cuts, index - 1, 0), cuts[index].after)
+    }
 
     stretches.push([start] + points[next..cut.after + 1] + [cut.point])
     start = cut.point
@@ -122,6 +181,18 @@ fn split(points: [Point], cuts: [Cut]) -> List<List<Point>> {
 
   stretches.push([start] + points[next..])
   stretches
+}
+
+// The point that a cut comes after, or `otherwise` if there's no such cut.
+spec fn after_cut(cuts: [Cut], index: Int, otherwise: Int) -> Int {
+  cuts.get(index)?.after else otherwise
+}
+
+// Whether what's between a stretch's two ends is the points after `from`, up to and including `to`.
+spec fn has_between(stretch: [Point], points: [Point], from: Int, to: Int) -> Bool {
+  0 <= from <= to < points.size
+    and stretch.size == to - from + 2
+    and every step in 1..stretch.size - 1 { identical(stretch[step], points[from + step]) }
 }
 
 // The points of all the stretches, without the two ends of each.

@@ -10,9 +10,8 @@ pub type Path {
   pub readonly length: F64,
   distances: List<F64>,
 }
-  claim if @is_closed {
-    @points.size >= 2 and @points[0] == @points[@points.size - 1]
-  }
+  claim @is_closed
+    == (@length > 0.0 and @points.size >= 2 and @points[0] == @points[@points.size - 1])
   // The distances add up the segments' lengths.
   claim @distances.size == @points.size and identical(@length, @distances.last() else 0.0)
   claim every index, distance in @distances {
@@ -66,6 +65,11 @@ pub fn Path.new(take points: List<Point>) -> Path {
 
   is_closed = length > 0.0 and points[0] == points[points.size - 1]
   Path { points, is_closed, length, distances }
+}
+
+// The length of a closed path.
+pub spec fn Path.lap(self) -> F64? {
+  if @is_closed { @length } else { none }
 }
 
 pub fn Path.segment_count(self) -> Int { max(@points.size - 1, 0) }

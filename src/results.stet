@@ -3,9 +3,11 @@
 import ../contours { Label, Layout, Reason, Unlabeled }
 import ./board { Board }
 import ./chart { Chart }
-import ./cutting { CutLine, cut_open }
+import ./cutting { CutLine, Gap, cut_open, is_cut_at, makes_up }
 import ./facing { facing_at }
 import ./ladders { is_ladder, lined_up_parts }
+import ./path { Path }
+import ./spacing { are_apart }
 import ./spots { Spot, spots_on }
 
 pub fn layout_of(chart: Chart, board: Board) -> Layout {
@@ -39,7 +41,11 @@ pub fn layout_of(chart: Chart, board: Board) -> Layout {
   }
 
   claim every line, cut in result.lines {
-    cut.makes_up(chart.paths[line].points) and cut.gaps.size == labels_on(result.labels, line).size
+    makes_up(cut, chart.paths[line].points) and cut.gaps.size == labels_on(result.labels, line).size
+  }
+
+  claim every line, cut in result.lines {
+    is_well_cut(cut, chart.paths[line], chart.options.min_distance)
   }
 
   claim every label in result.labels { chart.paths[label.line].passes_through(label.center) }
@@ -62,10 +68,14 @@ pub fn layout_of(chart: Chart, board: Board) -> Layout {
       0 <= each.line and (each.reason == :no_level) == (chart.level_of[each.line] is none)
     }
 
-    invariant every done, cut in lines { cut.makes_up(chart.paths[done].points) }
+    invariant every done, cut in lines { makes_up(cut, chart.paths[done].points) }
     invariant every done, cut in lines { cut.gaps.size == labels_on(labels, done).size }
 
     invariant every label in labels { chart.paths[label.line].passes_through(label.center) }
+    invariant every done, cut in lines {
+      is_well_cut(cut, chart.paths[done], chart.options.min_distance)
+    }
+
     invariant every done in 0..line {
       unlabeled.any(each => each.line == done) != labels.any(label => label.line == done)
     }
@@ -74,7 +84,13 @@ pub fn layout_of(chart: Chart, board: Board) -> Layout {
     added = spacing.openings.map(opening => label_at(chart, line, board.spots[opening.label]))
     proof adding_a_line(labels, added, line)
     labels.append(added)
-    lines.push(cut_open(chart.paths[line], spacing.openings.map(opening => opening.gap)))
+    (path, gaps) = (chart.paths[line], spacing.openings.map(opening => opening.gap))
+    cut = cut_open(path, gaps)
+    prove every gap in gaps { path.has(gap.from) and path.has(gap.to) }
+    proof spacing.keeps_any_less(chart.options.min_distance)
+    prove are_spaced(gaps, path, chart.options.min_distance)
+    prove is_well_cut(cut, path, chart.options.min_distance)
+    lines.push(cut)
     if spacing.openings.is_empty() {
       unlabeled.push(Unlabeled { line, reason: why_unlabeled(chart, line) })
     }
@@ -92,6 +108,24 @@ pub fn layout_of(chart: Chart, board: Board) -> Layout {
 
 pub spec fn labels_on(labels: [Label], line: Int) -> [Label] {
   labels.filter(label => label.line == line)
+}
+
+// Whether a line was cut at gaps that are on its path, and `min_distance` apart along it.
+pub spec fn is_well_cut(cut: CutLine, path: Path, min_distance: F64) -> Bool {
+  opaque
+
+  any gaps: List<Gap> {
+    is_cut_at(cut, gaps, path) and are_spaced(gaps, path, min_distance)
+  }
+}
+
+spec fn are_spaced(gaps: [Gap], path: Path, min_distance: F64) -> Bool {
+  every later, gap in gaps {
+    path.has(gap.from)
+      and path.has(gap.to)
+      and gap.from.distance <= gap.to.distance
+      and every earlier in 0..later { are_apart(gaps[earlier], gap, min_distance, path.lap()) }
+  }
 }
 
 proof fn adding_a_line(labels: [Label], added: [Label], line: Int) {

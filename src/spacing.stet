@@ -90,6 +90,16 @@ pub spec fn are_apart(earlier: Gap, later: Gap, distance: F64, lap: F64?) -> Boo
     }
 }
 
+pub proof fn Spacing.keeps_any_less(self, distance: F64) {
+  require 0.0 <= distance <= @min_distance
+
+  claim every later, opening in @openings {
+    every earlier in 0..later {
+      are_apart(@openings[earlier].gap, opening.gap, distance, @lap)
+    }
+  }
+}
+
 fn is_well_before(a: Gap, b: Gap, distance: F64) -> Bool {
   a.to.distance + distance <= b.from.distance
 }
