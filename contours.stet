@@ -7,7 +7,7 @@
 pub module
 
 import ./src/chart { Chart }
-import ./src/checks { check_input }
+import ./src/checks { check_input, has_tiny_label, is_in_range }
 import ./src/cutting { makes_up }
 import ./src/geometry
 import ./src/ladders { is_ladder }
@@ -19,6 +19,12 @@ import ./src/results { is_well_cut, labels_on, layout_of }
 // layout. The work grows with the number of points, and with the lines' length in label heights.
 pub fn place(lines: [Line], levels: [Level], avoid: [Area], options: Options) -> Layout
     fails InputError {
+  // Input that's out of range is refused, and nothing else is but a label that's too small.
+  claim if succeeds { is_in_range(lines, levels, avoid, options) }
+  claim if fails {
+    not is_in_range(lines, levels, avoid, options) or has_tiny_label(lines, levels, avoid)
+  }
+
   // Each line has a label or is listed as unlabeled, and never both.
   claim if succeeds {
     result.lines.size == lines.size and every line in 0..lines.size {

@@ -12,15 +12,52 @@ const smallest = 1e-100
 // millionth of its own size, which the slack that's kept around it covers.
 const smallest_share = 1e-9
 
-pub fn check_input(lines: [Line], levels: [Level], avoid: [Area], options: Options) {
-  claim if succeeds {
-    every line in lines { not line.value.is_nan() }
+// What NOTES.md and the options' comments ask of the input, apart from the labels' share of the
+// map.
+pub spec fn is_in_range(lines: [Line], levels: [Level], avoid: [Area], options: Options) -> Bool {
+  (every line in lines { line.value.abs() <= 1e100 and are_within(line.points, 1e100) })
+    and (every area in avoid { are_within(area.corners, 1e100) })
+    and (every index, level in levels {
+      level.value.abs() <= 1e100
+        and 1e-100 <= level.width <= 1e100
+        and 1e-100 <= level.height <= 1e100
+        and every earlier in 0..index { levels[earlier].value != level.value }
+    })
+    and options.min_distance >= 0.0
+    and options.ladder_reach >= 0.0
+    and 90.0 <= options.max_tilt <= 180.0
+    and 0.0 <= options.clearance <= 1e50
+    and 0.0 <= options.padding <= 1e50
+    and 0.0 <= options.max_bend <= 0.5
+    and (options.frame is not some(frame) or are_within([frame.from, frame.to], 1e100))
+}
+
+spec fn are_within(points: [Point], limit: F64) -> Bool {
+  every point in points { point.x.abs() <= limit and point.y.abs() <= limit }
+}
+
+// Whether a side of some label is under a billionth of a coordinate, or of a line's length.
+pub spec fn has_tiny_label(lines: [Line], levels: [Level], avoid: [Area]) -> Bool {
+  any size: F64 {
+    is_measure(size, lines, avoid)
+      and any level in levels { level.width < size * 1e-9 or level.height < size * 1e-9 }
   }
+}
 
-  claim if succeeds { options.max_tilt >= 90.0 and options.min_distance >= 0.0 }
+spec fn is_measure(size: F64, lines: [Line], avoid: [Area]) -> Bool {
+  (any line in lines {
+    has_coordinate(line.points, size) or size == Path(line.points).length
+  }) or any area in avoid { has_coordinate(area.corners, size) }
+}
 
-  claim if succeeds {
-    every level in levels { level.height >= 0.0 }
+spec fn has_coordinate(points: [Point], size: F64) -> Bool {
+  any point in points { point.x.abs() == size or point.y.abs() == size }
+}
+
+pub fn check_input(lines: [Line], levels: [Level], avoid: [Area], options: Options) {
+  claim if succeeds { is_in_range(lines, levels, avoid, options) }
+  claim if fails {
+    not is_in_range(lines, levels, avoid, options) or has_tiny_label(lines, levels, avoid)
   }
 
   check_options(options)
@@ -28,6 +65,8 @@ pub fn check_input(lines: [Line], levels: [Level], avoid: [Area], options: Optio
   // The largest coordinate or length of a line.
   var map_size = 0.0
   for index, line in lines {
+    invariant if map_size > 0.0 { is_measure(map_size, lines, avoid) }
+
     if not is_usable(line.value) or not line.points.all(is_usable_point) {
       fail InputError.bad_line(index)
     }
@@ -36,12 +75,19 @@ pub fn check_input(lines: [Line], levels: [Level], avoid: [Area], options: Optio
   }
 
   for index, area in avoid {
+    invariant if map_size > 0.0 { is_measure(map_size, lines, avoid) }
+
     if not area.corners.all(is_usable_point) { fail InputError.bad_area(index) }
     map_size = max(map_size, largest_coordinate(area.corners))
   }
 
   var values = Set<u64>()
   for index, level in levels {
+    invariant every at in 0..index { values.has(value_key(levels[at].value)) }
+    invariant every key in values {
+      any at in 0..index { value_key(levels[at].value) == key }
+    }
+
     if not (is_usable(level.value) and is_size(level.width) and is_size(level.height)) {
       fail InputError.bad_level(index)
     }
@@ -79,8 +125,8 @@ fn check_options(options: Options) {
   }
 }
 
-fn check_option(name: Str, is_in_range: Bool) {
-  if not is_in_range { fail InputError.bad_option(name) }
+fn check_option(name: Str, is_allowed: Bool) {
+  if not is_allowed { fail InputError.bad_option(name) }
 }
 
 fn is_usable(number: F64) -> Bool { number.abs() <= largest }
@@ -90,7 +136,14 @@ fn is_usable_point(place: Point) -> Bool { is_usable(place.x) and is_usable(plac
 fn is_size(number: F64) -> Bool { smallest <= number <= largest }
 
 fn largest_coordinate(points: [Point]) -> F64 {
+  claim if result > 0.0 { has_coordinate(points, result) }
+
   var found = 0.0
-  for place in points { found = max(found, max(place.x.abs(), place.y.abs())) }
+  for place in points {
+    invariant if found > 0.0 { has_coordinate(points, found) }
+
+    found = max(found, max(place.x.abs(), place.y.abs()))
+  }
+
   found
 }

@@ -46,6 +46,16 @@ test "a label that rounding would swamp is refused" {
   expect check_input([], [level], [far], options) fails :label_too_small(0)
 }
 
+test "a map's size is its furthest coordinate or its longest line, against a label's shorter side" {
+  far = each(point(2e10, 0), point(-2e10, 0), point(0, 2e10), point(0, -2e10))
+  short = Line { value: 0.0, points: [far, far + point(1, 1)] }
+  expect check_input([short], [level], [], options) fails :label_too_small(0)
+  long = Line { value: 0.0, points: [point(0, 0), point(9e9, 0), point(0, 0)] }
+  expect check_input([long], [level], [], options) fails :label_too_small(0)
+  narrow = Level { value: 1.0, width: 5.0, height: 10.0 }
+  expect check_input([line_to(9e9)], [level, narrow], [], options) fails :label_too_small(1)
+}
+
 test "an option that's out of range is named" {
   (name, bad) = each(
     ("min_distance", Options { min_distance: -1.0 }),
