@@ -1,3 +1,5 @@
+import math { tau }
+import random
 import ../contours { Level, Line, Options }
 import ./spots { spot_at }
 
@@ -34,4 +36,39 @@ test "a repeat is refused until the minimum distance of line is left between the
   expect not board.has_room(spot(chart, 0, 135)) and board.try_add(spot(chart, 0, 135)) is none
   expect board.try_add(spot(chart, 0, 137)) == 1
   expect board.count_on(0) == 2 and board.count_on(1) == 0
+}
+
+test "the grid finds the labels that a plain search does, whatever their shape, angle and margin" {
+  (width, height) = each((30.0, 10.0), (2.0, 30.0), (10.0, 10.0))
+  options = Options { min_distance: 0.0, clearance: each(0.0, 0.15, 8.0) }
+  size = width + height + 2.0 * options.clearance * height
+  var rng = random.new(1), touches = 0
+  for _ in 0..300 {
+    center = point(rng.float() - 0.5, rng.float() - 0.5) * 4.0 * size
+    turn = tau * rng.float()
+    half = point(turn.cos(), turn.sin()) * 2.0 * size
+    line = Line { value: 1.0, points: [center - half, center + half] }
+    chart = Chart([line], [Level { value: 1.0, width, height }], [], options)
+    placed = spot_at(chart, 0, 2.0 * size) else panic("it fits")
+    var board = Board(chart)
+    expect board.try_add(placed) == 0
+
+    for _ in 0..60 {
+      near = center + point(rng.float() - 0.5, rng.float() - 0.5) * 1.5 * size
+      probe = Rectangle { center: near, axis: point(1, 0), half_width: 0.5, half_height: 0.5 }
+      expect board.touching(probe) == if placed.box.touches(probe) { [0] } else { [] }
+      if placed.box.touches(probe) { touches += 1 }
+    }
+  }
+
+  expect touches > 500
+}
+
+test "a label that's removed gives back its room, on its own line and beside it" {
+  chart = close_pair()
+  var board = Board(chart)
+  expect board.try_add(spot(chart, 0, 0)) == 0 and board.try_add(spot(chart, 0, 200)) == 1
+  board.remove(0)
+  expect board.has_room(spot(chart, 0, 10)) and board.has_room(spot(chart, 1, 10))
+  expect not board.has_room(spot(chart, 1, 200)) and board.count_on(0) == 1
 }

@@ -18,6 +18,12 @@ test "a segment misses a rectangle that it passes beside, short of or round the 
   expect rectangle.touches_segment(point(4.5, -50), point(4.5, 50))
 }
 
+test "a segment that points at the long side of a rectangle misses it unless it gets there" {
+  across = perpendicular(point(0.8, 0.6)) * each(1.0, -1.0)
+  expect not leaning(point(0, 0)).touches_segment(across * 1.01, across * 9.0)
+  expect leaning(point(0, 0)).touches_segment(across * 0.99, across * 9.0)
+}
+
 test "leaning rectangles can be apart though their bounds overlap" {
   (first, second) = (leaning(point(0, 0)), leaning(point(0, 2.6)))
   expect first.bounds().overlaps(second.bounds()) and not first.touches(second)

@@ -17,6 +17,12 @@ test "a line of one point is an obstacle, and one of none isn't" {
   expect lines.touch(small_box(4, 5), _ => false) and not lines.touch(small_box(0, 0), _ => false)
 }
 
+test "a ray crosses a segment that reaches it, and not one that only points at it" {
+  lines = Lines([Path([point(4, 0), point(4, 3)]), Path([point(8, 6), point(8, 16)])], 100.0)
+  ray = Ray { origin: point(0, 0), direction: point(0.6, 0.8), reach: 100.0 }
+  expect lines.first_along(ray, 50.0, crossing => some(crossing.line)) == 1
+}
+
 test "an area covers its inside and its edge, but not its bay" {
   // A U, with its bay between x = 10 and x = 20.
   var corners = [(0, 0), (30, 0), (30, 30), (20, 30), (20, 10), (10, 10), (10, 30), (0, 30)].map(

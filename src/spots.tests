@@ -50,6 +50,33 @@ test "a label goes over a slight bend, but not a corner or a tight zigzag" {
   expect not fits([Line { value: 1.0, points: zigzag }], 400.0)
 }
 
+test "the line under a label may stray as far as max_bend, on either side of its center" {
+  max_bend = each(0.1, 0.5)
+  (x, options) = (each(95.0, 105.0), Options { ..defaults, max_bend })
+  for share in [0.99, 1.01] {
+    bump = 10.0 * max_bend * share
+    bumpy = line(1, [(0, 0), (x - 4.0, 0), (x, bump), (x + 4.0, 0), (200, 0)])
+    chart = Chart([bumpy], [level], [], options)
+    distance = if x < 100.0 { chart.paths[0].length - 100.0 } else { 100.0 }
+    spot = spot_at(chart, 0, distance)
+    expect (spot is some(found) and found.bend.is_near(bump / 10.0, 1e-9)) == (share < 1.0)
+  }
+}
+
+test "the line under a label doesn't double back past the label's other end" {
+  for back in [83.0, 81.0] {
+    folded = line(1, [(0, 0), (101, 0), (back, 0), (200, 0)])
+    expect fits([folded], 100.0) == (back == 83.0)
+  }
+}
+
+test "the room on each side is just the clearance that was asked for" {
+  options = Options { ..defaults, clearance: each(0.0, 1.0) }
+  edge = 5.0 + 10.0 * options.clearance
+  expect fits([straight(), line(2, [(0, edge + 0.01), (200, edge + 0.01)])], 100.0, [], options)
+  expect not fits([straight(), line(2, [(0, edge), (200, edge)])], 100.0, [], options)
+}
+
 test "a label needs room on both sides, even from a line that has no label" {
   side = each(-1.0, 1.0)
   expect fits([straight(), line(2, [(0, 6.6 * side), (200, 6.6 * side)])], 100.0)

@@ -1,4 +1,4 @@
-import contours { Label, Line, Options, Point, YAxis, place }
+import contours { Label, Line, Options, Point, Side, YAxis, place }
 import ./maps { across, at, circle, level, usual }
 
 // The direction from a label's center to the top of its text.
@@ -79,4 +79,15 @@ test "a line that runs back along the x axis, or a hair off it, is labeled withi
   label = place([line], [level(1)], [], Options { ..usual, max_tilt }).labels[0]
   expect label.faces_uphill == (max_tilt == 180.0)
   expect label.angle.abs() == if label.faces_uphill { 180.0 } else { 0.0 }
+}
+
+test "a line with higher ground on both sides is just upright, whichever way its neighbors face" {
+  side = each(Side.all)
+  lines = [
+    across(1, 0),
+    Line { ..across(2, -30), uphill: side },
+    Line { ..across(2, 30), uphill: side },
+  ]
+  label = place(lines, [level(1)], [], always_uphill).labels[0]
+  expect label.angle == 0.0 and not label.faces_uphill
 }

@@ -51,3 +51,26 @@ test "a major level doesn't go without so that another can keep two lines' label
   layout = place(lines, levels, [], Options { min_distance: F64.infinity(), ladder_reach: 0.0 })
   expect layout.unlabeled == [Unlabeled { line: 0, reason: :crowded }]
 }
+
+test "a major level gives up one line's label for another level, but not its last" {
+  // The leaning lines come last, and each has one of level 0's labels in its way.
+  lines = [
+    across(0, 0, to: 60),
+    across(0, 500, to: 60),
+    Line { value: 1, points: [at(0, 7.9), at(60, 8.1)] },
+    Line { value: 2, points: [at(0, 507.9), at(60, 508.1)] },
+  ].map(line => Line { ..line, uphill: :left })
+
+  levels = List.filled_by(3, value => level(F64(value), is_major: true))
+  layout = place(lines, levels, [], usual)
+  expect layout.labels.count(label => label.value == 0.0) == 1 and layout.labels.size == 2
+}
+
+test "a major line chooses its spot before a long ladder of minor labels does" {
+  // The slope turns at the major line, so it isn't a rung of that ladder.
+  minors = List.filled_by(6, row => across(F64(row), 20.0 * F64(row + 1), from: 170, to: 230))
+  lines = minors.map(line => Line { ..line, uphill: :right }) + [across(9, 0, to: 400)]
+  levels = minors.map(line => level(line.value)) + [level(9, is_major: true)]
+  layout = place(lines, levels, [], Options { min_distance: F64.infinity() })
+  expect layout.unlabeled.is_empty() and layout.labels[6].center == at(200, 0)
+}

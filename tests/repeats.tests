@@ -1,5 +1,6 @@
-import contours { Options, place }
-import ./maps { across, level }
+import contours { Line, Options, place }
+import ./maps { across, at, level }
+import ./rules { Job, faults }
 
 const packed = Options { min_distance: 0.0, clearance: 0.0, ladder_reach: 0.0 }
 
@@ -25,4 +26,19 @@ test "repeats on neighboring lines are side by side only if two heights are left
 test "a line's only label may come closer than a repeat" {
   layout = place([across(1, 0, to: 60), across(1, 11, to: 60)], [level(1)], [], packed)
   expect layout.unlabeled.is_empty()
+}
+
+test "rounding never leaves less than the minimum distance, where that's just what spots allow" {
+  // Spots are 2.5 apart and a gap is 36 long, so two can have exactly 64 between them.
+  turn = F64(each(1..40))
+  line = Line { value: 1.0, points: [at(0, 0), at(turn.cos(), turn.sin()) * 2000.0] }
+  job = Job {
+    lines: [line],
+    levels: [level(1)],
+    avoid: [],
+    options: Options { min_distance: 64.0 },
+  }
+
+  layout = place(job.lines, job.levels, job.avoid, job.options)
+  expect layout.labels.size >= 12 and faults(job, layout) == []
 }
