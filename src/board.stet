@@ -96,10 +96,6 @@ pub fn Board.add_ladder(edit self, rungs: [Spot]) {
 
   var ids = List<Int>()
   for rung in rungs {
-    invariant every chart: Chart {
-      if (old self).is_on(chart) and are_on(rungs, chart) { @is_on(chart) }
-    }
-
     if @try_add(rung) is some(id) { ids.push(id) }
   }
 

@@ -65,8 +65,6 @@ pub fn check_input(lines: [Line], levels: [Level], avoid: [Area], options: Optio
   // The largest coordinate or length of a line.
   var map_size = 0.0
   for index, line in lines {
-    invariant if map_size > 0.0 { is_measure(map_size, lines, avoid) }
-
     if not is_usable(line.value) or not line.points.all(is_usable_point) {
       fail InputError.bad_line(index)
     }
@@ -139,11 +137,7 @@ fn largest_coordinate(points: [Point]) -> F64 {
   claim if result > 0.0 { has_coordinate(points, result) }
 
   var found = 0.0
-  for place in points {
-    invariant if found > 0.0 { has_coordinate(points, found) }
-
-    found = max(found, max(place.x.abs(), place.y.abs()))
-  }
+  for place in points { found = max(found, max(place.x.abs(), place.y.abs())) }
 
   found
 }

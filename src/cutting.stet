@@ -170,9 +170,6 @@ fn split(points: [Point], cuts: [Cut]) -> List<List<Point>> {
   for done, cut in cuts {
     invariant stretches.size == done and 1 <= next < points.size
     invariant next == after_cut(cuts, done - 1, 0) + 1
-    invariant every index, stretch in stretches {
-      has_between(stretch, points, after_cut(cuts, index - 1, 0), cuts[index].after)
-    }
 
     stretches.push([start] + points[next..cut.after + 1] + [cut.point])
     start = cut.point
@@ -212,8 +209,6 @@ fn alternate(take stretches: List<List<Point>>) -> (List<List<Point>>, List<List
   var even = List<List<Point>>(), odd = List<List<Point>>()
   for index, stretch in take stretches {
     invariant even.size == (index + 1) / 2 and odd.size == index / 2
-    invariant every at, each in even { identical(each, (old stretches)[2 * at]) }
-    invariant every at, each in odd { identical(each, (old stretches)[2 * at + 1]) }
 
     if index % 2 == 0 { even.push(stretch) } else { odd.push(stretch) }
   }

@@ -41,12 +41,8 @@ fn build_ladders(chart: Chart, edit board: Board, is_major: Bool) {
 
   var seeds = Heap<Seed>()
   for line in 0..chart.paths.size {
-    invariant every seed in seeds.items() { seed.spot.is_on(chart) }
-
     if chart.is_major(line) != is_major { continue }
     for spot in seed_spots(chart, line) {
-      invariant every seed in seeds.items() { seed.spot.is_on(chart) }
-
       if judge(chart, board, spot) is some(seed) { seeds.push(seed, is_better) }
     }
   }

@@ -47,8 +47,6 @@ fn rescue(chart: Chart, edit board: Board, edit counts: List<Int>, line: Int, ne
 
   var elsewhere = Map<Int, List<Spot>>()
   for spot in spots {
-    invariant every _, choices in elsewhere { are_on(choices, chart) }
-
     to_move = losses(chart, board, counts, spot).filter_map(((other, loss)) => {
       if Int(loss) >= Int(need) { some(other) } else { none }
     })
