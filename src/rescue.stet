@@ -27,7 +27,13 @@ pub fn rescue_lines(chart: Chart, edit board: Board) {
       for line in 0..chart.paths.size {
         if chart.level_of[line] is none or board.count_on(line) > 0 { continue }
         if loss_if_bare(chart, line, counts[chart.level_index(line)]) != need { continue }
-        if rescue(chart, edit board, edit counts, line, need) { has_changed = true }
+
+        // A major level never goes without for a lesser label, even one that's in its way only at
+        // second hand.
+        is_rescued = rescue(chart, edit board, edit counts, line, need, may_displace: false)
+          or (need == :major_level
+            and rescue(chart, edit board, edit counts, line, need, may_displace: true))
+        if is_rescued { has_changed = true }
       }
     }
 
@@ -35,29 +41,38 @@ pub fn rescue_lines(chart: Chart, edit board: Board) {
   }
 }
 
-// Returns whether the line got a label.
-fn rescue(chart: Chart, edit board: Board, edit counts: List<Int>, line: Int, need: Loss) -> Bool {
+// Returns whether the line got a label. With `may_displace`, a label that's moved aside may take
+// the place of labels that matter less than `need`.
+fn rescue(
+  chart: Chart,
+  edit board: Board,
+  edit counts: List<Int>,
+  line: Int,
+  need: Loss,
+  may_displace: Bool,
+) -> Bool {
   proved require board.is_on(chart)
 
   claim board.is_on(chart)
 
   spots = best_first(chart, board, line).sorted_by(spot => {
-    losses(chart, board, counts, spot).sum(((_, loss)) => 1 + Int(loss))
+    losses(chart, board, counts, board.touching(spot.box)).sum(((_, loss)) => 1 + Int(loss))
   })
 
   var elsewhere = Map<Int, List<Spot>>()
   for spot in spots {
-    to_move = losses(chart, board, counts, spot).filter_map(((other, loss)) => {
+    to_move = losses(chart, board, counts, board.touching(spot.box)).filter_map(((other, loss)) => {
       if Int(loss) >= Int(need) { some(other) } else { none }
     })
 
-    added = plan_moves(chart, board, spot, need, to_move, edit elsewhere) else continue
-    for id in board.touching(spot.box) {
-      counts[chart.level_index(board.spots[id].line)] -= 1
-      board.remove(id)
-    }
-
+    added = plan_moves(chart, board, counts, spot, need, may_displace, to_move, edit elsewhere)
+      else continue
     for each in added {
+      for id in board.touching(each.box) {
+        counts[chart.level_index(board.spots[id].line)] -= 1
+        board.remove(id)
+      }
+
       _ = board.try_add(each) else panic("the labels that were in the way are gone")
       counts[chart.level_index(each.line)] += 1
     }
@@ -68,14 +83,16 @@ fn rescue(chart: Chart, edit board: Board, edit counts: List<Int>, line: Int, ne
   false
 }
 
-// Returns `spot` and new spots for `lines`, which all fit once the labels in the way of `spot` are
-// gone. It's none if a line that can't be moved would lose as much as `need`. `elsewhere` remembers
-// each line's spots from one call to the next.
+// Returns `spot` and new spots for `lines`, which all fit once the labels in their way are gone.
+// It's none if a line that can't be moved would lose as much as `need`. `elsewhere` remembers each
+// line's spots from one call to the next.
 fn plan_moves(
   chart: Chart,
   board: Board,
+  counts: [Int],
   spot: Spot,
   need: Loss,
+  may_displace: Bool,
   lines: [Int],
   edit elsewhere: Map<Int, List<Spot>>,
 ) -> List<Spot>? {
@@ -84,16 +101,21 @@ fn plan_moves(
   claim if result is some(added) { are_on(added, chart) }
   claim every _, choices in elsewhere { are_on(choices, chart) }
 
-  leaving = board.touching(spot.box)
+  var leaving = board.touching(spot.box)
   var added: List<Spot> = [spot]
   for index, line in lines {
     choices = elsewhere.get_or_insert_by(line, () => best_first(chart, board, line))
     free = choices.first_where(choice => {
-      added.all(other => not other.box.touches(choice.box))
-        and board.touching(choice.box).all(id => leaving.has(id))
+      if added.any(other => other.box.touches(choice.box)) { return false }
+      in_way = board.touching(choice.box).filter(id => not leaving.has(id))
+      if in_way.is_empty() { return true }
+      if not may_displace { return false }
+      losses(chart, board, counts, in_way + leaving)
+        .all(((other, loss)) => Int(loss) < Int(need) or lines.has(other))
     })
 
     if free is some(moved) {
+      for id in board.touching(moved.box) { leaving.push_unique(id) }
       added.push(moved)
       continue
     }
@@ -116,9 +138,9 @@ fn best_first(chart: Chart, board: Board, line: Int) -> List<Spot> {
     .sorted_by(spot => (not has_elbow_room(chart, board, spot), -merit(chart, spot)))
 }
 
-// Each line that has a label in a spot's way, and what it would lose if all of those were removed.
-fn losses(chart: Chart, board: Board, counts: [Int], spot: Spot) -> List<(Int, Loss)> {
-  lines = board.touching(spot.box).map(id => board.spots[id].line)
+// Each line that has one of these labels, and what it would lose if all of them were removed.
+fn losses(chart: Chart, board: Board, counts: [Int], ids: [Int]) -> List<(Int, Loss)> {
+  lines = ids.map(id => board.spots[id].line)
   Set.of(lines).keys().map(line => {
     level = chart.level_index(line)
     left_on_line = board.count_on(line) - lines.count(other => other == line)

@@ -71,7 +71,7 @@ fn is_gain(before: (Int, Int, Int), after: (Int, Int, Int), rank: Int) -> Bool {
 }
 
 // Describes a way to label a bare line at the cost of lesser labels, if there is one. It may move
-// one of the labels in the way to a free spot.
+// one of the labels in the way to a free spot, or for a major level's sake, onto lesser labels.
 fn missed_chance(job: Job, layout: Layout) -> Text? {
   chart = Chart(job.lines, job.levels, job.avoid, job.options)
   labeled = layout.labels.map(label => label.line)
@@ -91,8 +91,10 @@ fn missed_chance(job: Job, layout: Layout) -> Text? {
       for rival in labeled.filter(line => not lines.has(line)) {
         if not is_gain(before, standing(job, lines + [rival]), need) { continue }
         can_move = spots_on(chart, rival).any(other => {
+          left = kept.filter(label => not box_of(job, label).touches(other.box))
+          after = standing(job, left.map(label => label.line) + [bare.line, rival])
           not other.box.touches(spot.box)
-            and kept.all(label => not box_of(job, label).touches(other.box))
+            and (left.size == kept.size or (need == 0 and is_gain(before, after, need)))
         })
 
         if can_move { return "line {rival} could move aside for line {bare.line}" }

@@ -1,4 +1,4 @@
-import contours { Level, Line, Options, Unlabeled, place }
+import contours { Area, Level, Line, Options, Unlabeled, place }
 import ./maps { across, at, level, usual }
 
 test "where there's room for one of two labels, the major one gets it" {
@@ -73,4 +73,22 @@ test "a major line chooses its spot before a long ladder of minor labels does" {
   levels = minors.map(line => level(line.value)) + [level(9, is_major: true)]
   layout = place(lines, levels, [], Options { min_distance: F64.infinity() })
   expect layout.unlabeled.is_empty() and layout.labels[6].center == at(200, 0)
+}
+
+test "a major level doesn't go without because a lesser label is where its rival could move to" {
+  // Line 1 has room at 0, beside line 0, and at 300, beside line 2. The leaning line comes last.
+  lines = [
+    Line { value: 0, points: [at(-30, -8.1), at(30, -7.9)] },
+    across(1, 0, from: -400, to: 400),
+    across(2, 8, from: 270, to: 330),
+    across(2, 500),
+  ].map(line => Line { ..line, uphill: :left })
+
+  avoid = [(-400.0, -17.0), (17.0, 283.0), (317.0, 400.0)].map(((from, to)) => {
+    Area.rectangle(at(from, -1), at(to, 1))
+  })
+
+  levels = [level(0, is_major: true), level(1, is_major: true), level(2, each(false, true))]
+  layout = place(lines, levels, avoid, Options { min_distance: F64.infinity(), ladder_reach: 0.0 })
+  expect layout.unlabeled == [Unlabeled { line: 2, reason: :crowded }]
 }
