@@ -15,14 +15,11 @@ pub type Path {
   // The distances add up the segments' lengths.
   claim @distances.size == @points.size and identical(@length, @distances.last() else 0.0)
   claim every index, distance in @distances {
-    identical(
-      distance,
-      if index == 0 {
-        0.0
-      } else {
-        @distances[index - 1] + (@points[index] - @points[index - 1]).length()
-      },
-    )
+    if index == 0 {
+      identical(distance, 0.0)
+    } else {
+      identical(distance, @distances[index - 1] + (@points[index] - @points[index - 1]).length())
+    }
   }
 
 // A point that's `fraction` of the way from vertex `segment` to the next one.

@@ -110,7 +110,7 @@ fn plan_moves(
       in_way = board.touching(choice.box).filter(id => not leaving.has(id))
       if in_way.is_empty() { return true }
       if not may_displace { return false }
-      losses(chart, board, counts, in_way + leaving)
+      losses(chart, board, counts, copy leaving + in_way)
         .all(((other, loss)) => Int(loss) < Int(need) or lines.has(other))
     })
 

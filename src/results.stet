@@ -84,7 +84,9 @@ pub fn layout_of(chart: Chart, board: Board) -> Layout {
     added = spacing.openings.map(opening => label_at(chart, line, board.spots[opening.label]))
     proof adding_a_line(labels, added, line)
     labels.append(added)
-    (path, gaps) = (chart.paths[line], spacing.openings.map(opening => opening.gap))
+
+    path = chart.paths[line]
+    gaps = spacing.openings.map(opening => opening.gap)
     cut = cut_open(path, gaps)
     prove every gap in gaps { path.has(gap.from) and path.has(gap.to) }
     proof spacing.keeps_any_less(chart.options.min_distance)
