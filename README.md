@@ -65,11 +65,27 @@ demo/main.stet traces some hills and draws them:
 The work grows with the number of points, and with the lines' length in label heights. In bench/main.stet, a map of 8,000 by 8,000 pixels with 1.2 million points gets 9,000 labels in about 6 seconds.
 
 ## What's proved
-- Every line either has a label or is listed as unlabeled, and never both.
-- Any two gaps that are accepted for a line are the minimum distance apart, both ways round a closed line. Measuring where along the line a gap lies is only tested.
-- Splitting a list of points at its cuts gives stretches that meet at those cuts, and that pass through each point once, in order. Finding the cuts, opening a ring at the first one, and sorting the stretches into pieces and gaps are only tested.
-- Given the angle of its line, a label reads along it one way or the other, turns no more than `max_tilt`, and is upright unless it's marked as facing uphill. Finding that angle and the uphill side is only tested.
-- Every ladder that's returned has two or more labels, and every two neighbors in it pass the check of their step and their turn. Splitting a ladder never parts neighbors that pass it. That check's arithmetic, and finding the ladders, are only tested.
+These are claims on `place` itself, in contours.stet. They cover every call that returns or fails, and don't rule out a panic.
+
+| Proved | Where the proof stops |
+|-|-|
+| A number that's out of range, or two levels with one value, is refused. Other input is accepted, unless a label is under a billionth of the map's size. | That such a label is always refused, and which error is given, are only tested. |
+| Every line either has a label or is listed as unlabeled, and never both. Its reason is `no_level` just when no level has its value. | That a line with room gets a label, and the choice of `no_room` or `crowded`, are only tested. |
+| A label has its line's value, names the level with that value, and is centered on that line. | That it reads along the line is only tested. |
+| A line has one gap for each of its labels. | That each label is in the middle of its gap, and the gap's length, are only tested. |
+| A line's pieces and gaps join end to end, and pass through each of its points once, in order. Each cut is on the segment where it's made. This holds for closed lines too. | That two cuts on one segment are in order is proved by their distances along the line, and not by their coordinates. |
+| Any two gaps in a line are at least `min_distance` apart along it, both ways round a closed line. | Distances are the package's running total of the segments' lengths. That a piece is no shorter when it's measured afresh is only tested. |
+| No label turns further than `max_tilt`, and it's upright unless it's marked as facing uphill. | Finding the uphill side is only tested. |
+| Every ladder has two or more labels, and every two neighbors in it pass the check of their step and their turn. | That check's arithmetic, and finding the ladders, are only tested. |
+
+"On a line" means as nearly as floats allow, and looking up a point or a distance by its number, across a closed line's seam, is only tested for those claims. It's also proved that splitting a ladder never parts neighbors that pass the check.
+
+## What's checked at run time
+The proofs rely on a few facts that are checked on every call, which would panic if one were false: a center or a cut lies between the two ends of its segment, a line's cuts are in order, and a line's heading is within 180 degrees.
 
 ## What's only tested
-A slow checker with its own geometry (tests/rules.tests) looks at the layouts of thousands of random maps, and of traced hills. It checks that each label sits on a line of its own value and touches no line, label or area, that it stays in the frame, that repeats keep their distance, and that pieces and gaps make up each line. It measures each ladder's steps and turns, and checks that ladders go from low to high and share no label. Other tests cover where ladders go, the priority of major levels, and facing uphill.
+**That a label touches no line, label or area isn't proved.** A slow checker with its own geometry (tests/rules.tests) looks for that in the layouts of thousands of random maps, and of traced hills. It also checks that each label stays in the frame, that its gap has the right padding and bend and leaves a stub of line, and that repeats keep their distance. It checks the room between repeats that can't have been in one ladder. It measures each ladder's steps and turns, and checks that ladders go from low to high and share no label.
+
+**Nor is the priority of major levels.** On thousands of crowded maps, with curved lines and labels of many sizes, src/rescue.tests tries every spot of every unlabeled line. It checks that none could be had by dropping lesser labels, or by moving one label aside. Longer chains of moves aren't tried, by the package or by the test.
+
+Other tests cover where ladders go, facing uphill, each option, and how closely a line is searched.

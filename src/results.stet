@@ -58,15 +58,6 @@ pub fn layout_of(chart: Chart, board: Board) -> Layout {
   for line, spacing in board.spacings {
     invariant lines.size == line
     invariant labels.all(label => label.line < line) and unlabeled.all(each => each.line < line)
-    invariant every label in labels {
-      0 <= label.line
-        and chart.level_of[label.line] == label.level
-        and identical(label.value, chart.values[label.line])
-    }
-
-    invariant every each in unlabeled {
-      0 <= each.line and (each.reason == :no_level) == (chart.level_of[each.line] is none)
-    }
 
     invariant every done, cut in lines { makes_up(cut, chart.paths[done].points) }
     invariant every done, cut in lines { cut.gaps.size == labels_on(labels, done).size }
