@@ -91,3 +91,13 @@ test "a line with higher ground on both sides is just upright, whichever way its
   label = place(lines, [level(1)], [], always_uphill).labels[0]
   expect label.angle == 0.0 and not label.faces_uphill
 }
+
+test "lines of 32 equal segments face uphill and form a ladder" {
+  lines = List.filled_by(3, row => Line {
+    value: F64(row),
+    points: List.filled_by(33, index => at(8.0 * F64(index), -30.0 * F64(row))),
+  })
+
+  layout = place(lines, [level(0), level(1), level(2)], [], Options { min_distance: 1000.0 })
+  expect layout.labels.all(label => label.faces_uphill) and layout.ladders == [[0, 1, 2]]
+}
