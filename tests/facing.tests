@@ -101,3 +101,45 @@ test "lines of 32 equal segments face uphill and form a ladder" {
   layout = place(lines, [level(0), level(1), level(2)], [], Options { min_distance: 1000.0 })
   expect layout.labels.all(label => label.faces_uphill) and layout.ladders == [[0, 1, 2]]
 }
+
+// The same line, with each segment divided into equal parts and each point given `copies` times.
+fn divided(line: Line, parts: Int, copies: Int) -> Line {
+  var points: List<Point> = [line.points[0]]
+  for index in 1..line.points.size {
+    (start, end) = (line.points[index - 1], line.points[index])
+    for part in 1..=parts {
+      points.grow_by(copies, start + (end - start) * F64(part) / F64(parts))
+    }
+  }
+
+  Line { ..line, points }
+}
+
+test "the slope is found however the lines are divided into segments" {
+  // Each shape is drawn at two sizes, and the smaller one is higher.
+  shape: List<Point> = each(
+    [at(-4, 1), at(4, 1)],
+    [at(-4, -2), at(2, 4)],
+    [at(1, 1), at(-1, 1), at(-1, -1), at(1, -1), at(1, 1)],
+    [at(2, 0), at(0, 2), at(-2, 0), at(0, -2), at(2, 0)],
+  )
+
+  lines = [(1.0, 64.0), (0.0, 96.0)].map(((value, size)) => {
+    Line { value, points: shape.map(point => point * size) }
+  })
+
+  copies = each(1, 2)
+  for parts in 1..=64 {
+    layout = place(
+      lines.map(line => divided(line, parts, copies)),
+      [level(0), level(1)],
+      [],
+      Options { min_distance: F64.infinity(), max_tilt: 180.0 },
+    )
+
+    expect layout.ladders == [[1, 0]]
+    for label in layout.labels {
+      expect label.faces_uphill and top_of(label).dot(label.center) < 0.0
+    }
+  }
+}
