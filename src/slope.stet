@@ -8,6 +8,10 @@ import ./obstacles { Ray }
 // map or passes the loose end of a line, so they vote.
 const viewpoints = 16
 
+// A viewpoint keeps this share of its segment from each end. From a vertex, the first thing in view
+// would be the line's own next segment.
+const end_margin = 0.01
+
 // Looking to `side` of a line, the first thing in view is line `seen`, which shows its `seen_side`.
 data View { side: Side, seen: Int, seen_side: Side }
 
@@ -54,7 +58,8 @@ fn views_from(chart: Chart, line: Int) -> List<View> {
   path = chart.paths[line]
   var views = List<View>()
   for index in 0..viewpoints {
-    position = path.at(path.length * (F64(index) + 0.5) / F64(viewpoints)) else continue
+    even = path.at(path.length * (F64(index) + 0.5) / F64(viewpoints)) else continue
+    position = path.on_segment(even.segment, even.fraction.clamp(end_margin, 1.0 - end_margin))
     heading = path.along(position.segment).normalize() else continue
     for side in Side.all {
       direction = chart.toward(side, heading)
