@@ -143,3 +143,9 @@ test "the slope is found however the lines are divided into segments" {
     }
   }
 }
+
+test "a cone in a crater takes its slope from the rim, two rings away" {
+  lines = [circle(2, 80), circle(2, 120), circle(2, 160), circle(1, 200)]
+  layout = place(lines, [level(2)], [], always_uphill)
+  expect layout.lines[0].gaps.size > 0 and layout.labels.all(label => label.faces_uphill)
+}
