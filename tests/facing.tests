@@ -149,3 +149,28 @@ test "a cone in a crater takes its slope from the rim, two rings away" {
   layout = place(lines, [level(2)], [], always_uphill)
   expect layout.lines[0].gaps.size > 0 and layout.labels.all(label => label.faces_uphill)
 }
+
+test "every ring faces uphill, however the ground rises and falls toward the middle" {
+  // Whether the ground rises across each ring, from the outermost in.
+  rises = List.filled_by(6, _ => each(true, false))
+  var lines = List<Line>(), ground = 0.5
+  for ring, is_rising in rises {
+    step = if is_rising { 1.0 } else { -1.0 }
+    var line = circle(ground + step / 2.0, 280.0 - 40.0 * F64(ring))
+    if ring % 3 == 0 { line.points.reverse() }
+    lines.push(line)
+    ground += step
+  }
+
+  // With only one value, nothing shows which way the ground goes.
+  shows_slope = lines.any(line => line.value != lines[0].value)
+  levels = List.filled_by(13, index => level(F64(index - 6)))
+  layout = place(lines, levels, [], Options { ..always_uphill, min_distance: F64.infinity() })
+  expect layout.unlabeled.is_empty()
+  for label in layout.labels {
+    expect label.faces_uphill == shows_slope
+    if shows_slope {
+      expect (top_of(label).dot(label.center) < 0.0) == rises[label.line]
+    }
+  }
+}
