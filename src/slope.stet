@@ -19,16 +19,37 @@ data View { side: Side, seen: Int, seen_side: Side }
 // the chart already has is kept.
 pub fn find_uphill_sides(chart: Chart) -> List<Side?> {
   views = List.filled_by(chart.paths.size, line => views_from(chart, line))
-  by_values = List.filled_by(views.size, line => {
+  var sides = List.filled_by(views.size, line => {
     chart.uphill[line]
       else majority(views[line].filter_map(view => vote_by_value(chart, line, view)))
   })
 
-  // A ring inside another of the same value, as in a crater, sees no other value.
-  List.filled_by(views.size, line => {
-    by_values[line]
-      else majority(views[line].filter_map(view => vote_by_twin(chart, line, view, by_values)))
-  })
+  spread_to_twins(chart, views, edit sides)
+  sides
+}
+
+// A ring inside another of the same value, as in a crater, sees no other value. It takes its side
+// from that twin, and passes it on to any ring inside it.
+fn spread_to_twins(chart: Chart, views: [List<View>], edit sides: List<Side?>) {
+  var undecided = List<Int>(), seen_by = List.filled(views.size, List<Int>())
+  for line, side in sides {
+    if side is not none { continue }
+    undecided.push(line)
+    for view in views[line] { seen_by[view.seen].push(line) }
+  }
+
+  // A line votes again only when one that it sees has just been decided.
+  while not undecided.is_empty() {
+    decided = undecided.filter_map(line => {
+      votes = views[line].filter_map(view => vote_by_twin(chart, line, view, sides))
+      majority(votes).map(side => (line, side))
+    })
+
+    for (line, side) in decided { sides[line] = side }
+    undecided = Set.of(decided.flat_map(((line, _)) => seen_by[line]))
+      .keys()
+      .filter(line => sides[line] is none)
+  }
 }
 
 fn opposite(side: Side) -> Side {
