@@ -92,3 +92,42 @@ test "a major level doesn't go without because a lesser label is where its rival
   layout = place(lines, levels, avoid, Options { min_distance: F64.infinity(), ladder_reach: 0.0 })
   expect layout.unlabeled == [Unlabeled { line: 2, reason: :crowded }]
 }
+
+test "a major level doesn't go without because a minor label is beside its rival's other line" {
+  // Level 1 has two lines, and only one of them is in level 0's way. The leaning lines come last.
+  lines = [
+    Line { value: 0, points: [at(0, -8.1), at(60, -7.9)] },
+    across(1, 0, to: 60),
+    Line { value: 1, points: [at(0, 7.9), at(60, 8.1)] },
+    across(2, 16, to: 60),
+  ].map(line => Line { ..line, uphill: :left })
+
+  levels = [level(0, is_major: true), level(1, is_major: true), level(2)]
+  layout = place(lines, levels, [], Options { min_distance: F64.infinity(), ladder_reach: 0.0 })
+  expect layout.labels.map(label => label.line) == [0, 2]
+}
+
+test "a major level doesn't go without because a minor label is at the end of a chain of moves" {
+  // Each row has room in two places, beside the row before and beside the next. The first is nearer
+  // its middle, so its label starts there. The leaning line comes last.
+  moves = each(2, 3, 20)
+  var lines: List<Line> = [Line { value: 0, points: [at(-30, -0.1), at(30, 0.1)] }]
+  var avoid = List<Area>()
+  for row in 1..=moves {
+    (x, y) = (100.0 * F64(row - 1), 8.0 * F64(row))
+    lines.push(across(F64(row), y, from: x - 130.0, to: x + 130.0))
+    for (from, to) in [(x - 130.0, x - 17.0), (x + 17.0, x + 83.0)] {
+      avoid.push(Area.rectangle(at(from, y - 1.0), at(to, y + 1.0)))
+    }
+  }
+
+  (minor, x) = (moves + 1, 100.0 * F64(moves))
+  lines.push(across(F64(minor), 8.0 * F64(minor), from: x - 30.0, to: x + 30.0))
+  levels = List.filled_by(lines.size, row => level(F64(row), is_major: row != minor))
+  layout = place(lines.map(line => Line { ..line, uphill: :left }), levels, avoid, Options {
+    min_distance: F64.infinity(),
+    ladder_reach: 0.0,
+  })
+
+  expect layout.unlabeled == [Unlabeled { line: minor, reason: :crowded }]
+}
