@@ -131,3 +131,55 @@ test "nor where two lines of one major level are in the way, and only one can mo
   job = crowded_job(each(8283, 14944, 19490))
   expect missed_chance(job, run(job)) is none
 }
+
+// Whether a box can be taken from each list, so that none touches another or one that's `taken`.
+fn can_all_fit(choices: [List<Rectangle>], taken: [Rectangle]) -> Bool {
+  [first, ..] = choices else return true
+  first.any(box => {
+    not taken.any(other => other.touches(box)) and can_all_fit(choices[1..], taken + [box])
+  })
+}
+
+// Returns a major level that has no label, though on an empty map it could have one together with
+// all those that do. This tries every arrangement, and knows nothing of how labels are moved.
+fn needlessly_bare_level(job: Job, layout: Layout) -> Int? {
+  chart = Chart(job.lines, job.levels, job.avoid, job.options)
+  var boxes = List.filled(job.levels.size, List<Rectangle>())
+  for line in 0..job.lines.size {
+    for spot in spots_on(chart, line) { boxes[chart.level_index(line)].push(spot.box) }
+  }
+
+  majors =
+    List.filled_by(job.levels.size, level => level).filter(level => job.levels[level].is_major)
+  labeled = majors.filter(level => layout.labels.any(label => label.level == level))
+  majors.filter(level => not labeled.has(level)).first_where(bare => {
+    can_all_fit((labeled + [bare]).map(level => boxes[level]).sorted_by(list => list.size), [])
+  })
+}
+
+// The same lines, where every one has a level of its own, and most of those are major.
+fn with_a_level_each(take job: Job) -> Job {
+  levels = List.filled_by(job.lines.size, line => {
+    level =
+      job.levels.first_where(each => each.value == job.lines[line].value) else panic("it has one")
+    Level { ..level, value: F64(line), is_major: line % 4 != 3 }
+  })
+
+  for line, edit each in job.lines { each.value = F64(line) }
+  Job { ..job, levels }
+}
+
+test "a major level goes without only if no arrangement has room for it too" (seed: Int) {
+  job = if each(false, true) { with_a_level_each(crowded_job(seed)) } else { crowded_job(seed) }
+  expect needlessly_bare_level(job, run(job)) is none
+}
+
+test "that holds on fixed maps too, and so do the other rules" {
+  has_a_level_each = each(false, true)
+  for seed in List.filled_by(2000, seed => seed) + [10814, 21047] {
+    job = if has_a_level_each { with_a_level_each(crowded_job(seed)) } else { crowded_job(seed) }
+    layout = run(job)
+    expect (seed, needlessly_bare_level(job, layout)) == (seed, none)
+    expect faults(job, layout) == [] and missed_chance(job, layout) is none
+  }
+}
