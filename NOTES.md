@@ -20,7 +20,8 @@ None.
 - Uphill is worked out from the values of neighboring lines, unless the caller gives it.
 - Facing uphill reads well when the text turns at most 100 degrees from horizontal. The caller can choose from 90 to 180.
 - A line is tried at points a quarter of its label's height apart, so a stretch where the label only just fits can be missed, and reported as `no_room`.
-- When labels compete, a major level's only label comes first, then a major line's only label, then a minor line's, and repeats last. A label that can't be dropped is moved along its line if that makes room, but only one step deep: it never pushes a third label aside. If a major level would otherwise have no label, the moved one may take the place of lesser labels, which are dropped.
+- When labels compete, a major level's only label comes first, then a major line's only label, then a minor line's, and repeats last. A label that can't be dropped is moved along its line if that makes room, but only one step deep: it never pushes a third label aside.
+- A major level that still has no label may take the place of any labels, so long as every other major level keeps one or gets a new one, on any of its lines. The search for that moves up to 31 labels, and gives up after 40,000 tries.
 - Repeats are optional. Each keeps about four label heights from the ends of labels outside its ladder, and two from their sides, even if the minimum distance is 0. A line's only label may come closer, and so may the parts of a ladder that was split.
 - The minimum distance applies along one line. Two lines of the same value don't limit each other.
 - At least a label's height of an open line is left beyond each gap.

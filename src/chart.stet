@@ -7,13 +7,15 @@ import ./obstacles { Areas, Lines }
 import ./path { Path }
 import ./slope { find_uphill_sides }
 
-// `paths`, `values`, `level_of` and `uphill` have an item for each line.
+// `paths`, `values`, `level_of` and `uphill` have an item for each line, and `lines_of` has one for
+// each level.
 pub data Chart {
   paths: List<Path>,
   values: List<F64>,
   level_of: List<Int?>,
   uphill: List<Side?>,
   levels: List<Level>,
+  lines_of: List<List<Int>>,
   lines: Lines,
   areas: Areas,
   options: Options,
@@ -48,11 +50,13 @@ pub fn Chart.new(lines: [Line], levels: [Level], avoid: [Area], options: Options
   }
 
   paths = lines.map(line => Path(line.points))
+  level_of = lines.map(line => by_value.get(value_key(line.value)))
   var chart = Chart {
     lines: Lines(paths, widest),
     paths,
     values: lines.map(line => line.value),
-    level_of: lines.map(line => by_value.get(value_key(line.value))),
+    lines_of: lines_by_level(level_of, levels.size),
+    level_of,
     uphill: lines.map(line => line.uphill),
     levels,
     areas: Areas(avoid),
@@ -61,6 +65,15 @@ pub fn Chart.new(lines: [Line], levels: [Level], avoid: [Area], options: Options
 
   chart.uphill = find_uphill_sides(chart)
   chart
+}
+
+fn lines_by_level(level_of: [Int?], level_count: Int) -> List<List<Int>> {
+  var lines = List.filled(level_count, List<Int>())
+  for line, level in level_of {
+    if level is some(index) { lines[index].push(line) }
+  }
+
+  lines
 }
 
 pub fn Chart.level(self, line: Int) -> Level? { @levels[try @level_of[line]] }

@@ -2,6 +2,7 @@
 // less, and otherwise moved along their own lines if they can be.
 
 import ./board { Board }
+import ./chains { Choices, find_chain }
 import ./chart { Chart }
 import ./merit { has_elbow_room, merit }
 import ./spots { Spot, are_on, spots_on }
@@ -9,7 +10,6 @@ import ./spots { Spot, are_on, spots_on }
 // What the map loses without a label, from least to most.
 type Loss = repeat | minor_line | major_line | major_level
 
-// Each rescue mends a greater loss than any that it causes, so this ends.
 pub fn rescue_lines(chart: Chart, edit board: Board) {
   proved require board.is_on(chart)
 
@@ -21,19 +21,33 @@ pub fn rescue_lines(chart: Chart, edit board: Board) {
     if level is some(index) { counts[index] += board.count_on(line) }
   }
 
+  rescue_each(chart, edit board, edit counts)
+
+  // No major level ever loses its last label, so one that can't be saved now never can be.
+  var choices = Choices(), has_changed = false
+  for index, level in chart.levels {
+    if not level.is_major or counts[index] > 0 { continue }
+    chain = find_chain(chart, board, counts, index, edit choices) else continue
+    push_in(chart, edit board, edit counts, chain)
+    has_changed = true
+  }
+
+  if has_changed { rescue_each(chart, edit board, edit counts) }
+}
+
+// Each rescue mends a greater loss than any that it causes, so this ends.
+fn rescue_each(chart: Chart, edit board: Board, edit counts: List<Int>) {
+  proved require board.is_on(chart)
+
+  claim board.is_on(chart)
+
   loop {
     var has_changed = false
     for need in [Loss.major_level, Loss.major_line, Loss.minor_line] {
       for line in 0..chart.paths.size {
         if chart.level_of[line] is none or board.count_on(line) > 0 { continue }
         if loss_if_bare(chart, line, counts[chart.level_index(line)]) != need { continue }
-
-        // A major level never goes without for a lesser label, even one that's in its way only at
-        // second hand.
-        is_rescued = rescue(chart, edit board, edit counts, line, need, may_displace: false)
-          or (need == :major_level
-            and rescue(chart, edit board, edit counts, line, need, may_displace: true))
-        if is_rescued { has_changed = true }
+        if rescue(chart, edit board, edit counts, line, need) { has_changed = true }
       }
     }
 
@@ -41,46 +55,41 @@ pub fn rescue_lines(chart: Chart, edit board: Board) {
   }
 }
 
-// Returns whether the line got a label. With `may_displace`, a label that's moved aside may take
-// the place of labels that matter less than `need`.
-fn rescue(
-  chart: Chart,
-  edit board: Board,
-  edit counts: List<Int>,
-  line: Int,
-  need: Loss,
-  may_displace: Bool,
-) -> Bool {
+// Returns whether the line got a label.
+fn rescue(chart: Chart, edit board: Board, edit counts: List<Int>, line: Int, need: Loss) -> Bool {
   proved require board.is_on(chart)
 
   claim board.is_on(chart)
 
-  spots = best_first(chart, board, line).sorted_by(spot => {
-    losses(chart, board, counts, board.touching(spot.box)).sum(((_, loss)) => 1 + Int(loss))
-  })
-
   var elsewhere = Map<Int, List<Spot>>()
-  for spot in spots {
+  for spot in cheapest_first(chart, board, counts, [line]) {
     to_move = losses(chart, board, counts, board.touching(spot.box)).filter_map(((other, loss)) => {
       if Int(loss) >= Int(need) { some(other) } else { none }
     })
 
-    added = plan_moves(chart, board, counts, spot, need, may_displace, to_move, edit elsewhere)
-      else continue
-    for each in added {
-      for id in board.touching(each.box) {
-        counts[chart.level_index(board.spots[id].line)] -= 1
-        board.remove(id)
-      }
-
-      _ = board.try_add(each) else panic("the labels that were in the way are gone")
-      counts[chart.level_index(each.line)] += 1
-    }
-
+    added = plan_moves(chart, board, spot, need, to_move, edit elsewhere) else continue
+    push_in(chart, edit board, edit counts, added)
     return true
   }
 
   false
+}
+
+// Adds labels, and removes those that they touch.
+fn push_in(chart: Chart, edit board: Board, edit counts: List<Int>, added: [Spot]) {
+  proved require board.is_on(chart), are_on(added, chart)
+
+  claim board.is_on(chart)
+
+  for each in added {
+    for id in board.touching(each.box) {
+      counts[chart.level_index(board.spots[id].line)] -= 1
+      board.remove(id)
+    }
+
+    _ = board.try_add(each) else panic("the labels that were in the way are gone")
+    counts[chart.level_index(each.line)] += 1
+  }
 }
 
 // Returns `spot` and new spots for `lines`, which all fit once the labels in their way are gone.
@@ -89,10 +98,8 @@ fn rescue(
 fn plan_moves(
   chart: Chart,
   board: Board,
-  counts: [Int],
   spot: Spot,
   need: Loss,
-  may_displace: Bool,
   lines: [Int],
   edit elsewhere: Map<Int, List<Spot>>,
 ) -> List<Spot>? {
@@ -101,21 +108,16 @@ fn plan_moves(
   claim if result is some(added) { are_on(added, chart) }
   claim every _, choices in elsewhere { are_on(choices, chart) }
 
-  var leaving = board.touching(spot.box)
+  leaving = board.touching(spot.box)
   var added: List<Spot> = [spot]
   for index, line in lines {
-    choices = elsewhere.get_or_insert_by(line, () => best_first(chart, board, line))
+    choices = elsewhere.get_or_insert_by(line, () => best_first(chart, board, [line]))
     free = choices.first_where(choice => {
-      if added.any(other => other.box.touches(choice.box)) { return false }
-      in_way = board.touching(choice.box).filter(id => not leaving.has(id))
-      if in_way.is_empty() { return true }
-      if not may_displace { return false }
-      losses(chart, board, counts, copy leaving + in_way)
-        .all(((other, loss)) => Int(loss) < Int(need) or lines.has(other))
+      not added.any(other => other.box.touches(choice.box))
+        and board.touching(choice.box).all(id => leaving.has(id))
     })
 
     if free is some(moved) {
-      for id in board.touching(moved.box) { leaving.push_unique(id) }
       added.push(moved)
       continue
     }
@@ -131,10 +133,20 @@ fn plan_moves(
   added
 }
 
-fn best_first(chart: Chart, board: Board, line: Int) -> List<Spot> {
+// The spots on some lines, starting with those where a label would cost the others least.
+pub fn cheapest_first(chart: Chart, board: Board, counts: [Int], lines: [Int]) -> List<Spot> {
   claim are_on(result, chart)
 
-  spots_on(chart, line)
+  best_first(chart, board, lines).sorted_by(spot => {
+    losses(chart, board, counts, board.touching(spot.box)).sum(((_, loss)) => 1 + Int(loss))
+  })
+}
+
+fn best_first(chart: Chart, board: Board, lines: [Int]) -> List<Spot> {
+  claim are_on(result, chart)
+
+  lines
+    .flat_map(line => spots_on(chart, line))
     .sorted_by(spot => (not has_elbow_room(chart, board, spot), -merit(chart, spot)))
 }
 

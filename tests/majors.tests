@@ -1,4 +1,4 @@
-import contours { Area, Level, Line, Options, Unlabeled, place }
+import contours { Area, Layout, Level, Line, Options, Unlabeled, place }
 import ./maps { across, at, level, usual }
 
 test "where there's room for one of two labels, the major one gets it" {
@@ -107,27 +107,36 @@ test "a major level doesn't go without because a minor label is beside its rival
   expect layout.labels.map(label => label.line) == [0, 2]
 }
 
-test "a major level doesn't go without because a minor label is at the end of a chain of moves" {
-  // Each row has room in two places, beside the row before and beside the next. The first is nearer
-  // its middle, so its label starts there. The leaning line comes last.
-  moves = each(2, 3, 20)
+// Each row has room in two places, beside the row before and beside the next. The first is nearer
+// its middle, so its label starts there. Row 0 leans, and so comes last. It gets a label only if
+// `moves` others move along, and the last row goes without.
+fn chain_of_rows(moves: Int, is_last_major: Bool) -> Layout {
   var lines: List<Line> = [Line { value: 0, points: [at(-30, -0.1), at(30, 0.1)] }]
   var avoid = List<Area>()
   for row in 1..=moves {
     (x, y) = (100.0 * F64(row - 1), 8.0 * F64(row))
-    lines.push(across(F64(row), y, from: x - 130.0, to: x + 130.0))
-    for (from, to) in [(x - 130.0, x - 17.0), (x + 17.0, x + 83.0)] {
+    lines.push(across(F64(row), y, from: x - 140.0, to: x + 140.0))
+    for (from, to) in [(x - 140.0, x - 17.0), (x + 17.0, x + 83.0)] {
       avoid.push(Area.rectangle(at(from, y - 1.0), at(to, y + 1.0)))
     }
   }
 
-  (minor, x) = (moves + 1, 100.0 * F64(moves))
-  lines.push(across(F64(minor), 8.0 * F64(minor), from: x - 30.0, to: x + 30.0))
-  levels = List.filled_by(lines.size, row => level(F64(row), is_major: row != minor))
-  layout = place(lines.map(line => Line { ..line, uphill: :left }), levels, avoid, Options {
+  (last, x) = (moves + 1, 100.0 * F64(moves))
+  lines.push(across(F64(last), 8.0 * F64(last), from: x - 30.0, to: x + 30.0))
+  levels = List.filled_by(lines.size, row => level(F64(row), row != last or is_last_major))
+  place(lines.map(line => Line { ..line, uphill: :left }), levels, avoid, Options {
     min_distance: F64.infinity(),
     ladder_reach: 0.0,
   })
+}
 
-  expect layout.unlabeled == [Unlabeled { line: minor, reason: :crowded }]
+test "a major level doesn't go without because a minor label is at the end of a chain of moves" {
+  moves = each(2, 3, 20, 31)
+  layout = chain_of_rows(moves, is_last_major: false)
+  expect layout.unlabeled == [Unlabeled { line: moves + 1, reason: :crowded }]
+}
+
+test "the search for a chain gives up in time where each of countless arrangements fails" {
+  expect chain_of_rows(30, is_last_major: true).unlabeled
+    == [Unlabeled { line: 0, reason: :crowded }]
 }
