@@ -157,3 +157,12 @@ test "a tall label reaches a short one as far as its own height allows, up or do
   layout = place(lines, all, [], once)
   expect layout.unlabeled.is_empty() and layout.ladders.size == ladders
 }
+
+test "a ladder ends at a ridge that's all within one winding line" {
+  // From the label at the top, the ground rises, falls between 25 and 50, and rises again.
+  points = [at(0, 0), at(200, 0), at(200, 25), at(-100, 25), at(-100, 50), at(200, 50)]
+  lines = [Line { value: 1, points, uphill: :right }, across(2, 75)]
+  avoid = [Area.rectangle(at(-200, 20), at(300, 55))]
+  layout = place(lines, levels_for(lines, [1]), avoid, once)
+  expect layout.unlabeled.is_empty() and layout.ladders == []
+}
