@@ -1,4 +1,4 @@
-import contours { Area, Layout, Level, Line, Options, Unlabeled, place }
+import contours { Area, Layout, Level, Line, Options, Point, Unlabeled, place }
 import ./maps { across, at, circle, level }
 
 const once = Options { min_distance: F64.infinity() }
@@ -165,4 +165,34 @@ test "a ladder ends at a ridge that's all within one winding line" {
   avoid = [Area.rectangle(at(-200, 20), at(300, 55))]
   layout = place(lines, levels_for(lines, [1]), avoid, once)
   expect layout.unlabeled.is_empty() and layout.ladders == []
+}
+
+// A line that runs to and fro along rows at each of `ys`, with higher ground toward higher y.
+fn winding(value: F64, ys: [F64]) -> Line {
+  var points = List<Point>()
+  for index, y in ys {
+    points.extend(if index % 2 == 0 { [at(0, y), at(200, y)] } else { [at(200, y), at(0, y)] })
+  }
+
+  Line { value, points, uphill: :right }
+}
+
+test "two labels are a ladder just when the ground rises all the way between them" {
+  // Any line may fold back on itself. A wiggle that's far smaller than a label isn't a turn.
+  low: List<F64> = each([0], [0, 8, 16])
+  middle: List<F64> = each([48], [47, 48, 49], [40, 48, 56], [20, 70, 72])
+  high: List<F64> = each([96], [80, 88, 96])
+  is_one_slope = low.size == 1 and high.size == 1 and middle[0] >= 47.0
+
+  // Only the two outermost rows have room. The ladder may start from either, at any angle.
+  turn = each(0.0, 0.7, 4.0)
+  rotation = at(turn.cos(), turn.sin())
+  lines = [winding(0, low), winding(1, middle), winding(2, high)].map(line => {
+    Line { ..line, points: line.points.map(point => point.rotate(rotation)) }
+  })
+
+  between = Area.rectangle(at(-9, 7.5), at(209, 88.5)).corners.map(point => point.rotate(rotation))
+  first = each(0.0, 2.0)
+  layout = place(lines, levels_for(lines, [first]), [Area { corners: between }], once)
+  expect layout.labels.size == 2 and layout.ladders.size == Int(is_one_slope)
 }
