@@ -16,6 +16,10 @@ const max_turn = 30.0
 // Where a rung is tried, in label heights along its line from where the ladder crosses it.
 const shifts = [0.0, 0.5, -0.5]
 
+// Meeting a line again within this many label heights is a wiggle in it, and not a turn of the
+// slope.
+const wiggle = 0.5
+
 // Whether two labels may be neighbors in a ladder. `reach` is in heights of the taller label.
 fn are_lined_up(a: Label, b: Label, levels: [Level], reach: F64) -> Bool {
   height = max(levels[a.level].height, levels[b.level].height)
@@ -137,11 +141,11 @@ fn next_rung(
 
   height = chart.label_height(last.line)
   ray = Ray { origin: last.box.center, direction, reach: chart.options.ladder_reach * height }
-  var passed = last.line
+  var passed = last.line, passed_at = 0.0
   step = try chart.lines.first_along<Step>(ray, 2.0 * height, crossing => {
-    if crossing.line == passed { return none }
+    if crossing.line == passed and crossing.range - passed_at <= wiggle * height { return none }
     if (chart.values[crossing.line] - chart.values[passed]) * rise <= 0.0 { return :end }
-    passed = crossing.line
+    (passed, passed_at) = (crossing.line, crossing.range)
 
     rung = try rung_at(chart, board, crossing, last)
     outranks = may_replace and chart.is_major(rung.line) and not chart.is_major(last.line)
