@@ -96,3 +96,14 @@ test "a line at minus zero has the level of zero" {
 test "bad input is refused" {
   expect place([across(1, F64.nan())], [level(1)], [], usual) fails :bad_line(0)
 }
+
+test "room that's a quarter of a height longer than a label needs is found at a ring's seam" {
+  points = [at(100, 0), at(200, 0), at(200, 52), at(0, 52), at(0, 0), at(100, 0)]
+  avoid = [
+    Area.rectangle(at(-9, -9), at(100.0 - 17.76, 9)),
+    Area.rectangle(at(100.0 + 17.76, -9), at(209, 9)),
+    Area.rectangle(at(-9, 9), at(209, 99)),
+  ]
+
+  expect place([Line { value: 1, points }], [level(1)], avoid, usual).labels.size == 1
+}
