@@ -1,3 +1,4 @@
+import math { tau }
 import ../contours { Area, Frame, Line }
 import ./geometry { point }
 
@@ -99,4 +100,17 @@ test "a label keeps out of areas and inside the frame" {
   expect fits([straight()], 93.0, avoid) and not fits([straight()], each(94.0, 150.0), avoid)
   options = Options { ..defaults, frame: Frame { from: point(110, 50), to: point(0, -50) } }
   expect fits([straight()], 93.0, [], options) and not fits([straight()], 94.0, [], options)
+}
+
+test "no step round a ring is over a quarter of a label's height, whatever the ring's length" {
+  radius = 100.0 + F64(each(0..40)) / 20.0
+  points = List.filled_by(61, index => {
+    turn = tau * F64(index % 60) / 60.0
+    point(turn.cos(), turn.sin()) * radius
+  })
+
+  chart = Chart([Line { value: 1.0, points }], [level], [], defaults)
+  distances = spots_on(chart, 0).map(spot => spot.distance)
+  lap = distances + [distances[0] + chart.paths[0].length]
+  for index in 1..lap.size { expect 0.0 <= lap[index] - lap[index - 1] <= 2.5 + 1e-9 }
 }
