@@ -47,6 +47,9 @@ pub fn spots_on(chart: Chart, line: Int) -> List<Spot> {
   step = level.height * sample_step
   count = (middle / step).to_int() else panic("a label is at least a billionth of its line")
   var spots = List<Spot>()
+
+  // On a ring, the first and last of those points can be up to two steps apart across the seam.
+  if chart.paths[line].is_closed and spot_at(chart, line, 0.0) is some(spot) { spots.push(spot) }
   for index in -count..=count {
     if spot_at(chart, line, middle + F64(index) * step) is some(spot) { spots.push(spot) }
   }
