@@ -68,6 +68,43 @@ pub fn BoxTree.each_near(self, query: Bounds, visit: fn(T)) {
   })
 }
 
+// A box or an item that's still to be looked at. An item's layer is -1.
+data Pending { range: F64, layer: Int, index: Int }
+
+// Offers items to `pick` in the order of `range_of`, and returns its first answer. It opens no box
+// that's further off than that answer. `least_range` is a lower limit for what's in a box, and an
+// item that's nearer than that is skipped. Either returns none for what's to be left out.
+pub fn BoxTree.first_by_range<T: Owned + Copy, Answer: Owned>(
+  self,
+  least_range: fn(Bounds) -> F64?,
+  range_of: fn(T) -> F64?,
+  pick: fn(T) -> Answer?,
+) -> Answer? {
+  var queue = Heap<Pending>()
+  queue.push(
+    Pending { range: try least_range(try @bounds()), layer: @layers.size - 1, index: 0 },
+    is_nearer,
+  )
+  while queue.pop(is_nearer) is some(next) {
+    if next.layer < 0 {
+      if pick(@items[next.index]) is some(answer) { return answer }
+    } else if next.layer == 0 {
+      range = range_of(@items[next.index]) else continue
+      if range >= next.range { queue.push(Pending { ..next, range, layer: -1 }, is_nearer) }
+    } else {
+      (layer, first) = (next.layer - 1, next.index * fan_out)
+      for index in first..min(first + fan_out, @layers[layer].size) {
+        range = least_range(@layers[layer][index]) else continue
+        queue.push(Pending { range, layer, index }, is_nearer)
+      }
+    }
+  }
+
+  none
+}
+
+fn is_nearer(a: Pending, b: Pending) -> Bool { a.range < b.range }
+
 fn join_all(boxes: [Bounds]) -> Bounds {
   var joined = boxes[0]
   for box in boxes { joined = joined.joined(box) }

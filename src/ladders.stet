@@ -142,7 +142,7 @@ fn next_rung(
   height = chart.label_height(last.line)
   ray = Ray { origin: last.box.center, direction, reach: chart.options.ladder_reach * height }
   var passed = last.line, passed_at = 0.0
-  step = try chart.lines.first_along<Step>(ray, 2.0 * height, crossing => {
+  step = try chart.lines.first_along<Step>(ray, crossing => {
     if crossing.line == passed and crossing.range - passed_at <= wiggle * height { return none }
     if (chart.values[crossing.line] - chart.values[passed]) * rise <= 0.0 { return :end }
     (passed, passed_at) = (crossing.line, crossing.range)

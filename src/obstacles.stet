@@ -2,11 +2,14 @@
 
 import ../contours { Area }
 import ./box_tree { BoxTree }
-import ./geometry { Bounds, Point, Rectangle, point }
+import ./geometry { Bounds, Point, Rectangle, perpendicular, point }
 import ./path { Path }
 
 // The most entries that are spent on dividing long segments.
 const spare_entries = 250_000.0
+
+// Rounding moves a point by less than this share of the map's largest coordinate.
+const rounding = 1e-14
 
 // Segment `index` of line `line`.
 pub data Segment { line: Int, index: Int, start: Point, end: Point }
@@ -48,40 +51,34 @@ pub data Crossing { line: Int, segment: Int, fraction: F64, range: F64 }
 pub data Ray { origin: Point, direction: Point, reach: F64 }
 
 // Offers a ray's crossings to `pick`, nearest first, and returns its first answer. A crossing may
-// be offered twice. A long ray is slow to search, so this looks as far as `stride` first, and then
-// twice as far each time.
-pub fn Lines.first_along<T: Owned>(self, ray: Ray, stride: F64, pick: fn(Crossing) -> T?) -> T? {
-  bounds = try @segments.bounds()
-  reach = min(ray.reach, (bounds.high - bounds.low).length() + stride)
-  var near = 0.0, far = stride
-  while near < reach {
-    for crossing in @crossings(ray.origin, ray.direction, near, min(far, reach)) {
-      if pick(crossing) is some(answer) { return answer }
-    }
-
-    (near, far) = (far, far * 2.0)
-  }
-
-  none
+// be offered twice.
+pub fn Lines.first_along<T: Owned>(self, ray: Ray, pick: fn(Crossing) -> T?) -> T? {
+  whole = try @segments.bounds()
+  margin = rounding * max(whole.low.max_abs_component(), whole.high.max_abs_component())
+  @segments.first_by_range<T>(
+    bounds => ray.least_range(bounds, margin),
+    segment => ray.crossing(segment)?.range,
+    segment => pick(try ray.crossing(segment)),
+  )
 }
 
-fn Lines.crossings(self, origin: Point, direction: Point, near: F64, far: F64) -> List<Crossing> {
-  var found = List<Crossing>()
-  @segments.each_near(
-    Bounds.between(origin + direction * near, origin + direction * far),
-    segment => {
-      (a, b) = (direction.cross(segment.start - origin), direction.cross(segment.end - origin))
-      if a == b or min(a, b) > 0.0 or max(a, b) < 0.0 { return }
-      fraction = a / (a - b)
-      range = direction.dot(segment.start + (segment.end - segment.start) * fraction - origin)
-      if near <= range <= far {
-        found.push(Crossing { line: segment.line, segment: segment.index, fraction, range })
-      }
-    },
-  )
+// No crossing in the box is nearer than this. It's none if the ray misses by more than `margin`.
+fn Ray.least_range(self, bounds: Bounds, margin: F64) -> F64? {
+  (offset, half) = (bounds.center() - @origin, (bounds.high - bounds.low) / 2)
+  across = perpendicular(@direction)
+  if across.dot(offset).abs() > across.abs().dot(half) + margin { return none }
 
-  found.sort_by(crossing => crossing.range)
-  found
+  (middle, depth) = (@direction.dot(offset), @direction.abs().dot(half) + margin)
+  if middle + depth < 0.0 or middle - depth > @reach { none } else { middle - depth }
+}
+
+fn Ray.crossing(self, segment: Segment) -> Crossing? {
+  (a, b) = (@direction.cross(segment.start - @origin), @direction.cross(segment.end - @origin))
+  if a == b or min(a, b) > 0.0 or max(a, b) < 0.0 { return none }
+  fraction = a / (a - b)
+  range = @direction.dot(segment.start + (segment.end - segment.start) * fraction - @origin)
+  if not 0.0 <= range <= @reach { return none }
+  Crossing { line: segment.line, segment: segment.index, fraction, range }
 }
 
 pub type Areas { outlines: List<BoxTree<Edge>>, by_place: BoxTree<Int> }

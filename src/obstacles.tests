@@ -1,3 +1,5 @@
+import random
+
 fn small_box(x: F64, y: F64) -> Rectangle {
   Rectangle { center: point(x, y), axis: point(1, 0), half_width: 2.0, half_height: 1.0 }
 }
@@ -20,7 +22,7 @@ test "a line of one point is an obstacle, and one of none isn't" {
 test "a ray crosses a segment that reaches it, and not one that only points at it" {
   lines = Lines([Path([point(4, 0), point(4, 3)]), Path([point(8, 6), point(8, 16)])], 100.0)
   ray = Ray { origin: point(0, 0), direction: point(0.6, 0.8), reach: 100.0 }
-  expect lines.first_along(ray, 50.0, crossing => some(crossing.line)) == 1
+  expect lines.first_along(ray, crossing => some(crossing.line)) == 1
 }
 
 test "an area covers its inside and its edge, but not its bay" {
@@ -40,4 +42,39 @@ test "overlapping areas don't cancel, and a tiny one under a box counts" {
   square = Area.rectangle(point(0, 0), point(20, 20))
   expect Areas([square, square]).touch(small_box(10, 10))
   expect Areas([Area { corners: [point(10.5, 10)] }]).touch(small_box(10, 10))
+}
+
+test "a ray offers just the crossings that a look at every segment finds, nearest first" (
+  seed: Int,
+) {
+  // Points are on a grid, so rays along the axes often pass through vertices and the ends of parts.
+  var rng = random.new(seed)
+  paths = List.filled_by(rng.between(1, 12), _ => {
+    Path(
+      List.filled_by(rng.between(2, 6), _ => point(F64(rng.below(21)), F64(rng.below(21))) * 0.1)
+    )
+  })
+
+  directions = [point(1, 0), point(0, -1), point(0.6, 0.8), point(-0.28, 0.96)]
+  ray = Ray {
+    origin: paths[0].points[0],
+    direction: directions[rng.below(4)],
+    reach: each(0.7, F64.infinity()),
+  }
+
+  var expected = List<Crossing>(), offered = List<Crossing>()
+  for line, path in paths {
+    for index in 0..path.segment_count() {
+      segment = Segment { line, index, start: path.points[index], end: path.points[index + 1] }
+      if ray.crossing(segment) is some(crossing) { expected.push(crossing) }
+    }
+  }
+
+  _ = Lines(paths, each(0.1, 9.0)).first_along<Int>(ray, crossing => {
+    offered.push(crossing)
+    none
+  })
+
+  expect offered.all(each => expected.has(each)) and expected.all(each => offered.has(each))
+  expect offered.map(each => each.range).is_sorted()
 }

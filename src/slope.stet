@@ -73,8 +73,7 @@ fn majority(votes: [Side]) -> Side? {
 }
 
 fn views_from(chart: Chart, line: Int) -> List<View> {
-  level = chart.level(line) else return []
-  if chart.uphill[line] is not none { return [] }
+  if chart.level_of[line] is none or chart.uphill[line] is not none { return [] }
 
   path = chart.paths[line]
   var views = List<View>()
@@ -85,7 +84,7 @@ fn views_from(chart: Chart, line: Int) -> List<View> {
     for side in Side.all {
       direction = chart.toward(side, heading)
       ray = Ray { origin: position.point, direction, reach: F64.infinity() }
-      hit = chart.lines.first_along(ray, 2.0 * level.height, crossing => {
+      hit = chart.lines.first_along(ray, crossing => {
         if crossing.line == line and crossing.segment == position.segment {
           none
         } else {
