@@ -48,6 +48,7 @@ pub fn find_chain(
   none
 }
 
+// Adds a spot for each waiting level, up to `size` in all. Each spot that's tried uses up a try.
 fn complete(
   chart: Chart,
   board: Board,
@@ -77,6 +78,8 @@ fn complete(
     spot = choices[level][index]
     if chain.added.any(other => other.box.touches(spot.box)) { continue }
     longer = extended(chart, board, counts, chain, spot)
+
+    // allow(may-not-terminate): each call adds a spot to the chain, which stops at `size`.
     found = complete(chart, board, counts, longer, size, edit tries, edit choices) else continue
     return found
   }
@@ -84,6 +87,7 @@ fn complete(
   none
 }
 
+// The chain with a spot for one of its waiting levels.
 fn extended(chart: Chart, board: Board, counts: [Int], chain: Chain, spot: Spot) -> Chain {
   claim identical(result.added, chain.added + [spot])
 
