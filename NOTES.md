@@ -1,7 +1,12 @@
 # Notes
 
 ## Open questions about the spec
-None.
+1. Should a line whose ends nearly meet count as closed? Today it's open, so the minimum distance isn't kept across its seam. A circle made with sine and cosine, whose ends differ only by rounding, had 241 between two labels where 300 was asked for. The alternative is to close any line whose ends are within a tiny share of its length.
+2. Is a limit on the search for a major level's label acceptable under rule 6? Today it gives up as described below, and the level's lines are listed as `crowded`. With no limit, a tangled map could keep `place` busy for years.
+3. Should `place` try harder where it misses only a nicety? Each of these is described below, and would cost time to mend:
+   - A ladder from a label 10 high doesn't find one 20 high that's 150 away, though the step is allowed.
+   - A line 3,200 long, whose only neighbor is a summit 60 wide, gets no uphill side.
+   - A line stays `crowded` where two labels are in its way, and the first to move takes the second one's only spot.
 
 ## Rules that must always hold
 1. A label sits on a line of its own value, in a gap that was cut for it.
@@ -17,10 +22,10 @@ None.
 ## Other rules
 - The minimum distance is the length of line that's left between two gaps, both ways round a closed line. The labels' centers are then further apart along the line than that too.
 - The caller marks the major levels. The package doesn't count off every fifth level, since it can't know the map's interval or datum.
-- Uphill is worked out from the values of neighboring lines, unless the caller gives it.
+- Uphill is worked out from the values of neighboring lines, unless the caller gives it. A line looks straight out to both sides from 16 points, so it can miss a small neighbor. One that sees only its own value takes its side from those lines.
 - Facing uphill reads well when the text turns at most 100 degrees from horizontal. The caller can choose from 90 to 180.
 - A line is tried at points a quarter of its label's height apart, so a stretch where the label only just fits can be missed, and reported as `no_room`.
-- When labels compete, a major level's only label comes first, then a major line's only label, then a minor line's, and repeats last. A label that can't be dropped is moved along its line if that makes room, but only one step deep: it never pushes a third label aside.
+- When labels compete, a major level's only label comes first, then a major line's only label, then a minor line's, and repeats last. A label that can't be dropped is moved along its line if that makes room, but only one step deep: it never pushes a third label aside. If several have to move, each in turn takes its best free spot.
 - A major level that still has no label may take the place of any labels, so long as every other major level keeps one or gets a new one, on any of its lines. The search for that moves up to 31 labels, and gives up after 40,000 tries.
 - Repeats are optional. Each keeps about four label heights from the ends of labels outside its ladder, and two from their sides, even if the minimum distance is 0. A line's only label may come closer, and so may the parts of a ladder that was split.
 - The minimum distance applies along one line. Two lines of the same value don't limit each other.

@@ -167,7 +167,7 @@ pub data Label {
   // The way that the text reads, in degrees from the x axis toward the y axis, from -180 to 180.
   angle: F64,
   // Whether the top of the text is toward higher values. It's false where that would tilt the text
-  // too far, and where nothing shows which side is higher.
+  // too far, and where no neighbor was found that shows which side is higher.
   faces_uphill: Bool,
 }
 
