@@ -240,7 +240,7 @@ fn distance_to_line(point: Point, line: [Point]) -> F64 {
   nearest
 }
 
-fn length(line: [Point]) -> F64 {
+pub fn length(line: [Point]) -> F64 {
   var total = 0.0
   for index in 1..line.size { total += (line[index] - line[index - 1]).length() }
   total
