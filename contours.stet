@@ -55,7 +55,8 @@ pub fn place(lines: [Line], levels: [Level], avoid: [Area], options: Options) ->
     }
   }
 
-  // Each cut is on its line, and any two gaps in a line are the minimum distance apart along it.
+  // Each cut is on its line, and any two gaps in a line are the minimum distance apart along it,
+  // both ways round if it's closed or its ends meet.
   claim if succeeds {
     every line, cut in result.lines {
       is_well_cut(cut, Path(lines[line].points), options.min_distance)

@@ -64,9 +64,12 @@ pub fn Path.new(take points: List<Point>) -> Path {
   Path { points, is_closed, length, distances }
 }
 
-// The length of a closed path.
+// The length of a path that comes back to its start: one that's closed, or whose ends are no
+// further apart than a millionth of its length.
 pub spec fn Path.lap(self) -> F64? {
-  if @is_closed { @length } else { none }
+  if @points.size < 2 or not @length > 0.0 { return none }
+  between_ends = (@points[@points.size - 1] - @points[0]).length()
+  if @is_closed or between_ends <= @length / 1e6 { @length } else { none }
 }
 
 pub fn Path.segment_count(self) -> Int { max(@points.size - 1, 0) }

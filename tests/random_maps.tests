@@ -2,7 +2,7 @@ import contours { Area, Frame, Label, Layout, Level, Line, Options, Point, place
 import math { tau }
 import random { Rng }
 import ./maps { across, at, level, usual }
-import ./rules { Job, faults }
+import ./rules { Job, faults, length }
 
 // Nested rings, as round a hill.
 fn hill(edit rng: Rng) -> List<Line> {
@@ -134,6 +134,45 @@ test "the rules hold in huge and tiny units, and where rounding is coarse" {
   expect labels > 200
 }
 
+// The same map, where each ring's last point misses its first: by as little as a float can, or in
+// any direction by up to just under a millionth of the ring's length.
+fn unclosed(take job: Job, seed: Int) -> Job {
+  var rng = random.new(seed)
+  for edit line in job.lines {
+    if line.points.size < 2 or line.points.first() != line.points.last() { continue }
+    (start, turn) = (line.points[0], tau * rng.float())
+    miss = length(line.points) * pick(edit rng, [1e-12, 1e-8, 0.999e-6])
+    line.points[line.points.size - 1] = if rng.chance(0.3) {
+      at(start.x.nextafter(F64.infinity()), start.y)
+    } else {
+      start + at(turn.cos(), turn.sin()) * miss
+    }
+  }
+
+  job
+}
+
+test "the rules hold on any map whose rings don't quite close" (seed: Int) {
+  job = unclosed(random_job(seed), seed)
+  expect faults(job, run(job)) == []
+}
+
+test "they hold on fixed maps of that kind in any units, where such rings do get repeats" {
+  scale = each(1.0, 1e-95, 1e95)
+  var repeating = 0
+  for seed in 0..200 {
+    job = unclosed(moved(random_job(seed), scale, 0.0), seed)
+    layout = run(job)
+    expect (seed, faults(job, layout)) == (seed, [])
+    for index, line in job.lines {
+      if layout.lines[index].gaps.size < 2 { continue }
+      if length([line.points[0], line.points[line.points.size - 1]]) < scale { repeating += 1 }
+    }
+  }
+
+  expect repeating > 50
+}
+
 // Short lines, packed so that labels on neighbors would touch.
 fn cramped_job(seed: Int) -> Job {
   var rng = random.new(seed)
@@ -252,6 +291,25 @@ test "the checker notices each kind of fault" {
     == ["line 0 repeats too soon"]
   expect faults(Job { ..job, lines: [job.lines[0], across(2, 6, to: 600)] }, good)
     .has("label 0 touches line 1")
+}
+
+test "the checker notices repeats that are too near round a seam" {
+  square: List<Point> = [at(0, 0), at(400, 0), at(400, 400), at(0, 400)]
+  job = Job {
+    lines: [Line { value: 1, points: square + [at(0, 0.002)] }],
+    levels: [level(1)],
+    avoid: [],
+    options: Options { min_distance: 300.0 },
+  }
+
+  var layout = run(job)
+  expect faults(job, layout) == []
+
+  points = square + [at(0, 0.001)]
+  edit last = layout.lines[0].pieces[layout.labels.size]
+  last[last.size - 1] = points[4]
+  expect faults(Job { ..job, lines: [Line { value: 1, points }] }, layout)
+    == ["line 0 repeats too soon round its seam"]
 }
 
 test "the checker notices each kind of fault in a gap" {

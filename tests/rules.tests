@@ -154,6 +154,11 @@ fn line_fault(job: Job, layout: Layout, index: Int) -> Text? {
     return "is labeled too near its end"
   }
 
+  ends_meet = length([given[0], given[given.size - 1]]) * 1e6 <= length(given)
+  if not is_ring and ends_meet and count > 1 and stubs[0] + stubs[1] < job.options.min_distance {
+    return "repeats too soon round its seam"
+  }
+
   var chain = List<List<Point>>()
   if not is_ring { chain.push(cut.pieces[0]) }
   for position, gap in cut.gaps {

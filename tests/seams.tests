@@ -1,6 +1,6 @@
 // Lines whose last point is near their first, but isn't the same.
 
-import contours { Layout, Line, Options, Point, place }
+import contours { Area, Layout, Line, Options, Point, place }
 import math { tau }
 import ./maps { at, level }
 import ./rules { Job, faults, length }
@@ -50,6 +50,27 @@ test "repeats keep their distance where a line's ends meet, and it keeps both en
 
 test "ends that are over a millionth of the line's length apart don't limit its repeats" {
   expect laid_out(square_ending_at(0.002), 300).labels.size == 5
+}
+
+test "ends meet at exactly a millionth of the line's length, and not beyond" {
+  // These numbers add up with no rounding.
+  miss = 1.0 / 512.0
+  side = (1e6 * miss + miss) / 4.0
+  corners: List<Point> = [at(0, 0), at(side, 0), at(side, side), at(0, side)]
+  expect length(corners + [at(0, miss)]) == 1e6 * miss
+
+  (end, do_meet) = each((miss, true), (miss.nextafter(1.0), false))
+  layout = laid_out(corners + [at(0, end)], 350)
+  expect layout.labels.size >= 2 and (round_the_seam(layout) >= 350.0) == do_meet
+}
+
+test "a line whose ends meet is still open, so no label sits across its seam" {
+  // Only the side with the seam is free, and it has no room for a label beside the seam.
+  (end, labels) = each((0.0, 1), (-0.0001, 0))
+  points = [at(0, 0), at(30, 0), at(30, 100), at(-30, 100), at(-30, 0), at(end, 0)]
+  avoid = [Area.rectangle(at(-50, 20), at(50, 120))]
+  layout = place([Line { value: 1, points }], [level(1)], avoid, Options { min_distance: 300.0 })
+  expect layout.labels.size == labels
 }
 
 test "a single label needs no room round the seam" {
