@@ -1,9 +1,8 @@
 # Notes
 
 ## Open questions about the spec
-1. Should a line whose ends nearly meet count as closed? Today it's open, so the minimum distance isn't kept across its seam. A circle made with sine and cosine, whose ends differ only by rounding, had 241 between two labels where 300 was asked for. The alternative is to close any line whose ends are within a tiny share of its length.
-2. Is a limit on the search for a major level's label acceptable under rule 6? Today it gives up as described below, and the level's lines are listed as `crowded`. With no limit, a tangled map could keep `place` busy for years.
-3. Should `place` try harder where it misses only a nicety? Each of these is described below, and would cost time to mend:
+1. Is a limit on the search for a major level's label acceptable under rule 6? Today it gives up as described below, and the level's lines are listed as `crowded`. With no limit, a tangled map could keep `place` busy for years.
+2. Should `place` try harder where it misses only a nicety? Each of these is described below, and would cost time to mend:
    - A ladder from a label 10 high doesn't find one 20 high that's 150 away, though the step is allowed.
    - A line 3,200 long, whose only neighbor is a summit 60 wide, gets no uphill side.
    - A line stays `crowded` where two labels are in its way, and the first to move takes the second one's only spot.
@@ -12,7 +11,7 @@
 1. A label sits on a line of its own value, in a gap that was cut for it.
 2. A label touches no other contour, no other label, no area to avoid, and nothing that's left of its own line.
 3. A line's pieces and gaps, put end to end, are the line that was given.
-4. Two labels on one line are never closer than the minimum distance.
+4. Two labels on one line are never closer than the minimum distance, either way round a line that's closed or whose ends meet. Ends meet if they're no further apart than a millionth of the line's length, and exactly that much counts.
 5. Every line has a label or is listed as unlabeled, and never both.
 6. A major level never goes without a label to leave room for a minor one or for a repeat.
 7. No label is turned further from horizontal than the caller allows.
@@ -20,7 +19,7 @@
 9. A ladder has two or more labels, from low values to high, and no label is in two ladders.
 
 ## Other rules
-- The minimum distance is the length of line that's left between two gaps, both ways round a closed line. The labels' centers are then further apart along the line than that too.
+- The minimum distance is the length of line that's left between two gaps. The labels' centers are then further apart along the line than that too. Round the seam of an open line whose ends meet, it's the first and last pieces added up, without the space between the ends. A single label needs no such room.
 - The caller marks the major levels. The package doesn't count off every fifth level, since it can't know the map's interval or datum.
 - Uphill is worked out from the values of neighboring lines, unless the caller gives it. A line looks straight out to both sides from 16 points, so it can miss a small neighbor. One that sees only its own value takes its side from those lines.
 - Facing uphill reads well when the text turns at most 100 degrees from horizontal. The caller can choose from 90 to 180.
@@ -34,6 +33,5 @@
 - A ladder steps over lines that have no room or no level, or whose text would turn by more than 30 degrees. It ends where the slope turns, or where no next label is found within reach. Crossing one line again within half a label's height isn't a turn.
 - The search for a ladder's next label goes the reach times the height of the label that it starts from. So a taller label beyond that can be missed, though the step would be allowed.
 - Where two neighbors in a finished ladder would break rule 8, it's split between them, and both stay on the map. Each part with two or more labels is a ladder of its own, and a label left alone is in none. The returned centers and angles decide this, with no allowance for rounding.
-- A line whose ends nearly meet, but not exactly, is open.
 - A cut that falls exactly on one of a line's points repeats that point.
 - Coordinates and values have to be within 1e100 of zero, and a label's sides from 1e-100 to 1e100, since products of larger or smaller lengths don't fit in a float. For the same reason, the clearance and the padding are at most 1e50.

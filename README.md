@@ -36,7 +36,9 @@ line 0 is drawn in 2 pieces
 line 3 has no label: no_level
 ```
 
-Give everything in the units that you draw in. A line is closed if its last point equals its first exactly, so copy that point and don't compute it again. A `Level` is the measured label for the lines with exactly its value, so leave out the levels that you don't want numbered. An `Area` is any polygon.
+Give everything in the units that you draw in. A `Level` is the measured label for the lines with exactly its value, so leave out the levels that you don't want numbered. An `Area` is any polygon.
+
+A line is closed if its last point equals its first exactly. If the two differ, but are no further apart than a millionth of the line's length, its ends meet, and repeats keep `min_distance` across the seam too. In every other way that line is open: its pieces run from its first point to its last, no point is added or moved, and no gap crosses the seam.
 
 | `place` returns | |
 |-|-|
@@ -74,7 +76,7 @@ These are claims on `place` itself, in contours.stet. They cover every call that
 | A label has its line's value, names the level with that value, and is centered on that line. | That it reads along the line is only tested. |
 | A line has one gap for each of its labels. | That each label is in the middle of its gap, and the gap's length, are only tested. |
 | A line's pieces and gaps join end to end, and pass through each of its points once, in order. Each cut is on the segment where it's made. This holds for closed lines too. | That two cuts on one segment are in order is proved by their distances along the line, and not by their coordinates. |
-| Any two gaps in a line are at least `min_distance` apart along it, both ways round a closed line. | Distances are the package's running total of the segments' lengths. That a piece is no shorter when it's measured afresh is only tested. |
+| Any two gaps in a line are at least `min_distance` apart along it, both ways round a line that's closed or whose ends meet. | Distances are the package's running total of the segments' lengths. That a piece is no shorter when it's measured afresh is only tested. |
 | No label turns further than `max_tilt`, and it's upright unless it's marked as facing uphill. | Finding the uphill side is only tested. |
 | Every ladder has two or more labels, and every two neighbors in it pass the check of their step and their turn. | That check's arithmetic, and finding the ladders, are only tested. |
 
@@ -84,7 +86,7 @@ These are claims on `place` itself, in contours.stet. They cover every call that
 The proofs rely on a few facts that are checked on every call, which would panic if one were false: a center or a cut lies between the two ends of its segment, a line's cuts are in order, and a line's heading is within 180 degrees.
 
 ## What's only tested
-**That a label touches no line, label or area isn't proved.** A slow checker with its own geometry (tests/rules.tests) looks for that in the layouts of thousands of random maps, and of traced hills. It also checks that each label stays in the frame, that its gap has the right padding and bend and leaves a stub of line, and that repeats keep their distance. It checks the room between repeats that can't have been in one ladder. It measures each ladder's steps and turns, and checks that ladders go from low to high and share no label.
+**That a label touches no line, label or area isn't proved.** A slow checker with its own geometry (tests/rules.tests) looks for that in the layouts of thousands of random maps, and of traced hills. It also checks that each label stays in the frame, that its gap has the right padding and bend and leaves a stub of line, and that repeats keep their distance, also on rings that don't quite close. It checks the room between repeats that can't have been in one ladder. It measures each ladder's steps and turns, and checks that ladders go from low to high and share no label.
 
 **Nor is the priority of major levels.** On thousands of crowded maps, with curved lines and labels of many sizes, src/rescue.tests tries every spot of every unlabeled line. It checks that none could be had by dropping lesser labels, or by moving one label aside. For a major level with no label, it tries every arrangement, and checks that none has room for it as well as the other major levels. The package's own search has a limit (NOTES.md), so a very tangled map could still leave one out.
 

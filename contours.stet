@@ -96,7 +96,8 @@ pub type Point = geometry.Point
 // A side of a line as it's seen on the page, by someone who walks from its first point to its last.
 pub type Side = left | right
 
-// A contour line. It's closed if its last point equals its first.
+// A contour line. It's closed if its last point equals its first. Otherwise it's open, but its ends
+// still meet if they're no further apart than a millionth of its length.
 pub data Line {
   value: F64,
   points: List<Point>,
@@ -124,7 +125,8 @@ pub data Frame { from: Point, to: Point }
 pub type YAxis = down | up
 
 pub data Options {
-  // The least length of line that's left between two labels on the same line.
+  // The least length of line that's left between two labels on the same line, both ways round if
+  // it's closed or its ends meet.
   min_distance: F64,
   // Labels stay inside this.
   frame: Frame? = none,

@@ -46,7 +46,8 @@ pub fn Board.new(chart: Chart) -> Board {
   spacings = List.filled_by(chart.paths.size, line => {
     path = chart.paths[line]
     rounding = slack * (chart.level(line)?.height else 0.0)
-    Spacing(chart.options.min_distance + rounding, if path.is_closed { path.length } else { none })
+    lap = if path.ends_meet() { some(path.length) } else { none }
+    Spacing(chart.options.min_distance + rounding, lap)
   })
 
   var cell_size = 0.0

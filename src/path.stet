@@ -2,6 +2,9 @@
 
 import ./geometry { Point }
 
+// A path's ends meet if it's at least this many times as long as the space between them.
+const meeting_ratio = 1e6
+
 // A closed path ends with its first point. Its distances and its vertices' numbers go on past both
 // ends, lap after lap, so that a stretch across the seam is like any other.
 pub type Path {
@@ -70,6 +73,13 @@ pub spec fn Path.lap(self) -> F64? {
   if @points.size < 2 or not @length > 0.0 { return none }
   between_ends = (@points[@points.size - 1] - @points[0]).length()
   if @is_closed or between_ends <= @length / 1e6 { @length } else { none }
+}
+
+// They meet on a closed path, and on an open one that looks closed, as when its last point was
+// computed and differs from its first by rounding.
+pub fn Path.ends_meet(self) -> Bool {
+  if @is_closed { return true }
+  @length > 0.0 and (@points[@points.size - 1] - @points[0]).length() <= @length / meeting_ratio
 }
 
 pub fn Path.segment_count(self) -> Int { max(@points.size - 1, 0) }

@@ -7,7 +7,7 @@ pub data Opening { gap: Gap, label: Int }
 
 pub type Spacing {
   pub readonly min_distance: F64,
-  // The line's length, if it's closed.
+  // The line's length, if it's a ring: one that's closed, or whose ends meet.
   pub readonly lap: F64?,
   // In order along the line.
   pub readonly openings: List<Opening>,
