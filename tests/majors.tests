@@ -140,3 +140,53 @@ test "the search for a chain gives up in time where each of countless arrangemen
   expect chain_of_rows(30, is_last_major: true).unlabeled
     == [Unlabeled { line: 0, reason: :crowded }]
 }
+
+test "a major level doesn't go without because thousands of its rival's spots lead nowhere" {
+  lines = [
+    Line { value: 1, points: [at(0, -8.1), at(60, -7.9)] },
+    across(2, 0, to: 60),
+    Line { value: 2, points: [at(0, 7.9), at(60, 8.1)] },
+    across(3, 16, to: 60),
+    across(1, 500, to: 6000),
+    across(4, 508, to: 6000),
+  ]
+
+  wide = Level { ..level(4, is_major: true), width: 5970.0 }
+  levels = [level(1, is_major: true), level(2, is_major: true), level(3), wide]
+  layout = place(lines, levels, [], Options { min_distance: F64.infinity(), ladder_reach: 0.0 })
+  expect layout.labels.map(label => label.line) == [0, 2, 5]
+  expect layout.unlabeled == [1, 3, 4].map(line => Unlabeled { line, reason: :crowded })
+}
+
+// Whether level 0 gets a label. Its one spot touches every spot on level 1's long line, and the
+// search wastes a try on each of those, of which there are about `dead_ends`. Then levels 1 to
+// `moves` each move to their leaning line, and the level after them keeps only its other line.
+fn is_saved(dead_ends: Int, moves: Int) -> Bool {
+  length = 56.0 + 2.5 * F64(dead_ends)
+  var lines: List<Line> = [
+    across(0, -508, to: length),
+    Line { ..across(1, -500, to: length), uphill: :left },
+    across(F64(moves + 1), -1000, to: 60),
+  ]
+
+  // A row is preferred to the leaning line beside it, so each label starts on its row.
+  for move in 1..=moves {
+    y = 100.0 * F64(move)
+    lines.push(Line { value: F64(move), points: [at(0, y - 0.1), at(60, y + 0.1)] })
+    lines.push(across(F64(move + 1), y + 8.0, to: 60))
+  }
+
+  var levels = List.filled_by(moves + 2, value => level(F64(value), is_major: true))
+  levels[0].width = length - 30.0
+  layout = place(lines, levels, [], Options { min_distance: F64.infinity(), ladder_reach: 0.0 })
+  layout.labels.any(label => label.value == 0.0)
+}
+
+test "the search tries 20,000 spots for a short chain, and 20,000 more for a long one" {
+  moves = each(2, 3, 31)
+  expect is_saved(19_900, moves) and not is_saved(20_000, moves)
+}
+
+test "the search moves 31 labels, and no more" {
+  expect is_saved(10, moves: 31) and not is_saved(10, moves: 32)
+}
