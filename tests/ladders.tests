@@ -196,3 +196,24 @@ test "two labels are a ladder just when the ground rises all the way between the
   layout = place(lines, levels_for(lines, [first]), [Area { corners: between }], once)
   expect layout.labels.size == 2 and layout.ladders.size == Int(is_one_slope)
 }
+
+// Two rows, and between them a line with no level that runs to and fro at each of `ys`.
+fn across_a_fold(ys: [F64; 3]) -> List<Line> {
+  [a, b, c] = ys
+  fold = Line { value: 2, points: [at(0, a), at(60, a), at(60, b), at(0, b), at(0, c), at(60, c)] }
+  [across(1, 0, to: 60), fold, across(3, 80, to: 60)]
+}
+
+test "a ladder ends at a ridge that's narrower than a label is high" {
+  layout = place(across_a_fold([30, 36, 42]), [level(1), level(3)], [], once)
+  expect layout.labels.map(label => label.line) == [0, 2] and layout.ladders == []
+}
+
+test "a ladder goes over a fold that's half a label's height across, and no wider one" {
+  (height, first) = (each(4.0, 10.0), each(1.0, 3.0))
+  (share, ladders) = each((0.5, 1), (0.501, 0))
+  all = [1.0, 3.0].map(value => Level { ..level(value, is_major: value == first), height })
+  lines = across_a_fold([30.0, 31.0, 30.0 + share * height])
+  layout = place(lines, all, [], Options { ..once, ladder_reach: 30.0 })
+  expect layout.labels.size == 2 and layout.ladders.size == ladders
+}
