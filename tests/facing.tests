@@ -174,3 +174,21 @@ test "every ring faces uphill, however the ground rises and falls toward the mid
     }
   }
 }
+
+// The one label of a line 1,600 long, whose only neighbor is a short, higher line up the screen.
+fn below_a_summit(from: F64, to: F64) -> Label {
+  lines = [across(1, 0, to: 1600), across(2, -40, from, to)]
+  labels = place(lines, [level(1)], [], Options { min_distance: F64.infinity() }).labels
+  expect labels.size == 1
+  labels[0]
+}
+
+test "a long line faces a small summit near its end" {
+  label = below_a_summit(20, 130)
+  expect label.angle == 0.0 and label.faces_uphill
+}
+
+test "a line looks for its uphill side from the middle of each sixteenth of it" {
+  middle = 50.0 + 100.0 * F64(each(0..16))
+  expect below_a_summit(middle - 1.0, middle + 1.0).faces_uphill
+}
