@@ -1,11 +1,7 @@
 # Notes
 
 ## Open questions about the spec
-1. Is a limit on the search for a major level's label acceptable under rule 6? Today it gives up as described below, and the level's lines are listed as `crowded`. With no limit, a tangled map could keep `place` busy for years.
-2. Should `place` try harder where it misses only a nicety? Each of these is described below, and would cost time to mend:
-   - A ladder from a label 10 high doesn't find one 20 high that's 150 away, though the step is allowed.
-   - A line 3,200 long, whose only neighbor is a summit 60 wide, gets no uphill side.
-   - A line stays `crowded` where two labels are in its way, and the first to move takes the second one's only spot.
+None.
 
 ## Rules that must always hold
 1. A label sits on a line of its own value, in a gap that was cut for it.
@@ -13,7 +9,7 @@
 3. A line's pieces and gaps, put end to end, are the line that was given.
 4. Two labels on one line are never closer than the minimum distance, either way round a line that's closed or whose ends meet. Ends meet if they're no further apart than a millionth of the line's length, and exactly that much counts.
 5. Every line has a label or is listed as unlabeled, and never both.
-6. A major level never goes without a label to leave room for a minor one or for a repeat.
+6. A major level never goes without a label to leave room for a minor one or for a repeat, unless the search for its label reaches its limit. That search tries 20,000 spots for a chain that moves up to 2 labels, and then 20,000 more for one that moves up to 31. If it gives up, the level's lines that have room are listed as `crowded`.
 7. No label is turned further from horizontal than the caller allows.
 8. Neighbors in a ladder, as it's returned, are within the reach and within 30 degrees of each other. A step is the straight distance between their centers, and is at most the ladder reach times the taller label's height. A turn is the smaller angle between the ways that their texts read. Exactly the limit is allowed.
 9. A ladder has two or more labels, from low values to high, and no label is in two ladders.
@@ -21,17 +17,17 @@
 ## Other rules
 - The minimum distance is the length of line that's left between two gaps. The labels' centers are then further apart along the line than that too. Round the seam of an open line whose ends meet, it's the first and last pieces added up, without the space between the ends. A single label needs no such room.
 - The caller marks the major levels. The package doesn't count off every fifth level, since it can't know the map's interval or datum.
-- Uphill is worked out from the values of neighboring lines, unless the caller gives it. A line looks straight out to both sides from 16 points, so it can miss a small neighbor. One that sees only its own value takes its side from those lines.
+- Uphill is worked out from the values of neighboring lines, unless the caller gives it. A line looks straight out to both sides from 16 points, so it can miss a small neighbor: a line 3,200 long, whose only neighbor is a summit 60 wide, can get no uphill side. A line that sees only its own value takes its side from those lines.
 - Facing uphill reads well when the text turns at most 100 degrees from horizontal. The caller can choose from 90 to 180.
 - A line is tried at points a quarter of its label's height apart, so a stretch where the label only just fits can be missed, and reported as `no_room`.
-- When labels compete, a major level's only label comes first, then a major line's only label, then a minor line's, and repeats last. A label that can't be dropped is moved along its line if that makes room, but only one step deep: it never pushes a third label aside. If several have to move, each in turn takes its best free spot.
-- A major level that still has no label may take the place of any labels, so long as every other major level keeps one or gets a new one, on any of its lines. The search for that moves up to 31 labels, and gives up after 40,000 tries.
+- When labels compete, a major level's only label comes first, then a major line's only label, then a minor line's, and repeats last. A label that can't be dropped is moved along its line if that makes room, but only one step deep: it never pushes a third label aside. If several have to move, each in turn takes its best free spot. So a line can stay `crowded` where two labels are in its way, and the first to move takes the second one's only spot.
+- A major level that still has no label may take the place of any labels, so long as every other major level keeps one or gets a new one, on any of its lines. So the search of rule 6 may drop lesser labels.
 - Repeats are optional. Each keeps about four label heights from the ends of labels outside its ladder, and two from their sides, even if the minimum distance is 0. A line's only label may come closer, and so may the parts of a ladder that was split.
 - The minimum distance applies along one line. Two lines of the same value don't limit each other.
 - At least a label's height of an open line is left beyond each gap.
 - A label also keeps off the parts of other lines that were cut out.
 - A ladder steps over lines that have no room or no level, or whose text would turn by more than 30 degrees. It ends where the slope turns, or where no next label is found within reach. Crossing one line again within half a label's height isn't a turn.
-- The search for a ladder's next label goes the reach times the height of the label that it starts from. So a taller label beyond that can be missed, though the step would be allowed.
+- The search for a ladder's next label goes the reach times the height of the label that it starts from. So a taller label beyond that can be missed, though the step would be allowed: a ladder from a label 10 high doesn't find one 20 high that's 150 away.
 - Where two neighbors in a finished ladder would break rule 8, it's split between them, and both stay on the map. Each part with two or more labels is a ladder of its own, and a label left alone is in none. The returned centers and angles decide this, with no allowance for rounding.
 - A cut that falls exactly on one of a line's points repeats that point.
 - Coordinates and values have to be within 1e100 of zero, and a label's sides from 1e-100 to 1e100, since products of larger or smaller lengths don't fit in a float. For the same reason, the clearance and the padding are at most 1e50.

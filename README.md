@@ -88,6 +88,6 @@ The proofs rely on a few facts that are checked on every call, which would panic
 ## What's only tested
 **That a label touches no line, label or area isn't proved.** A slow checker with its own geometry (tests/rules.tests) looks for that in the layouts of thousands of random maps, and of traced hills. It also checks that each label stays in the frame, that its gap has the right padding and bend and leaves a stub of line, and that repeats keep their distance, also on rings that don't quite close. It checks the room between repeats that can't have been in one ladder. It measures each ladder's steps and turns, and checks that ladders go from low to high and share no label.
 
-**Nor is the priority of major levels.** On thousands of crowded maps, with curved lines and labels of many sizes, src/rescue.tests tries every spot of every unlabeled line. It checks that none could be had by dropping lesser labels, or by moving one label aside. For a major level with no label, it tries every arrangement, and checks that none has room for it as well as the other major levels. The package's own search has a limit (NOTES.md), so a very tangled map could still leave one out.
+**Nor is the priority of major levels.** On thousands of crowded maps, with curved lines and labels of many sizes, src/rescue.tests tries every spot of every unlabeled line. It checks that none could be had by dropping lesser labels, or by moving one label aside. For a major level with no label, it tries every arrangement, and checks that none has room for it as well as the other major levels. The package's own search has a limit (rule 6 in NOTES.md), so a very tangled map could still leave one out. tests/majors.tests checks that it goes as far as that limit.
 
 Other tests cover where ladders go, facing uphill, each option, how closely a line is searched, and how the time grows with the map.
