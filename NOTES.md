@@ -4,25 +4,30 @@
 None.
 
 ## Rules that must always hold
-1. A label sits on a line of its own value, in a gap that was cut for it.
-2. A label touches no other contour, no other label, no area to avoid, and nothing that's left of its own line.
+1. A label sits on a line of its own value, in a gap that was cut to the size of its form.
+2. In whatever form, a label touches no other contour, no other label, no area to avoid, and nothing that's left of its own line.
 3. A line's pieces and gaps, put end to end, are the line that was given.
 4. Two labels on one line are never closer than the minimum distance, either way round a line that's closed or whose ends meet. Ends meet if they're no further apart than a millionth of the line's length, and exactly that much counts.
 5. Every line has a label or is listed as unlabeled, and never both.
-6. A major level never goes without a label to leave room for a minor one or for a repeat, unless the search for its label reaches its limit. That search tries 20,000 spots for a chain that moves up to 2 labels, and then 20,000 more for one that moves up to 31. If it gives up, the level's lines that have room are listed as `crowded`.
+6. A major level never goes without a label, in some form, to leave room for a minor one or for a repeat, unless the search for its label reaches its limit. That search tries 20,000 spots for a chain that moves up to 2 labels, and then 20,000 more for one that moves up to 31. It covers every form of every label, and a spot counts once for each form that's tried there. If it gives up, the level's lines that have room are listed as `crowded`.
 7. No label is turned further from horizontal than the caller allows.
-8. Neighbors in a ladder, as it's returned, are within the reach and within 30 degrees of each other. A step is the straight distance between their centers, and is at most the ladder reach times the taller label's height. A turn is the smaller angle between the ways that their texts read. Exactly the limit is allowed.
+8. Neighbors in a ladder, as it's returned, are within the reach and within 30 degrees of each other. A step is the straight distance between their centers, and is at most the ladder reach times the taller label's height, each in the form that it has. A turn is the smaller angle between the ways that their texts read. Exactly the limit is allowed.
 9. A ladder has two or more labels, from low values to high, and no label is in two ladders.
+10. No line can have a larger form than the largest that it got, and a line that can have any form has a label. A line "can have" a form if that form fits at a spot that's tried on it, and dropping the labels in its way would leave every other line's largest form as it was. A major line needn't spare minor lines.
+11. A repeat is in a smaller form only where each larger one, with the same center, wouldn't fit, keep the minimum distance, or have a repeat's room. A repeat is a label that its line can lose and still keep one as large.
 
 ## Other rules
+- A label's height or size, here, is always that of the form that it has. An earlier form counts as larger, even if it's the same size.
 - The minimum distance is the length of line that's left between two gaps. The labels' centers are then further apart along the line than that too. Round the seam of an open line whose ends meet, it's the first and last pieces added up, without the space between the ends. A single label needs no such room.
 - The caller marks the major levels. The package doesn't count off every fifth level, since it can't know the map's interval or datum.
 - Uphill is worked out from the values of neighboring lines, unless the caller gives it. A line looks straight out to both sides from 16 points, so it can miss a small neighbor: a line 3,200 long, whose only neighbor is a summit 60 wide, can get no uphill side. A line that sees only its own value takes its side from those lines.
 - Facing uphill reads well when the text turns at most 100 degrees from horizontal. The caller can choose from 90 to 180.
-- A line is tried at points a quarter of its label's height apart, so a stretch where the label only just fits can be missed, and reported as `no_room`.
-- When labels compete, a major level's only label comes first, then a major line's only label, then a minor line's, and repeats last. A label that can't be dropped is moved along its line if that makes room, but only one step deep: it never pushes a third label aside. If several have to move, each in turn takes its best free spot. So a line can stay `crowded` where two labels are in its way, and the first to move takes the second one's only spot.
+- A line is tried at points a quarter of its label's height apart, for each form, so a stretch where a form only just fits can be missed. A line is `no_room` if no form fits at any of its points.
+- When labels compete, a major level's only label comes first, then a major line's only label, the size of a major line's largest label, a minor line's only label, the size of a minor line's largest label, and repeats last. A label that can't be dropped is moved along its line if that makes room, but only one step deep: it never pushes a third label aside. If several have to move, each in turn takes its best free spot. So a line can stay `crowded` where two labels are in its way, and the first to move takes the second one's only spot.
+- A label that's moved aside for a bare line may shrink, but a major line never gives up size for a minor one. A label is also moved aside so that another line can have a larger form, and then it doesn't shrink.
 - A major level that still has no label may take the place of any labels, so long as every other major level keeps one or gets a new one, on any of its lines. So the search of rule 6 may drop lesser labels.
-- Repeats are optional. Each keeps about four label heights from the ends of labels outside its ladder, and two from their sides, even if the minimum distance is 0. A line's only label may come closer, and so may the parts of a ladder that was split.
+- Repeats are optional. Each keeps about four label heights from the ends of labels outside its ladder, and two from their sides, even if the minimum distance is 0. A line's only label may come closer, and so may the parts of a ladder that was split. Two labels may also be closer if neither is a repeat. The room is measured by the later of two labels, so a small repeat can be within four heights of a large one.
+- Ladders are built from full-size labels first, and then from each smaller form in turn, where there's still room. So a ladder of larger labels takes a smaller rung only on a line where nothing larger fits anywhere.
 - The minimum distance applies along one line. Two lines of the same value don't limit each other.
 - At least a label's height of an open line is left beyond each gap.
 - A label also keeps off the parts of other lines that were cut out.
@@ -30,4 +35,4 @@ None.
 - The search for a ladder's next label goes the reach times the height of the label that it starts from. So a taller label beyond that can be missed, though the step would be allowed: a ladder from a label 10 high doesn't find one 20 high that's 150 away.
 - Where two neighbors in a finished ladder would break rule 8, it's split between them, and both stay on the map. Each part with two or more labels is a ladder of its own, and a label left alone is in none. The returned centers and angles decide this, with no allowance for rounding.
 - A cut that falls exactly on one of a line's points repeats that point.
-- Coordinates and values have to be within 1e100 of zero, and a label's sides from 1e-100 to 1e100, since products of larger or smaller lengths don't fit in a float. For the same reason, the clearance and the padding are at most 1e50.
+- Coordinates and values have to be within 1e100 of zero, and the sides of each form from 1e-100 to 1e100, since products of larger or smaller lengths don't fit in a float. For the same reason, the clearance and the padding are at most 1e50.
