@@ -107,7 +107,25 @@ pub data Line {
 
 // The measured label for the lines that have exactly this value. Lines whose value has no Level get
 // no labels, but other labels still keep off them.
-pub data Level { value: F64, width: F64, height: F64, is_major: Bool = false }
+pub data Level {
+  value: F64,
+  width: F64,
+  height: F64,
+  is_major: Bool = false,
+  // Forms 1, 2 and so on, for where the full size won't fit. Each is no wider and no taller than
+  // the one before it.
+  smaller_forms: List<Form> = [],
+}
+
+// The measured size of one way to write a label, such as in smaller type or with a shorter text.
+pub data Form { width: F64, height: F64 }
+
+// Form 0 is the full size, and the smaller forms follow it.
+pub fn Level.form(self, form: Int) -> Form {
+  if form == 0 { Form { width: @width, height: @height } } else { @smaller_forms[form - 1] }
+}
+
+pub fn Level.form_count(self) -> Int { @smaller_forms.size + 1 }
 
 // A polygon that labels keep out of. Its last corner is joined to its first. With one or two
 // corners it's a spot or a stroke. Where it overlaps itself, the even-odd rule says what's inside.
@@ -203,6 +221,7 @@ InputError is Shown {
       :bad_area(index) => "area {index} has a number that isn't within 1e100 of zero"
       :bad_level(index) => {
         "level {index} needs a value within 1e100 of zero, and a size from 1e-100 to 1e100"
+          + " in each form, with none wider or taller than the one before"
       }
       :repeated_level(index) => "level {index} has the same value as an earlier one"
       :label_too_small(index) => "the label of level {index} is under a billionth of the map's size"

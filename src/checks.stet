@@ -1,6 +1,6 @@
 // Refuses input that would make the geometry give wrong answers.
 
-import ../contours { Area, InputError, Level, Line, Options }
+import ../contours { Area, Form, InputError, Level, Line, Options }
 import ./geometry { Point }
 import ./path { Path }
 
@@ -21,6 +21,7 @@ pub spec fn is_in_range(lines: [Line], levels: [Level], avoid: [Area], options: 
       level.value.abs() <= 1e100
         and 1e-100 <= level.width <= 1e100
         and 1e-100 <= level.height <= 1e100
+        and has_shrinking_forms(level)
         and every earlier in 0..index { levels[earlier].value != level.value }
     })
     and options.min_distance >= 0.0
@@ -32,15 +33,29 @@ pub spec fn is_in_range(lines: [Line], levels: [Level], avoid: [Area], options: 
     and (options.frame is not some(frame) or are_within([frame.from, frame.to], 1e100))
 }
 
+spec fn has_shrinking_forms(level: Level) -> Bool {
+  every index, form in level.smaller_forms {
+    if index == 0 {
+      1e-100 <= form.width <= level.width and 1e-100 <= form.height <= level.height
+    } else {
+      1e-100 <= form.width <= level.smaller_forms[index - 1].width
+        and 1e-100 <= form.height <= level.smaller_forms[index - 1].height
+    }
+  }
+}
+
 spec fn are_within(points: [Point], limit: F64) -> Bool {
   every point in points { point.x.abs() <= limit and point.y.abs() <= limit }
 }
 
-// Whether a side of some label is under a billionth of a coordinate, or of a line's length.
+// Whether a side of some form is under a billionth of a coordinate, or of a line's length.
 pub spec fn has_tiny_label(lines: [Line], levels: [Level], avoid: [Area]) -> Bool {
   any size: F64 {
-    is_measure(size, lines, avoid)
-      and any level in levels { level.width < size * 1e-9 or level.height < size * 1e-9 }
+    is_measure(size, lines, avoid) and any level in levels {
+      level.width < size * 1e-9
+        or level.height < size * 1e-9
+        or any form in level.smaller_forms { form.width < size * 1e-9 or form.height < size * 1e-9 }
+    }
   }
 }
 
@@ -90,12 +105,26 @@ pub fn check_input(lines: [Line], levels: [Level], avoid: [Area], options: Optio
       fail InputError.bad_level(index)
     }
 
+    if not has_usable_forms(level) { fail InputError.bad_level(index) }
     if values.has(value_key(level.value)) { fail InputError.repeated_level(index) }
     values.add(value_key(level.value))
-    if min(level.width, level.height) < map_size * smallest_share {
+    least = level.form(level.form_count() - 1)
+    if min(least.width, least.height) < map_size * smallest_share {
       fail InputError.label_too_small(index)
     }
   }
+}
+
+fn has_usable_forms(level: Level) -> Bool {
+  for index, form in level.smaller_forms {
+    if not may_follow(form, level.form(index)) { return false }
+  }
+
+  true
+}
+
+fn may_follow(form: Form, before: Form) -> Bool {
+  smallest <= form.width <= before.width and smallest <= form.height <= before.height
 }
 
 // Two values have the same key exactly when they're equal. Tracers often give -0 for 0.
