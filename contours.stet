@@ -153,7 +153,8 @@ pub data Options {
   // ever upside down, and at 180 every label faces uphill.
   max_tilt: F64 = 100.0,
 
-  // The rest are multiples of a label's height, so their defaults suit any unit.
+  // The rest are multiples of a label's height in the form that it has, so their defaults suit any
+  // unit.
 
   // The empty margin all round a label. Lines are taken to have no thickness, so raise this if
   // yours are thick.
@@ -179,7 +180,7 @@ pub data Layout {
   unlabeled: List<Unlabeled>,
 }
 
-// Draw the text centered on `center`, and turned about that point by `angle`.
+// Draw the text in its `form`, centered on `center`, and turned about that point by `angle`.
 pub data Label {
   line: Int,
   level: Int,
@@ -190,6 +191,8 @@ pub data Label {
   // Whether the top of the text is toward higher values. It's false where that would tilt the text
   // too far, and where no neighbor was found that shows which side is higher.
   faces_uphill: Bool,
+  // 0 is the level's full size, 1 is the first of its smaller forms, and so on.
+  form: Int = 0,
 }
 
 // Has `pieces`, which are left to draw, and `gaps`, which were cut out. Each is a list of points.
@@ -200,7 +203,7 @@ pub data Unlabeled { line: Int, reason: Reason }
 pub type Reason =
   // No Level has the line's value.
   | no_level
-  // No stretch was found that's long, straight and clear enough.
+  // No stretch was found that's long, straight and clear enough for any form.
   | no_room
   // There was such a stretch, but other labels are in the way.
   | crowded

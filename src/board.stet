@@ -45,7 +45,8 @@ pub fn Board.new(chart: Chart) -> Board {
 
   spacings = List.filled_by(chart.paths.size, line => {
     path = chart.paths[line]
-    rounding = slack * (chart.level(line)?.height else 0.0)
+    rounding =
+      slack * (chart.level(line).map(level => level.form(level.form_count() - 1).height) else 0.0)
     lap = if path.ends_meet() { some(path.length) } else { none }
     Spacing(chart.options.min_distance + rounding, lap)
   })
@@ -60,6 +61,11 @@ pub fn Board.new(chart: Chart) -> Board {
 }
 
 pub fn Board.count_on(self, line: Int) -> Int { @spacings[line].openings.size }
+
+// The form of a line's largest label, or none if it's bare.
+pub fn Board.largest_form(self, line: Int) -> Int? {
+  @spacings[line].openings.map(opening => @spots[opening.label].form).min()
+}
 
 pub fn Board.has_room(self, spot: Spot) -> Bool {
   @spacings[spot.line].has_room(spot.gap) and @touching(spot.box).is_empty()

@@ -1,6 +1,6 @@
 // The caller's input, measured and indexed. Nothing here changes while labels are placed.
 
-import ../contours { Area, Level, Line, Options, Side }
+import ../contours { Area, Form, Level, Line, Options, Side }
 import ./checks { value_key }
 import ./geometry { Point, perpendicular }
 import ./obstacles { Areas, Lines }
@@ -76,14 +76,17 @@ fn lines_by_level(level_of: [Int?], level_count: Int) -> List<List<Int>> {
   lines
 }
 
-pub fn Chart.level(self, line: Int) -> Level? { @levels[try @level_of[line]] }
+pub fn Chart.level(self, line: Int) -> read Level? { @levels[try @level_of[line]] }
 
 // For a line that has a spot, and so must have a level.
 pub fn Chart.level_index(self, line: Int) -> Int {
   @level_of[line] else panic("only a line with a level has spots")
 }
 
-pub fn Chart.label_height(self, line: Int) -> F64 { @levels[@level_index(line)].height }
+pub fn Chart.form(self, line: Int, form: Int) -> Form { @levels[@level_index(line)].form(form) }
+
+// A line with no level has no forms.
+pub fn Chart.form_count(self, line: Int) -> Int { @level(line)?.form_count() else 0 }
 
 pub fn Chart.is_major(self, line: Int) -> Bool { @level(line) is some(level) and level.is_major }
 

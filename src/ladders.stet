@@ -22,7 +22,7 @@ const wiggle = 0.5
 
 // Whether two labels may be neighbors in a ladder. `reach` is in heights of the taller label.
 fn are_lined_up(a: Label, b: Label, levels: [Level], reach: F64) -> Bool {
-  height = max(levels[a.level].height, levels[b.level].height)
+  height = max(levels[a.level].form(a.form).height, levels[b.level].form(b.form).height)
   (b.center - a.center).length() <= reach * height and turn_between(a.angle, b.angle) <= max_turn
 }
 
@@ -139,7 +139,7 @@ fn next_rung(
 ) -> Spot? {
   claim if result is some(rung) { rung.is_on(chart) }
 
-  height = chart.label_height(last.line)
+  height = last.height(chart)
   ray = Ray { origin: last.box.center, direction, reach: chart.options.ladder_reach * height }
   var passed = last.line, passed_at = 0.0
   step = try chart.lines.first_along<Step>(ray, crossing => {

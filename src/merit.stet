@@ -17,7 +17,7 @@ pub fn merit(chart: Chart, spot: Spot) -> F64 {
 
 // A label that's jammed against the side of a ladder makes both hard to read.
 pub fn has_elbow_room(chart: Chart, board: Board, spot: Spot) -> Bool {
-  height = chart.label_height(spot.line)
+  height = spot.height(chart)
   around = Rectangle {
     ..spot.box,
     half_width: spot.box.half_width + 4.0 * height,

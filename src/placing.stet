@@ -6,7 +6,7 @@ import ./chart { Chart }
 import ./ladders { ladder_through }
 import ./merit { merit }
 import ./rescue { rescue_lines }
-import ./spots { Spot, are_on, spots_on }
+import ./spots { Spot, are_on, spots_for }
 
 // Ladders are tried from the best spot in each stretch of this many label heights.
 const seed_stretch = 2.0
@@ -63,9 +63,10 @@ fn build_ladders(chart: Chart, edit board: Board, is_major: Bool) {
 fn seed_spots(chart: Chart, line: Int) -> List<Spot> {
   claim are_on(result, chart)
 
-  spots = spots_on(chart, line)
+  if chart.level_of[line] is none { return [] }
+  spots = spots_for(chart, line, 0)
   spots
-    .chunks_by(spot => (spot.distance / (seed_stretch * chart.label_height(line))).floor().bits())
+    .chunks_by(spot => (spot.distance / (seed_stretch * spot.height(chart))).floor().bits())
     .filter_map(stretch => stretch.max_by(spot => merit(chart, spot)))
 }
 

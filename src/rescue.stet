@@ -1,5 +1,5 @@
 // Gives a label to each line that the ladders missed. Labels in its way are removed if they matter
-// less, and otherwise moved along their own lines if they can be.
+// less, and otherwise moved along their own lines if they can be, in a smaller form if need be.
 
 import ./board { Board }
 import ./chains { Choices, find_chain }
@@ -112,8 +112,10 @@ fn plan_moves(
   var added: List<Spot> = [spot]
   for index, line in lines {
     choices = elsewhere.get_or_insert_by(line, () => best_first(chart, board, [line]))
+    least = least_form(chart, board, line, need)
     free = choices.first_where(choice => {
-      not added.any(other => other.box.touches(choice.box))
+      choice.form <= least
+        and not added.any(other => other.box.touches(choice.box))
         and board.touching(choice.box).all(id => leaving.has(id))
     })
 
@@ -133,6 +135,12 @@ fn plan_moves(
   added
 }
 
+// The smallest form that a line's label may take when it's moved aside for `need`.
+fn least_form(chart: Chart, board: Board, line: Int, need: Loss) -> Int {
+  if need != :minor_line or not chart.is_major(line) { return chart.form_count(line) - 1 }
+  board.largest_form(line) else panic("a line that's in the way has a label")
+}
+
 // The spots on some lines, starting with those where a label would cost the others least.
 pub fn cheapest_first(chart: Chart, board: Board, counts: [Int], lines: [Int]) -> List<Spot> {
   claim are_on(result, chart)
@@ -147,7 +155,7 @@ fn best_first(chart: Chart, board: Board, lines: [Int]) -> List<Spot> {
 
   lines
     .flat_map(line => spots_on(chart, line))
-    .sorted_by(spot => (not has_elbow_room(chart, board, spot), -merit(chart, spot)))
+    .sorted_by(spot => (spot.form, not has_elbow_room(chart, board, spot), -merit(chart, spot)))
 }
 
 // Each line that has one of these labels, and what it would lose if all of them were removed.

@@ -139,6 +139,7 @@ fn label_at(chart: Chart, line: Int, spot: Spot) -> Label {
     center: spot.box.center,
     angle: facing.angle,
     faces_uphill: facing.is_uphill,
+    form: spot.form,
   }
 }
 

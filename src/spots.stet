@@ -1,6 +1,6 @@
 // Finds the places where a label would fit, if it were the only label on the map.
 
-import ../contours { Level, Options }
+import ../contours { Form, Options }
 import ./chart { Chart }
 import ./cutting { Gap }
 import ./geometry { Bounds, Point, Rectangle }
@@ -16,6 +16,7 @@ pub const slack = 1e-4
 // Only this module can make or change one, so no label gets past the checks in `spot_at`.
 pub type Spot {
   pub readonly line: Int,
+  pub readonly form: Int,
   // How far along the line the label's center is.
   pub readonly distance: F64,
   // The label and its clearance. The axis points the way that the line runs.
@@ -37,32 +38,45 @@ pub spec fn are_on(spots: [Spot], chart: Chart) -> Bool {
   every spot in spots { spot.is_on(chart) }
 }
 
-// Returns the spots at evenly spaced points of a line, in order. Its midpoint is one of those
-// points, since that's where a short line has most room.
+pub fn Spot.height(self, chart: Chart) -> F64 { chart.form(@line, @form).height }
+
+// Returns a line's spots for each of its forms, from the largest.
 pub fn spots_on(chart: Chart, line: Int) -> List<Spot> {
   claim are_on(result, chart)
 
-  level = chart.level(line) else return []
+  var spots = List<Spot>()
+  for form in 0..chart.form_count(line) { spots.append(spots_for(chart, line, form)) }
+  spots
+}
+
+// Returns one form's spots at evenly spaced points of a line, in order. Its midpoint is one of
+// those points, since that's where a short line has most room.
+pub fn spots_for(chart: Chart, line: Int, form: Int) -> List<Spot> {
+  claim are_on(result, chart)
+
   middle = chart.paths[line].length / 2.0
-  step = level.height * sample_step
+  step = chart.form(line, form).height * sample_step
   count = (middle / step).to_int() else panic("a label is at least a billionth of its line")
   var spots = List<Spot>()
 
   // On a ring, the first and last of those points can be up to two steps apart across the seam.
-  if chart.paths[line].is_closed and spot_at(chart, line, 0.0) is some(spot) { spots.push(spot) }
+  if chart.paths[line].is_closed and spot_at(chart, line, 0.0, form) is some(spot) {
+    spots.push(spot)
+  }
+
   for index in -count..=count {
-    if spot_at(chart, line, middle + F64(index) * step) is some(spot) { spots.push(spot) }
+    if spot_at(chart, line, middle + F64(index) * step, form) is some(spot) { spots.push(spot) }
   }
 
   spots
 }
 
 // Returns none unless the line is straight enough there, and has room on both sides.
-pub fn spot_at(chart: Chart, line: Int, distance: F64) -> Spot? {
+pub fn spot_at(chart: Chart, line: Int, distance: F64, form: Int = 0) -> Spot? {
   claim if result is some(spot) { spot.line == line and spot.is_on(chart) }
 
   path = chart.paths[line]
-  spot = try straight_stretch(path, line, distance, try chart.level(line), chart.options)
+  spot = try straight_stretch(path, line, distance, form, chart.form(line, form), chart.options)
   if chart.options.frame is some(frame) {
     if not Bounds.between(frame.from, frame.to).encloses(spot.box.bounds()) { return none }
   }
@@ -80,9 +94,16 @@ fn is_cut_by(spot: Spot, path: Path, segment: Segment) -> Bool {
     and (segment.index - first).floor_mod(path.segment_count()) <= last - first
 }
 
-fn straight_stretch(path: Path, line: Int, distance: F64, level: Level, options: Options) -> Spot? {
-  margin = (options.clearance + slack) * level.height
-  half_gap = level.width / 2.0 + max(options.padding * level.height, margin + slack * level.height)
+fn straight_stretch(
+  path: Path,
+  line: Int,
+  distance: F64,
+  form: Int,
+  size: Form,
+  options: Options,
+) -> Spot? {
+  margin = (options.clearance + slack) * size.height
+  half_gap = size.width / 2.0 + max(options.padding * size.height, margin + slack * size.height)
   if path.length <= 2.0 * half_gap { return none }
 
   center = try path.at(distance)
@@ -95,26 +116,27 @@ fn straight_stretch(path: Path, line: Int, distance: F64, level: Level, options:
     center: center.point,
     axis,
     half_width: half_gap,
-    half_height: options.max_bend * level.height + slack * level.height,
+    half_height: options.max_bend * size.height + slack * size.height,
   }
 
   (from, stray_behind) = try exit_from(lane, path, center, -1)
   (to, stray_ahead) = try exit_from(lane, path, center, 1)
 
   // A label at the very end of a line wouldn't look like a part of it.
-  has_stubs = from.distance >= level.height and to.distance <= path.length - level.height
+  has_stubs = from.distance >= size.height and to.distance <= path.length - size.height
   if not path.is_closed and not has_stubs { return none }
 
   Spot {
     line,
+    form,
     distance: center.distance,
     box: Rectangle {
       ..lane,
-      half_width: level.width / 2.0 + margin,
-      half_height: level.height / 2.0 + margin,
+      half_width: size.width / 2.0 + margin,
+      half_height: size.height / 2.0 + margin,
     },
     gap: Gap { from, to },
-    bend: max(stray_behind, stray_ahead) / level.height,
+    bend: max(stray_behind, stray_ahead) / size.height,
   }
 }
 

@@ -1,5 +1,5 @@
 import math { tau }
-import ../contours { Area, Frame, Line }
+import ../contours { Area, Frame, Level, Line }
 import ./geometry { point }
 
 // With these, a label needs 33 by 13 of clear space, and its gap is 36 long.
@@ -42,6 +42,12 @@ test "a line is tried every quarter of its label's height, both ways from its mi
   steps = if height == 4.0 { 79 } else { 37 }
   expect spots.map(spot => spot.distance.round())
     == List.filled_by(2 * steps + 1, index => 100.0 + F64(index - steps) * height / 4.0)
+}
+
+test "a smaller form is tried every quarter of its own height" {
+  smaller_forms: List<Form> = [Form { width: 30.0, height: 4.0 }]
+  spots = spots_for(Chart([straight()], [Level { ..level, smaller_forms }], [], defaults), 0, 1)
+  expect spots.map(spot => spot.distance.round()) == List.filled_by(159, index => F64(21 + index))
 }
 
 test "a label goes over a slight bend, but not a corner or a tight zigzag" {

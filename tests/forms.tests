@@ -1,14 +1,36 @@
 // Smaller forms of a label. Unless a test says otherwise, a level is minor and has three.
 
-import contours { Form, Layout, Level, Line, Options, place }
-import ./maps { across, level }
+import contours { Form, Layout, Level, Line, Options, Unlabeled, place }
+import ./maps { across, circle, level }
+import ./rules { Job, faults, length }
 
 const once = Options { min_distance: F64.infinity() }
 
 fn row(value: F64, y: F64) -> Line { across(value, y, to: 60) }
 
+fn short_row(value: F64, y: F64) -> Line { across(value, y, from: 10, to: 50) }
+
 fn sized(value: F64, sizes: [(F64, F64)]) -> Level {
   Level { ..level(value), smaller_forms: sizes.map(((width, height)) => Form { width, height }) }
+}
+
+// 30 by 10, 24 by 8, and 18 by 6.
+fn three_forms(value: F64, is_major: Bool = false) -> Level {
+  Level { ..sized(value, [(24, 8), (18, 6)]), is_major }
+}
+
+// The layout, which has passed the slow checker.
+fn checked(lines: [Line], levels: [Level], options: Options = once) -> Layout {
+  layout = place(lines, levels, [], options)
+  expect faults(Job { lines, levels, avoid: [], options }, layout) == []
+  layout
+}
+
+// For each line, the forms of its labels.
+fn forms(layout: Layout) -> List<List<Int>> {
+  List.filled_by(layout.lines.size, line => {
+    layout.labels.filter(label => label.line == line).map(label => label.form)
+  })
 }
 
 fn place_row(sizes: [(F64, F64)]) -> Layout {
@@ -30,6 +52,53 @@ test "a form's sides have the same limits as a full size" {
   expect place_row([(24, 8), (1e-9, 6)]) fails :label_too_small(1)
 }
 
-test "a form may be the same size as the one before" {
-  expect place_row([(30, 10)]).labels.size == 1
+test "a form may be the same size as the one before, and the earlier one is used" {
+  expect forms(place_row([(30, 10)])) == [[0]]
+}
+
+test "a short line gets the largest form that fits, in a gap of that size" {
+  lines = [row(1, 0), across(1, 200, to: 50), across(1, 400, to: 40), across(1, 600, to: 30)]
+  layout = checked(lines, [three_forms(1)])
+  expect forms(layout) == [[0], [1], [2], []]
+  expect layout.unlabeled == [Unlabeled { line: 3, reason: :no_room }]
+  for line, gap in [36.0, 28.8, 21.6] {
+    expect length(layout.lines[line].gaps[0]).is_near(gap, 1e-9)
+  }
+}
+
+test "a tight ring gets the largest form that its bend allows" {
+  expect forms(checked([circle(1, 50)], [three_forms(1)])) == [[1]]
+  expect forms(checked([circle(1, 35)], [three_forms(1)])) == [[2]]
+  expect checked([circle(1, 25)], [three_forms(1)]).unlabeled
+    == [Unlabeled { line: 0, reason: :no_room }]
+}
+
+test "a label shrinks so that a line of its own rank can have one" {
+  is_major = each(false, true)
+  levels = [three_forms(1, is_major), three_forms(2, is_major)]
+  expect forms(checked([row(1, 0), row(2, 9)], levels)) == [[2], [2]]
+}
+
+test "a major line never gives up size for a minor one" {
+  levels = [three_forms(1, is_major: true), three_forms(2)]
+  layout = checked([row(1, 0), row(2, 9)], levels)
+  expect forms(layout) == [[0], []]
+  expect layout.unlabeled == [Unlabeled { line: 1, reason: :crowded }]
+  expect forms(checked([row(1, 0), row(2, 11)], levels)) == [[0], [2]]
+}
+
+test "a major line's smallest form goes before a minor line's only label" {
+  lines = [short_row(1, 0), row(2, 9)]
+  layout = checked(lines, [three_forms(1, is_major: true), level(2)])
+  expect forms(layout) == [[2], []]
+  expect layout.unlabeled == [Unlabeled { line: 1, reason: :crowded }]
+
+  without = checked(lines, [level(1, is_major: true), level(2)])
+  expect forms(without) == [[], [0]]
+  expect without.unlabeled == [Unlabeled { line: 0, reason: :no_room }]
+}
+
+test "a line is crowded if only a smaller form fits, and a label is in its way" {
+  layout = checked([short_row(1, 0), row(2, 9)], [three_forms(1), level(2, is_major: true)])
+  expect layout.unlabeled == [Unlabeled { line: 0, reason: :crowded }]
 }

@@ -1,7 +1,8 @@
 // Small maps that the tests share.
 
-import contours { Level, Line, Options, Point }
+import contours { Form, Level, Line, Options, Point }
 import math { tau }
+import random
 
 pub const usual = Options { min_distance: 150.0 }
 
@@ -10,6 +11,22 @@ pub fn at(x: F64, y: F64) -> Point { Point { x, y } }
 // A label that's 30 by 10.
 pub fn level(value: F64, is_major: Bool = false) -> Level {
   Level { value, width: 30.0, height: 10.0, is_major }
+}
+
+// The same levels, with up to three smaller forms each. A form may be narrower, lower, both or
+// neither.
+pub fn with_random_forms(levels: [Level], seed: Int) -> List<Level> {
+  var rng = random.new(seed)
+  levels.map(full => {
+    var size = Form { width: full.width, height: full.height }
+    smaller_forms = List.filled_by(rng.below(4), _ => {
+      if rng.chance(0.8) { size.width *= 0.6 + 0.4 * rng.float() }
+      if rng.chance(0.8) { size.height *= 0.6 + 0.4 * rng.float() }
+      size
+    })
+
+    Level { ..full, smaller_forms }
+  })
 }
 
 // A line that runs along the x axis.

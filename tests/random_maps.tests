@@ -1,7 +1,7 @@
 import contours { Area, Frame, Label, Layout, Level, Line, Options, Point, place }
 import math { tau }
 import random { Rng }
-import ./maps { across, at, level, usual }
+import ./maps { across, at, level, usual, with_random_forms }
 import ./rules { Job, faults, length }
 
 // Nested rings, as round a hill.
@@ -171,6 +171,29 @@ test "they hold on fixed maps of that kind in any units, where such rings do get
   }
 
   expect repeating > 50
+}
+
+fn with_forms(take job: Job, seed: Int) -> Job {
+  Job { ..job, levels: with_random_forms(job.levels, seed) }
+}
+
+test "the rules hold on any map with smaller forms" (seed: Int) {
+  job = with_forms(unclosed(random_job(seed), seed), seed)
+  expect faults(job, run(job)) == []
+}
+
+test "they hold on fixed maps with smaller forms in any units, which do use those forms" {
+  (scale, shift, count) =
+    each((1.0, 0.0, 500), (1e-95, 0.0, 100), (1e95, 0.0, 100), (1.0, 1e9, 100))
+  var smaller = 0
+  for seed in 0..count {
+    job = with_forms(moved(random_job(seed), scale, shift), seed)
+    layout = run(job)
+    expect (seed, faults(job, layout)) == (seed, [])
+    smaller += layout.labels.count(label => label.form > 0)
+  }
+
+  expect smaller > count / 4
 }
 
 // Short lines, packed so that labels on neighbors would touch.

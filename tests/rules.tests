@@ -1,7 +1,7 @@
 // The rules of NOTES.md, checked the slow way on a finished layout. This sees only what a caller
 // does, and shares no geometry with the package.
 
-import contours { Area, Label, Layout, Level, Line, Options, Point }
+import contours { Area, Form, Label, Layout, Level, Line, Options, Point }
 import ./maps { at }
 
 pub data Job { lines: List<Line>, levels: List<Level>, avoid: List<Area>, options: Options }
@@ -32,6 +32,13 @@ pub fn faults(job: Job, layout: Layout) -> List<Text> {
   found
 }
 
+// The size that a label is drawn in.
+pub fn size_of(job: Job, label: Label) -> Form {
+  level = job.levels[label.level]
+  sizes = [Form { width: level.width, height: level.height }] + level.smaller_forms
+  sizes[label.form]
+}
+
 fn label_fault(job: Job, layout: Layout, index: Int) -> Text? {
   label = layout.labels[index]
   level = job.levels[label.level]
@@ -39,21 +46,22 @@ fn label_fault(job: Job, layout: Layout, index: Int) -> Text? {
     return "has the wrong value"
   }
 
+  size = size_of(job, label)
   gaps = layout.lines[label.line].gaps
   gap = gaps.get(layout.labels[..index].count(other => other.line == label.line))
     else return "has no gap"
-  if distance_to_line(label.center, gap) > 1e-6 * level.height { return "is off its line" }
+  if distance_to_line(label.center, gap) > 1e-6 * size.height { return "is off its line" }
   if label.angle.abs() > job.options.max_tilt { return "is upside down" }
   if label.angle.abs() > 90.0 and not label.faces_uphill { return "isn't upright" }
 
-  box = outline(label, level, job.options.clearance * level.height)
+  box = outline(label, size, job.options.clearance * size.height)
   for line, given in job.lines {
     drawn = if line == label.line { layout.lines[line].pieces } else { [given.points] }
     if drawn.any(points => meets(box, points)) { return "touches line {line}" }
   }
 
   for other in layout.labels[..index] {
-    other_box = outline(other, job.levels[other.level], 0.0)
+    other_box = outline(other, size_of(job, other), 0.0)
     if overlaps(box, other_box) { return "touches another label" }
     if are_jammed(job, layout, label, other) { return "crowds another repeat" }
   }
@@ -67,7 +75,7 @@ fn label_fault(job: Job, layout: Layout, index: Int) -> Text? {
     if not box.all(corner => is_inside(corner, edge)) { return "leaves the frame" }
   }
 
-  gap_fault(label, level, gap, job.options)
+  gap_fault(label, size, gap, job.options)
 }
 
 // Whichever of two repeats came second kept its distance, unless they were placed as one ladder. A
@@ -81,22 +89,22 @@ fn are_jammed(job: Job, layout: Layout, a: Label, b: Label) -> Bool {
 
 // Whether `other` is within four of a label's heights of its ends, or two of its sides.
 fn is_in_room_of(job: Job, label: Label, other: Label) -> Bool {
-  level = job.levels[label.level]
-  room = Level { ..level, width: level.width + 8.0 * level.height, height: 5.0 * level.height }
-  overlaps(outline(label, room, 0.0), outline(other, job.levels[other.level], 0.0))
+  size = size_of(job, label)
+  room = Form { width: size.width + 8.0 * size.height, height: 5.0 * size.height }
+  overlaps(outline(label, room, 0.0), outline(other, size_of(job, other), 0.0))
 }
 
 // The package adds a few ten-thousandths of a label's height to each margin, against rounding.
-fn gap_fault(label: Label, level: Level, gap: [Point], options: Options) -> Text? {
+fn gap_fault(label: Label, size: Form, gap: [Point], options: Options) -> Text? {
   reading = at(label.angle.to_radians().cos(), label.angle.to_radians().sin())
   ends = [gap[0], gap[gap.size - 1]].map(end => reading.dot(end - label.center))
   padding = max(options.padding, options.clearance)
   for reach in [-min(ends[0], ends[1]), max(ends[0], ends[1])] {
-    past_end = (reach - level.width / 2.0) / level.height
+    past_end = (reach - size.width / 2.0) / size.height
     if not padding - 1e-6 <= past_end <= padding + 3e-4 { return "has the wrong padding" }
   }
 
-  most_stray = (options.max_bend + 3e-4) * level.height
+  most_stray = (options.max_bend + 3e-4) * size.height
   if gap.any(point => reading.cross(point - label.center).abs() > most_stray) {
     return "is on a bend"
   }
@@ -111,7 +119,7 @@ fn ladder_fault(job: Job, rungs: [Label]) -> Text? {
     if low.value >= high.value { return "doesn't climb" }
 
     step = length([low.center, high.center])
-    reaches = [low, high].map(label => job.options.ladder_reach * job.levels[label.level].height)
+    reaches = [low, high].map(label => job.options.ladder_reach * size_of(job, label).height)
     if reaches.all(reach => step > reach) { return "steps too far" }
     if [-360.0, 0.0, 360.0].all(lap => (high.angle - low.angle + lap).abs() > 30.0) {
       return "turns too far"
@@ -147,10 +155,14 @@ fn line_fault(job: Job, layout: Layout, index: Int) -> Text? {
     return "repeats too soon"
   }
 
-  level = job.levels.first_where(each => each.value == job.lines[index].value)
-    else return "has a label but no level"
+  if job.levels.all(level => level.value != job.lines[index].value) {
+    return "has a label but no level"
+  }
+
+  heights =
+    layout.labels.filter(label => label.line == index).map(label => size_of(job, label).height)
   stubs = [length(cut.pieces[0]), length(cut.pieces[cut.pieces.size - 1])]
-  if not is_ring and stubs.any(stub => stub < level.height * (1.0 - 1e-6)) {
+  if not is_ring and (min(stubs[0] / heights[0], stubs[1] / heights[count - 1]) < 1.0 - 1e-6) {
     return "is labeled too near its end"
   }
 
@@ -191,10 +203,10 @@ fn is_same_line(chain: [List<Point>], given: [Point], is_ring: Bool) -> Bool {
 }
 
 // The corners of a label with a margin, and the first of them again.
-fn outline(label: Label, level: Level, margin: F64) -> List<Point> {
+fn outline(label: Label, size: Form, margin: F64) -> List<Point> {
   (cos, sin) = (label.angle.to_radians().cos(), label.angle.to_radians().sin())
-  along = at(cos, sin) * (level.width / 2.0 + margin)
-  up = at(-sin, cos) * (level.height / 2.0 + margin)
+  along = at(cos, sin) * (size.width / 2.0 + margin)
+  up = at(-sin, cos) * (size.height / 2.0 + margin)
   [along + up, along - up, -along - up, up - along, along + up].map(offset => label.center + offset)
 }
 
