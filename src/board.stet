@@ -67,6 +67,22 @@ pub fn Board.largest_form(self, line: Int) -> Int? {
   @spacings[line].openings.map(opening => @spots[opening.label].form).min()
 }
 
+// Whether a label's line would still have one as large, without it and the labels in `leaving`.
+pub fn Board.is_repeat(self, id: Int, leaving: [Int] = []) -> Bool {
+  @spacings[@spots[id].line].openings.any(other => {
+    other.label != id
+      and not leaving.has(other.label)
+      and @spots[other.label].form <= @spots[id].form
+  })
+}
+
+// The ids of the labels that a spot touches, or is too near along its line.
+pub fn Board.in_the_way(self, spot: Spot) -> List<Int> {
+  var ids = @touching(spot.box)
+  for id in @spacings[spot.line].too_near(spot.gap) { ids.push_unique(id) }
+  ids
+}
+
 pub fn Board.has_room(self, spot: Spot) -> Bool {
   @spacings[spot.line].has_room(spot.gap) and @touching(spot.box).is_empty()
 }

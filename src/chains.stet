@@ -4,7 +4,7 @@
 import ./board { Board }
 import ./chart { Chart }
 import ./rescue { cheapest_first }
-import ./spots { Spot, are_on }
+import ./spots { Spot, are_on, spots_on }
 
 // The most labels in a chain. Short ones are tried first, since they disturb the map least.
 const chain_sizes = [3, 32]
@@ -13,7 +13,8 @@ const chain_sizes = [3, 32]
 // exponentially, so a search with no limit could take years to find that none fits.
 const most_tries = 20_000
 
-// The spots of each level that a search has come to, kept from one search to the next.
+// The spots of each level that a search has come to, in every form, kept from one search to the
+// next.
 pub type Choices = Map<Int, List<Spot>>
 
 data Chain {
@@ -66,7 +67,8 @@ fn complete(
   if chain.added.size + chain.waiting.size > size { return none }
   for level in chain.waiting {
     if choices.has(level) { continue }
-    choices[level] = cheapest_first(chart, board, counts, chart.lines_of[level])
+    spots = chart.lines_of[level].flat_map(line => spots_on(chart, line))
+    choices[level] = cheapest_first(chart, board, counts, spots)
   }
 
   // The level with the fewest spots is the likeliest to fail, so it goes first.

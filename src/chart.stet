@@ -6,15 +6,20 @@ import ./geometry { Point, perpendicular }
 import ./obstacles { Areas, Lines }
 import ./path { Path }
 import ./slope { find_uphill_sides }
+import ./spots { find_first_fit }
 
-// `paths`, `values`, `level_of` and `uphill` have an item for each line, and `lines_of` has one for
-// each level.
+// `paths`, `values`, `level_of`, `uphill` and `first_fit` have an item for each line, and
+// `lines_of` has one for each level.
 pub data Chart {
   paths: List<Path>,
   values: List<F64>,
   level_of: List<Int?>,
   uphill: List<Side?>,
+  // The largest form that has a spot on the line, or else its last.
+  first_fit: List<Int>,
   levels: List<Level>,
+  // The number of forms of the level that has most.
+  most_forms: Int,
   lines_of: List<List<Int>>,
   lines: Lines,
   areas: Areas,
@@ -58,12 +63,15 @@ pub fn Chart.new(lines: [Line], levels: [Level], avoid: [Area], options: Options
     lines_of: lines_by_level(level_of, levels.size),
     level_of,
     uphill: lines.map(line => line.uphill),
+    first_fit: [],
     levels,
+    most_forms: levels.map(level => level.form_count()).max() else 1,
     areas: Areas(avoid),
     options,
   }
 
   chart.uphill = find_uphill_sides(chart)
+  chart.first_fit = List.filled_by(lines.size, line => find_first_fit(chart, line))
   chart
 }
 

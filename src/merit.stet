@@ -17,6 +17,11 @@ pub fn merit(chart: Chart, spot: Spot) -> F64 {
 
 // A label that's jammed against the side of a ladder makes both hard to read.
 pub fn has_elbow_room(chart: Chart, board: Board, spot: Spot) -> Bool {
+  in_elbow_room(chart, board, spot).is_empty()
+}
+
+// The ids of the labels that are in the room round a spot.
+pub fn in_elbow_room(chart: Chart, board: Board, spot: Spot) -> List<Int> {
   height = spot.height(chart)
   around = Rectangle {
     ..spot.box,
@@ -24,5 +29,5 @@ pub fn has_elbow_room(chart: Chart, board: Board, spot: Spot) -> Bool {
     half_height: spot.box.half_height + 2.0 * height,
   }
 
-  board.touching(around).is_empty()
+  board.touching(around)
 }

@@ -5,7 +5,8 @@ import ./board { Board }
 import ./chart { Chart }
 import ./ladders { ladder_through }
 import ./merit { merit }
-import ./rescue { rescue_lines }
+import ./repeats { tidy_repeats }
+import ./rescue { rescue_again, rescue_lines }
 import ./spots { Spot, are_on, spots_for }
 
 // Ladders are tried from the best spot in each stretch of this many label heights.
@@ -29,6 +30,9 @@ pub fn arrange(chart: Chart) -> Board {
   var board = Board(chart)
   for is_major in [true, false] { build_ladders(chart, edit board, is_major) }
   rescue_lines(chart, edit board)
+  if chart.most_forms == 1 { return board }
+
+  while tidy_repeats(chart, edit board) { rescue_again(chart, edit board) }
   board
 }
 

@@ -1,26 +1,33 @@
-// Gives a label to each line that the ladders missed. Labels in its way are removed if they matter
-// less, and otherwise moved along their own lines if they can be, in a smaller form if need be.
+// Gives a label to each line that the ladders missed, and a larger one to each that can have it.
+// Labels in its way are removed if they matter less, and otherwise moved along their own lines if
+// they can be.
 
 import ./board { Board }
 import ./chains { Choices, find_chain }
 import ./chart { Chart }
 import ./merit { has_elbow_room, merit }
-import ./spots { Spot, are_on, spots_on }
+import ./spots { Spot, are_on, spots_for, spots_on }
 
-// What the map loses without a label, from least to most.
-type Loss = repeat | minor_line | major_line | major_level
+// What the map loses without a label, from least to most. A line loses size if the labels that it
+// has left are all smaller.
+table Loss    | cost: Int {
+  repeat      | 1
+  minor_size  | 2
+  minor_line  | 2
+  major_size  | 3
+  major_line  | 3
+  major_level | 4
+}
+
+// The spots for each line and form, best first.
+type Elsewhere = Map<(Int, Int), List<Spot>>
 
 pub fn rescue_lines(chart: Chart, edit board: Board) {
   proved require board.is_on(chart)
 
   claim board.is_on(chart)
 
-  // How many labels each level has.
-  var counts = List.filled(chart.levels.size, 0)
-  for line, level in chart.level_of {
-    if level is some(index) { counts[index] += board.count_on(line) }
-  }
-
+  var counts = count_by_level(chart, board)
   rescue_each(chart, edit board, edit counts)
 
   // No major level ever loses its last label, so one that can't be saved now never can be.
@@ -35,6 +42,21 @@ pub fn rescue_lines(chart: Chart, edit board: Board) {
   if has_changed { rescue_each(chart, edit board, edit counts) }
 }
 
+// For after repeats have changed, which can't help a major level that the search gave up on.
+pub fn rescue_again(chart: Chart, edit board: Board) {
+  proved require board.is_on(chart)
+
+  claim board.is_on(chart)
+
+  var counts = count_by_level(chart, board)
+  rescue_each(chart, edit board, edit counts)
+}
+
+// How many labels each level has.
+fn count_by_level(chart: Chart, board: Board) -> List<Int> {
+  chart.lines_of.map(lines => lines.sum(line => board.count_on(line)))
+}
+
 // Each rescue mends a greater loss than any that it causes, so this ends.
 fn rescue_each(chart: Chart, edit board: Board, edit counts: List<Int>) {
   proved require board.is_on(chart)
@@ -43,10 +65,9 @@ fn rescue_each(chart: Chart, edit board: Board, edit counts: List<Int>) {
 
   loop {
     var has_changed = false
-    for need in [Loss.major_level, Loss.major_line, Loss.minor_line] {
+    for need in reverse Loss.all[1..] {
       for line in 0..chart.paths.size {
-        if chart.level_of[line] is none or board.count_on(line) > 0 { continue }
-        if loss_if_bare(chart, line, counts[chart.level_index(line)]) != need { continue }
+        if need_of(chart, board, counts, line) != need { continue }
         if rescue(chart, edit board, edit counts, line, need) { has_changed = true }
       }
     }
@@ -55,15 +76,22 @@ fn rescue_each(chart: Chart, edit board: Board, edit counts: List<Int>) {
   }
 }
 
-// Returns whether the line got a label.
+// What a line lacks, if anything.
+fn need_of(chart: Chart, board: Board, counts: [Int], line: Int) -> Loss? {
+  level = try chart.level_of[line]
+  largest = board.largest_form(line) else return loss_if_bare(chart, line, counts[level])
+  if largest > chart.first_fit[line] { loss_if_smaller(chart, line) } else { none }
+}
+
+// Returns whether the line got a label, or a larger one than it had.
 fn rescue(chart: Chart, edit board: Board, edit counts: List<Int>, line: Int, need: Loss) -> Bool {
   proved require board.is_on(chart)
 
   claim board.is_on(chart)
 
-  var elsewhere = Map<Int, List<Spot>>()
-  for spot in cheapest_first(chart, board, counts, [line]) {
-    to_move = losses(chart, board, counts, board.touching(spot.box)).filter_map(((other, loss)) => {
+  var elsewhere = Elsewhere()
+  for spot in better_spots(chart, board, counts, line) {
+    to_move = losses(chart, board, counts, spot).filter_map(((other, loss)) => {
       if Int(loss) >= Int(need) { some(other) } else { none }
     })
 
@@ -75,14 +103,28 @@ fn rescue(chart: Chart, edit board: Board, edit counts: List<Int>, line: Int, ne
   false
 }
 
-// Adds labels, and removes those that they touch.
+// The spots that would improve on what a line has, in the order that they're tried.
+fn better_spots(chart: Chart, board: Board, counts: [Int], line: Int) -> List<Spot> {
+  claim are_on(result, chart)
+
+  largest =
+    board.largest_form(line) else return cheapest_first(chart, board, counts, spots_on(chart, line))
+  var spots = List<Spot>()
+  for form in chart.first_fit[line]..largest {
+    spots.append(cheapest_first(chart, board, counts, spots_for(chart, line, form)))
+  }
+
+  spots
+}
+
+// Adds labels, and removes those in their way.
 fn push_in(chart: Chart, edit board: Board, edit counts: List<Int>, added: [Spot]) {
   proved require board.is_on(chart), are_on(added, chart)
 
   claim board.is_on(chart)
 
   for each in added {
-    for id in board.touching(each.box) {
+    for id in board.in_the_way(each) {
       counts[chart.level_index(board.spots[id].line)] -= 1
       board.remove(id)
     }
@@ -101,25 +143,17 @@ fn plan_moves(
   spot: Spot,
   need: Loss,
   lines: [Int],
-  edit elsewhere: Map<Int, List<Spot>>,
+  edit elsewhere: Elsewhere,
 ) -> List<Spot>? {
   proved require spot.is_on(chart), every _, choices in elsewhere { are_on(choices, chart) }
 
   claim if result is some(added) { are_on(added, chart) }
   claim every _, choices in elsewhere { are_on(choices, chart) }
 
-  leaving = board.touching(spot.box)
+  leaving = board.in_the_way(spot)
   var added: List<Spot> = [spot]
   for index, line in lines {
-    choices = elsewhere.get_or_insert_by(line, () => best_first(chart, board, [line]))
-    least = least_form(chart, board, line, need)
-    free = choices.first_where(choice => {
-      choice.form <= least
-        and not added.any(other => other.box.touches(choice.box))
-        and board.touching(choice.box).all(id => leaving.has(id))
-    })
-
-    if free is some(moved) {
+    if free_spot(chart, board, line, need, added, leaving, edit elsewhere) is some(moved) {
       added.push(moved)
       continue
     }
@@ -135,38 +169,81 @@ fn plan_moves(
   added
 }
 
-// The smallest form that a line's label may take when it's moved aside for `need`.
-fn least_form(chart: Chart, board: Board, line: Int, need: Loss) -> Int {
-  if need != :minor_line or not chart.is_major(line) { return chart.form_count(line) - 1 }
-  board.largest_form(line) else panic("a line that's in the way has a label")
+// Where a line's label could move to, in the largest form that has a place. It shrinks only for a
+// need that's greater than its size. It may take the place of its own line's smaller repeats.
+fn free_spot(
+  chart: Chart,
+  board: Board,
+  line: Int,
+  need: Loss,
+  added: [Spot],
+  leaving: [Int],
+  edit elsewhere: Elsewhere,
+) -> Spot? {
+  proved require every _, choices in elsewhere { are_on(choices, chart) }
+
+  claim if result is some(spot) { spot.is_on(chart) }
+  claim every _, choices in elsewhere { are_on(choices, chart) }
+
+  last_form = if Int(loss_if_smaller(chart, line)) < Int(need) {
+    chart.form_count(line) - 1
+  } else {
+    board.largest_form(line) else panic("a line that's in the way has a label")
+  }
+
+  for form in chart.first_fit[line]..last_form + 1 {
+    choices = elsewhere.get_or_insert_by(
+      (line, form),
+      () => best_first(chart, board, spots_for(chart, line, form)),
+    )
+    free = choices.first_where(choice => {
+      not added.any(other => other.box.touches(choice.box))
+        and board.touching(choice.box).all(id => leaving.has(id) or board.spots[id].line == line)
+    })
+
+    if free is some(spot) { return spot }
+  }
+
+  none
 }
 
-// The spots on some lines, starting with those where a label would cost the others least.
-pub fn cheapest_first(chart: Chart, board: Board, counts: [Int], lines: [Int]) -> List<Spot> {
-  claim are_on(result, chart)
+// Sorts spots, starting with those where a label would cost the others least. Where labels can
+// shrink, the worst loss comes before the total, so that no size is given up to spare some repeats.
+// Of equals, the smallest form is first, since it leaves most room, and can be enlarged later.
+pub fn cheapest_first(chart: Chart, board: Board, counts: [Int], spots: [Spot]) -> List<Spot> {
+  claim if are_on(spots, chart) { are_on(result, chart) }
 
-  best_first(chart, board, lines).sorted_by(spot => {
-    losses(chart, board, counts, board.touching(spot.box)).sum(((_, loss)) => 1 + Int(loss))
+  best_first(chart, board, spots).sorted_by(spot => {
+    lost = losses(chart, board, counts, spot)
+    worst = if chart.most_forms > 1 { lost.map(((_, loss)) => Int(loss)).max() else 0 } else { 0 }
+    (worst, lost.sum(((_, loss)) => loss.cost), -spot.form)
   })
 }
 
-fn best_first(chart: Chart, board: Board, lines: [Int]) -> List<Spot> {
-  claim are_on(result, chart)
+fn best_first(chart: Chart, board: Board, spots: [Spot]) -> List<Spot> {
+  claim if are_on(spots, chart) { are_on(result, chart) }
 
-  lines
-    .flat_map(line => spots_on(chart, line))
-    .sorted_by(spot => (spot.form, not has_elbow_room(chart, board, spot), -merit(chart, spot)))
+  spots.sorted_by(spot => (not has_elbow_room(chart, board, spot), -merit(chart, spot)))
 }
 
-// Each line that has one of these labels, and what it would lose if all of them were removed.
-fn losses(chart: Chart, board: Board, counts: [Int], ids: [Int]) -> List<(Int, Loss)> {
+// Each other line that has a label in a spot's way, and what it would lose if all those were
+// removed.
+fn losses(chart: Chart, board: Board, counts: [Int], spot: Spot) -> List<(Int, Loss)> {
+  var ids = board.touching(spot.box)
+  ids.retain(id => board.spots[id].line != spot.line)
   lines = ids.map(id => board.spots[id].line)
   Set.of(lines).keys().map(line => {
     level = chart.level_index(line)
     left_on_line = board.count_on(line) - lines.count(other => other == line)
     left_on_level = counts[level] - lines.count(other => chart.level_index(other) == level)
-    (line, if left_on_line > 0 { Loss.repeat } else { loss_if_bare(chart, line, left_on_level) })
+    if left_on_line == 0 { return (line, loss_if_bare(chart, line, left_on_level)) }
+    keeps_size = ids.all(id => board.spots[id].line != line or board.is_repeat(id, ids))
+    (line, if keeps_size { Loss.repeat } else { loss_if_smaller(chart, line) })
   })
+}
+
+fn loss_if_smaller(chart: Chart, line: Int) -> Loss {
+  if chart.is_major(line) { :major_size } else { :minor_size }
 }
 
 // What's lost if a line has no label, while other lines of its level have `others` between them.

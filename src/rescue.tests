@@ -4,7 +4,8 @@
 import math { tau }
 import random { Rng }
 import ../contours { Label, Layout, Level, Line, Options, place }
-import ../tests/rules { Job, faults }
+import ../tests/maps { with_random_forms }
+import ../tests/rules { Job, faults, size_of }
 import ./geometry { Rectangle, point }
 import ./spots { slack }
 
@@ -38,13 +39,13 @@ fn crowded_job(seed: Int) -> Job {
 fn run(job: Job) -> Layout { place(job.lines, job.levels, job.avoid, job.options) }
 
 fn box_of(job: Job, label: Label) -> Rectangle {
-  level = job.levels[label.level]
-  margin = (job.options.clearance + slack) * level.height
+  size = size_of(job, label)
+  margin = (job.options.clearance + slack) * size.height
   Rectangle {
     center: label.center,
     axis: point(label.angle.to_radians().cos(), label.angle.to_radians().sin()),
-    half_width: level.width / 2.0 + margin,
-    half_height: level.height / 2.0 + margin,
+    half_width: size.width / 2.0 + margin,
+    half_height: size.height / 2.0 + margin,
   }
 }
 
@@ -70,8 +71,25 @@ fn is_gain(before: (Int, Int, Int), after: (Int, Int, Int), rank: Int) -> Bool {
   gains[rank] > 0 and gains[..rank].all(gain => gain >= 0)
 }
 
+// The largest form that some labels give a line, or the greatest Int if it's bare.
+fn largest(labels: [Label], line: Int) -> Int {
+  labels.filter(label => label.line == line).map(label => label.form).min() else Int.max_value()
+}
+
+fn is_major(job: Job, line: Int) -> Bool {
+  job.levels.any(level => level.is_major and level.value == job.lines[line].value)
+}
+
+// The lines that lose their largest form if only some of the labels are kept.
+fn losers(layout: Layout, kept: [Label]) -> List<Int> {
+  Set.of(layout.labels.map(label => label.line))
+    .keys()
+    .filter(line => largest(kept, line) > largest(layout.labels, line))
+}
+
 // Describes a way to label a bare line at the cost of lesser labels, if there is one. It may move
-// one of the labels in the way to a free spot, or for a major level's sake, onto lesser labels.
+// one of the labels in the way to a free spot in any form, or for a major level's sake, onto lesser
+// labels. A major line keeps its size for a minor one.
 fn missed_chance(job: Job, layout: Layout) -> Text? {
   chart = Chart(job.lines, job.levels, job.avoid, job.options)
   labeled = layout.labels.map(label => label.line)
@@ -86,14 +104,19 @@ fn missed_chance(job: Job, layout: Layout) -> Text? {
     for spot in spots {
       kept = layout.labels.filter(label => not box_of(job, label).touches(spot.box))
       lines = kept.map(label => label.line) + [bare.line]
-      if is_gain(before, standing(job, lines), need) { return "line {bare.line} could push in" }
+      wronged = losers(layout, kept).filter(line => need == 2 and is_major(job, line))
+      if wronged.is_empty() and is_gain(before, standing(job, lines), need) {
+        return "line {bare.line} could push in"
+      }
 
-      for rival in labeled.filter(line => not lines.has(line)) {
+      for rival in losers(layout, kept) {
+        if wronged.any(line => line != rival) { continue }
         if not is_gain(before, standing(job, lines + [rival]), need) { continue }
         can_move = spots_on(chart, rival).any(other => {
           left = kept.filter(label => not box_of(job, label).touches(other.box))
           after = standing(job, left.map(label => label.line) + [bare.line, rival])
           not other.box.touches(spot.box)
+            and (wronged.is_empty() or other.form <= largest(layout.labels, rival))
             and (left.size == kept.size or (need == 0 and is_gain(before, after, need)))
         })
 
@@ -182,4 +205,55 @@ test "that holds on fixed maps too, and so do the other rules" {
     expect (seed, needlessly_bare_level(job, layout)) == (seed, none)
     expect faults(job, layout) == [] and missed_chance(job, layout) is none
   }
+}
+
+// Returns a line that can have a larger form than any that it got, and that form.
+fn needlessly_small(job: Job, layout: Layout) -> (Int, Int)? {
+  chart = Chart(job.lines, job.levels, job.avoid, job.options)
+  boxes = layout.labels.map(label => (label, box_of(job, label)))
+  for line in 0..job.lines.size {
+    got = largest(layout.labels, line)
+    for spot in spots_on(chart, line).filter(each => each.form < got) {
+      kept = boxes.filter(((_, box)) => not box.touches(spot.box)).map(((label, _)) => label)
+      can_have = losers(layout, kept).all(other => {
+        other == line or (is_major(job, line) and not is_major(job, other))
+      })
+
+      if can_have { return (line, spot.form) }
+    }
+  }
+
+  none
+}
+
+fn crowded_job_with_forms(seed: Int) -> Job {
+  job = if seed % 2 == 0 { with_a_level_each(crowded_job(seed)) } else { crowded_job(seed) }
+  Job { ..job, levels: with_random_forms(job.levels, seed) }
+}
+
+test "with smaller forms, no line or major level has less than it could" (seed: Int) {
+  job = crowded_job_with_forms(seed)
+  layout = run(job)
+  expect needlessly_small(job, layout) is none and missed_chance(job, layout) is none
+  expect needlessly_bare_level(job, layout) is none
+}
+
+test "nor on fixed maps, where many lines do get less than fits on them" {
+  set_time_limit(120s)
+  var shrunk = 0, crowded = 0
+  for seed in 0..1500 {
+    job = crowded_job_with_forms(seed)
+    layout = run(job)
+    expect (seed, faults(job, layout)) == (seed, [])
+    expect (seed, needlessly_small(job, layout), missed_chance(job, layout)) == (seed, none, none)
+    expect (seed, needlessly_bare_level(job, layout)) == (seed, none)
+
+    chart = Chart(job.lines, job.levels, job.avoid, job.options)
+    crowded += layout.unlabeled.count(bare => bare.reason == :crowded)
+    shrunk += chart.lines_of
+      .flat_map(lines => lines)
+      .count(line => chart.first_fit[line] < largest(layout.labels, line) < Int.max_value())
+  }
+
+  expect shrunk > 300 and crowded > 200
 }

@@ -37,6 +37,17 @@ pub fn Spacing.new(min_distance: F64, lap: F64?) -> Spacing {
 
 pub fn Spacing.has_room(self, gap: Gap) -> Bool { @slot_for(gap) is not none }
 
+// The labels that would have to go before there was room for a gap.
+pub fn Spacing.too_near(self, gap: Gap) -> List<Int> {
+  @openings.filter_map(other => {
+    is_before = other.gap.from.distance < gap.from.distance
+    (first, last) = if is_before { (other.gap, gap) } else { (gap, other.gap) }
+    is_clear = is_well_before(first, last, @min_distance)
+      and (@lap is not some(lap) or last.to.distance + @min_distance <= first.from.distance + lap)
+    if is_clear { none } else { some(other.label) }
+  })
+}
+
 // Returns false, and changes nothing, if the gap is too near another.
 pub fn Spacing.try_add(edit self, opening: Opening) -> Bool {
   require opening.gap.from.distance <= opening.gap.to.distance

@@ -26,11 +26,13 @@ test "it agrees with measuring to every other gap, both ways round a ring" (cent
   is_ring = each(false, true)
   var spacing = Spacing(20.0, if is_ring { 255.0 } else { none }), taken = List<Int>()
   for center in centers.map(each => Int(each)) {
-    is_free = taken.all(other => {
+    near = taken.sorted().filter(other => {
       apart = (other - center).abs()
-      apart >= 30 and (not is_ring or 255 - apart >= 30)
+      apart < 30 or (is_ring and 255 - apart < 30)
     })
 
+    is_free = near.is_empty()
+    expect spacing.too_near(opening(center - 5, center + 5).gap) == near.map(other => other - 5)
     expect spacing.has_room(opening(center - 5, center + 5).gap) == is_free
     expect spacing.try_add(opening(center - 5, center + 5)) == is_free
     if is_free { taken.push(center) }

@@ -71,6 +71,14 @@ pub fn spots_for(chart: Chart, line: Int, form: Int) -> List<Spot> {
   spots
 }
 
+// Returns the largest form that has a spot on a line. The last form isn't searched, since it's also
+// the answer if none has.
+pub fn find_first_fit(chart: Chart, line: Int) -> Int {
+  var form = 0
+  while form + 1 < chart.form_count(line) and spots_for(chart, line, form).is_empty() { form += 1 }
+  form
+}
+
 // Returns none unless the line is straight enough there, and has room on both sides.
 pub fn spot_at(chart: Chart, line: Int, distance: F64, form: Int = 0) -> Spot? {
   claim if result is some(spot) { spot.line == line and spot.is_on(chart) }

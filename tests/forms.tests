@@ -102,3 +102,27 @@ test "a line is crowded if only a smaller form fits, and a label is in its way" 
   layout = checked([short_row(1, 0), row(2, 9)], [three_forms(1), level(2, is_major: true)])
   expect layout.unlabeled == [Unlabeled { line: 0, reason: :crowded }]
 }
+
+test "a major line's size goes before a minor line's only label, and a minor line's size after it" {
+  // Only the middle of the first line has room for more than form 2, and the row is beside it.
+  lines = [
+    across(1, 0, from: -200, to: 260),
+    row(2, 9),
+    across(0, -5, from: -200, to: 10),
+    across(0, -5, from: 50, to: 260),
+  ]
+  expect forms(checked(lines, [three_forms(1, is_major: true), level(2)]))[..2] == [[0], []]
+  expect forms(checked(lines, [three_forms(1), level(2)]))[..2] == [[2], [0]]
+}
+
+test "a label moves aside so that a line needn't be small" {
+  // A small label would fit on the short line even beside the long one's.
+  lines = [across(1, 0, from: -200, to: 260), row(2, 11)]
+  expect forms(checked(lines, [three_forms(1, is_major: true), three_forms(2)])) == [[0], [0]]
+}
+
+test "repeats give way so that a line needn't be small" {
+  lines = [across(1, 0, to: 600), across(2, 11, from: 270, to: 330)]
+  layout = checked(lines, [level(1, is_major: true), three_forms(2)], Options { min_distance: 0.0 })
+  expect forms(layout)[1] == [0] and forms(layout)[0].size >= 4
+}

@@ -83,8 +83,14 @@ fn label_fault(job: Job, layout: Layout, index: Int) -> Text? {
 fn are_jammed(job: Job, layout: Layout, a: Label, b: Label) -> Bool {
   (a.value == b.value or job.options.ladder_reach == 0.0)
     and [a, b].all(label => layout.lines[label.line].gaps.size > 1)
+    and [a, b].any(label => is_repeat(layout, label))
     and is_in_room_of(job, a, b)
     and is_in_room_of(job, b, a)
+}
+
+// Whether a label's line has another that's as large.
+pub fn is_repeat(layout: Layout, label: Label) -> Bool {
+  layout.labels.count(other => other.line == label.line and other.form <= label.form) > 1
 }
 
 // Whether `other` is within four of a label's heights of its ends, or two of its sides.
