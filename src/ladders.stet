@@ -87,7 +87,8 @@ fn turn_between(a: F64, b: F64) -> F64 {
 }
 
 // Returns the ladder through `seed`, from its lowest rung to its highest, with at most `max_steps`
-// on each side of the seed. It's empty if the seed itself has no room.
+// on each side of the seed. It's empty if the seed itself has no room. A rung is smaller than the
+// seed only on a line where nothing larger fits, so that it takes no room from a larger label.
 pub fn ladder_through(chart: Chart, board: Board, seed: Spot, max_steps: Int) -> List<Spot> {
   claim if seed.is_on(chart) { are_on(result, chart) }
 
@@ -111,8 +112,8 @@ fn climb(
 
   var rungs = List<Spot>(), last = seed, direction = first_direction
   while rungs.size < max_steps {
-    rung =
-      next_rung(chart, board, last, direction, rise, may_replace: not rungs.is_empty()) else break
+    may_replace = not rungs.is_empty()
+    rung = next_rung(chart, board, last, direction, rise, seed.form, may_replace) else break
     if rung.box.touches(last.box) { _ = rungs.pop() }
     rungs.push(rung)
 
@@ -135,6 +136,7 @@ fn next_rung(
   last: Spot,
   direction: Point,
   rise: F64,
+  seed_form: Int,
   may_replace: Bool,
 ) -> Spot? {
   claim if result is some(rung) { rung.is_on(chart) }
@@ -147,21 +149,26 @@ fn next_rung(
     if (chart.values[crossing.line] - chart.values[passed]) * rise <= 0.0 { return :end }
     (passed, passed_at) = (crossing.line, crossing.range)
 
-    rung = try rung_at(chart, board, crossing, last)
-    outranks = may_replace and chart.is_major(rung.line) and not chart.is_major(last.line)
-    if outranks or not rung.box.touches(last.box) { :rung(rung) } else { none }
+    outranks = may_replace and chart.is_major(crossing.line) and not chart.is_major(last.line)
+    last_form = max(seed_form, chart.first_fit[crossing.line])
+    for form in 0..min(last_form + 1, chart.form_count(crossing.line)) {
+      rung = rung_at(chart, board, crossing, form, last) else continue
+      if outranks or not rung.box.touches(last.box) { return :rung(rung) }
+    }
+
+    none
   })
 
   if step is :rung(rung) { rung } else { none }
 }
 
-fn rung_at(chart: Chart, board: Board, crossing: Crossing, last: Spot) -> Spot? {
+fn rung_at(chart: Chart, board: Board, crossing: Crossing, form: Int, last: Spot) -> Spot? {
   claim if result is some(rung) { rung.is_on(chart) }
 
-  level = try chart.level(crossing.line)
+  height = chart.form(crossing.line, form).height
   distance = chart.paths[crossing.line].on_segment(crossing.segment, crossing.fraction).distance
   for shift in shifts {
-    rung = spot_at(chart, crossing.line, distance + shift * level.height) else continue
+    rung = spot_at(chart, crossing.line, distance + shift * height, form) else continue
     turn = turn_between(facing_at(chart, rung).angle, facing_at(chart, last).angle)
     if turn <= max_turn and is_free(chart, board, rung) { return rung }
   }

@@ -1,3 +1,4 @@
+import ../contours { Form }
 import ./geometry { point }
 
 const short_and_tall: List<Level> = [
@@ -14,6 +15,18 @@ test "a step may be just as long as the reach of the taller label" {
   origin = label(first, point(0, 0))
   expect are_lined_up(origin, label(second, point(60, 80)), short_and_tall, reach)
   expect not are_lined_up(origin, label(second, point(60.001, 80)), short_and_tall, reach)
+}
+
+test "a step is measured by the forms that the two labels have" {
+  levels = short_and_tall.map(level => Level {
+    ..level,
+    smaller_forms: [Form { width: 30.0, height: 5.0 }],
+  })
+
+  small = Label { ..label(1, point(0, 0)), form: 1 }
+  (form, step) = each((0, 100.0), (1, 50.0))
+  expect are_lined_up(small, Label { ..label(0, point(0, step)), form }, levels, 10.0)
+  expect not are_lined_up(small, Label { ..label(0, point(0, step + 0.001)), form }, levels, 10.0)
 }
 
 test "a turn may be just 30 degrees, the shorter way round" {

@@ -1,5 +1,5 @@
-// Chooses which spots get labels: the best ladders first, and then one for each line that they
-// missed.
+// Chooses which spots get labels: the best ladders first, in each form from the largest, and then
+// one for each line that they missed.
 
 import ./board { Board }
 import ./chart { Chart }
@@ -28,7 +28,12 @@ pub fn arrange(chart: Chart) -> Board {
   claim result.is_on(chart)
 
   var board = Board(chart)
-  for is_major in [true, false] { build_ladders(chart, edit board, is_major) }
+  for form in 0..chart.most_forms {
+    for is_major in [true, false] {
+      build_ladders(chart, edit board, seed_spots(chart, form, is_major))
+    }
+  }
+
   rescue_lines(chart, edit board)
   if chart.most_forms == 1 { return board }
 
@@ -36,19 +41,16 @@ pub fn arrange(chart: Chart) -> Board {
   board
 }
 
-// Builds the ladders that start on major lines, or those that start on minor ones, best first. A
-// label with no neighbor is a ladder of one rung.
-fn build_ladders(chart: Chart, edit board: Board, is_major: Bool) {
-  proved require board.is_on(chart)
+// Builds the ladders that start at some spots, best first. A label with no neighbor is a ladder of
+// one rung.
+fn build_ladders(chart: Chart, edit board: Board, spots: [Spot]) {
+  proved require board.is_on(chart), are_on(spots, chart)
 
   claim board.is_on(chart)
 
   var seeds = Heap<Seed>()
-  for line in 0..chart.paths.size {
-    if chart.is_major(line) != is_major { continue }
-    for spot in seed_spots(chart, line) {
-      if judge(chart, board, spot) is some(seed) { seeds.push(seed, is_better) }
-    }
+  for spot in spots {
+    if judge(chart, board, spot) is some(seed) { seeds.push(seed, is_better) }
   }
 
   // Each new ladder takes room from others, so a seed is judged again when its turn comes.
@@ -64,11 +66,23 @@ fn build_ladders(chart: Chart, edit board: Board, is_major: Bool) {
   }
 }
 
-fn seed_spots(chart: Chart, line: Int) -> List<Spot> {
+// Where ladders may start in one form, on the major lines or on the minor ones.
+fn seed_spots(chart: Chart, form: Int, is_major: Bool) -> List<Spot> {
   claim are_on(result, chart)
 
-  if chart.level_of[line] is none { return [] }
-  spots = spots_for(chart, line, 0)
+  var spots = List<Spot>()
+  for line in 0..chart.paths.size {
+    if chart.is_major(line) == is_major and chart.first_fit[line] <= form < chart.form_count(line) {
+      spots.append(best_of_each_stretch(chart, spots_for(chart, line, form)))
+    }
+  }
+
+  spots
+}
+
+fn best_of_each_stretch(chart: Chart, spots: [Spot]) -> List<Spot> {
+  claim if are_on(spots, chart) { are_on(result, chart) }
+
   spots
     .chunks_by(spot => (spot.distance / (seed_stretch * spot.height(chart))).floor().bits())
     .filter_map(stretch => stretch.max_by(spot => merit(chart, spot)))
@@ -80,10 +94,12 @@ fn judge(chart: Chart, board: Board, spot: Spot) -> Seed? {
 
   rungs = ladder_through(chart, board, spot, judged_steps)
   if rungs.is_empty() { return none }
-  worth = rungs.sum(
-    rung => merit(chart, rung) * if chart.is_major(rung.line) { major_weight } else { 1.0 }
-  )
-  Seed { spot, worth }
+  Seed { spot, worth: rungs.sum(rung => merit(chart, rung) * weight(chart, rung)) }
+}
+
+// A smaller form counts for less, so that ladders go where their rungs can be large.
+fn weight(chart: Chart, rung: Spot) -> F64 {
+  (if chart.is_major(rung.line) { major_weight } else { 1.0 }) / F64(rung.form + 1)
 }
 
 fn is_better(a: Seed, b: Seed) -> Bool { a.worth > b.worth }

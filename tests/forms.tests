@@ -126,3 +126,42 @@ test "repeats give way so that a line needn't be small" {
   layout = checked(lines, [level(1, is_major: true), three_forms(2)], Options { min_distance: 0.0 })
   expect forms(layout)[1] == [0] and forms(layout)[0].size >= 4
 }
+
+// A line with a neighbor close on each side, which end at `to`.
+fn squeezed(to: F64) -> Layout {
+  lines = [across(1, 0, to: 1000), across(0, -5, to: to), across(2, 5, to: to)]
+  checked(lines, [three_forms(1)], Options { min_distance: 200.0 })
+}
+
+test "a line that's squeezed all along gets small repeats" {
+  got = forms(squeezed(1000))[0]
+  expect got.size >= 3 and got.all(form => form == 2)
+}
+
+test "one wide spot gets a full label, and small repeats fill the rest of the line" {
+  layout = squeezed(900)
+  expect layout.labels.filter(label => label.form == 0) is [full] and full.center.x > 916.0
+  expect layout.labels.count(label => label.form == 2) >= 2
+  expect layout.lines[0].pieces[1..layout.labels.size].all(piece => length(piece) >= 200.0)
+}
+
+test "one ladder may have several forms" {
+  layout = checked(
+    [row(1, 0), short_row(2, 20), row(3, 40)],
+    [1.0, 2.0, 3.0].map(value => three_forms(value)),
+  )
+  expect forms(layout) == [[0], [2], [0]] and layout.ladders == [[0, 1, 2]]
+}
+
+test "a ladder's reach goes by the forms that its labels have" {
+  (y, is_ladder) = each((50.0, true), (60.0, true), (60.1, false), (70.0, false))
+  layout = checked([short_row(1, 0), short_row(2, y)], [three_forms(1), three_forms(2)])
+  expect forms(layout) == [[2], [2]] and layout.ladders == if is_ladder { [[0, 1]] } else { [] }
+}
+
+test "small rungs don't take the place of a second ladder of full-size labels" {
+  lines = List.filled_by(6, value => across(F64(value), 11.0 * F64(value), to: 400))
+  layout = checked(lines, lines.map(line => three_forms(line.value)))
+  expect layout == checked(lines, lines.map(line => level(line.value)))
+  expect layout.ladders.size == 2
+}
