@@ -111,6 +111,25 @@ pub fn Board.remove(edit self, id: Int) {
   @cells.get_or_insert(@cell_of(spot.box.center), []).retain(other => other != id)
 }
 
+// Puts a spot on the same line in a label's place, under its id, so that it stays in its ladder. No
+// other label may be in the way.
+pub fn Board.replace(edit self, id: Int, spot: Spot) {
+  require spot.line == @spots[id].line
+
+  claim every chart: Chart {
+    if (old self).is_on(chart) and spot.is_on(chart) { @is_on(chart) }
+  }
+
+  @remove(id)
+  if not @touching(spot.box).is_empty() { panic("no other label is in the way") }
+  @spots[id] = spot
+  if not @spacings[spot.line].try_add(Opening { gap: spot.gap, label: id }) {
+    panic("no other label is in the way")
+  }
+
+  @cells.get_or_insert(@cell_of(spot.box.center), []).push(id)
+}
+
 // Adds those of the rungs that there's room for.
 pub fn Board.add_ladder(edit self, rungs: [Spot]) {
   claim every chart: Chart {

@@ -64,6 +64,16 @@ test "the grid finds the labels that a plain search does, whatever their shape, 
   expect touches > 500
 }
 
+test "a label that's replaced keeps its id, and takes its room with it" {
+  chart = close_pair()
+  var board = Board(chart)
+  expect board.try_add(spot(chart, 0, 0)) == 0
+  board.replace(0, spot(chart, 0, 200))
+  expect board.in_the_way(spot(chart, 1, 200)) == [0]
+    and board.in_the_way(spot(chart, 0, 100)) == [0]
+  expect board.has_room(spot(chart, 0, 0)) and board.count_on(0) == 1
+}
+
 test "a label that's removed gives back its room, on its own line and beside it" {
   chart = close_pair()
   var board = Board(chart)

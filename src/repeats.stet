@@ -3,8 +3,10 @@
 import ./board { Board }
 import ./chart { Chart }
 import ./merit { in_elbow_room }
+import ./spots { Spot, spot_at }
 
-// Returns whether any label changed.
+// Drops the repeats that are jammed against a rescued label, and enlarges the labels that have room
+// to grow. Returns whether any changed.
 pub fn tidy_repeats(chart: Chart, edit board: Board) -> Bool {
   proved require board.is_on(chart)
 
@@ -16,9 +18,13 @@ pub fn tidy_repeats(chart: Chart, edit board: Board) -> Bool {
   }
 
   for id in board.spacings.flat_map(spacing => spacing.openings.map(opening => opening.label)) {
-    if not is_jammed(chart, board, ladder_of, id) { continue }
-    board.remove(id)
-    has_changed = true
+    if is_jammed(chart, board, ladder_of, id) {
+      board.remove(id)
+      has_changed = true
+    } else if enlarged(chart, board, ladder_of, id) is some(spot) {
+      board.replace(id, spot)
+      has_changed = true
+    }
   }
 
   has_changed
@@ -32,4 +38,22 @@ fn is_jammed(chart: Chart, board: Board, ladder_of: Map<Int, Int>, id: Int) -> B
       and not (ladder_of.has(id) and ladder_of.has(other))
       and board.count_on(board.spots[other].line) > 1
   }) and board.is_repeat(id)
+}
+
+// The largest form with a label's center that fits, keeps the minimum distance and has elbow room
+// from all but its own ladder. It's none if that's no larger than the label.
+fn enlarged(chart: Chart, board: Board, ladder_of: Map<Int, Int>, id: Int) -> Spot? {
+  claim if result is some(spot) { spot.is_on(chart) }
+
+  (small, ladder) = (board.spots[id], ladder_of.get(id))
+  for form in 0..small.form {
+    spot = spot_at(chart, small.line, small.distance, form) else continue
+    has_room = in_elbow_room(chart, board, spot).all(other => {
+      other == id or (ladder is not none and ladder_of.get(other) == ladder)
+    })
+
+    if has_room and board.in_the_way(spot).all(other => other == id) { return spot }
+  }
+
+  none
 }

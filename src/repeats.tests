@@ -1,0 +1,99 @@
+// The sizes of repeats, on long waves that run close together in places.
+
+import math { tau }
+import random
+import ../contours { Layout, Level, Line, Options }
+import ../tests/maps { with_random_forms }
+import ../tests/rules { Job, faults, is_repeat }
+import ./geometry { Rectangle, point }
+import ./placing { arrange }
+import ./results { layout_of }
+
+fn wavy_job(seed: Int) -> Job {
+  var rng = random.new(seed), y = 0.0
+  lines = List.filled_by(rng.between(2, 7), row => {
+    y += 5.0 + 20.0 * rng.float().powi(2)
+    (phase, swell) = (tau * rng.float(), 5.0 * rng.float())
+    points = List.filled_by(rng.between(4, 30), index => {
+      point(20.0 * F64(index), y + swell * (F64(index) / 3.0 + phase).sin())
+    })
+
+    Line { value: F64(row), points }
+  })
+
+  levels = lines.map(line => Level {
+    value: line.value,
+    width: 30.0,
+    height: 10.0,
+    is_major: rng.chance(0.3),
+  })
+
+  options = Options {
+    min_distance: [0.0, 40.0, 120.0][rng.below(3)],
+    ladder_reach: if rng.chance(0.3) { 0.0 } else { 10.0 },
+  }
+
+  Job { lines, levels: with_random_forms(levels, seed), avoid: [], options }
+}
+
+// A layout, and the spot of each of its labels.
+data Finished { chart: Chart, layout: Layout, spots: List<Spot> }
+
+fn finish(job: Job) -> Finished {
+  chart = Chart(job.lines, job.levels, job.avoid, job.options)
+  board = arrange(chart)
+  spots = board.spacings.flat_map(spacing => spacing.openings.map(each => board.spots[each.label]))
+  Finished { layout: layout_of(chart, board), chart, spots }
+}
+
+// Whether a repeat at `spot` would be far enough from a label, on a line that's open.
+fn Finished.is_clear_of(self, spot: Spot, label: Int, is_in_its_ladder: Bool) -> Bool {
+  (other, height) = (@spots[label], @chart.form(spot.line, spot.form).height)
+  room = Rectangle {
+    ..spot.box,
+    half_width: spot.box.half_width + 4.0 * height,
+    half_height: spot.box.half_height + 2.0 * height,
+  }
+
+  between = max(
+    other.gap.from.distance - spot.gap.to.distance,
+    spot.gap.from.distance - other.gap.to.distance,
+  )
+  not other.box.touches(if is_in_its_ladder { spot.box } else { room })
+    and (other.line != spot.line or between >= @chart.options.min_distance + 0.002)
+}
+
+// Returns a repeat that could be larger where it is.
+fn Finished.needlessly_small(self) -> Int? {
+  for index, small in @spots {
+    if not is_repeat(@layout, @layout.labels[index]) { continue }
+    ladder = @layout.ladders.filter(rungs => rungs.has(index)).flat_map(rungs => rungs)
+    others = List.filled_by(@spots.size, other => other).filter(other => other != index)
+    for form in 0..small.form {
+      larger = spot_at(@chart, small.line, small.distance, form) else continue
+      if others.all(other => @is_clear_of(larger, other, ladder.has(other))) { return index }
+    }
+  }
+
+  none
+}
+
+test "a repeat is smaller only where a larger one won't go" (seed: Int) {
+  job = wavy_job(seed)
+  finished = finish(job)
+  expect faults(job, finished.layout) == [] and finished.needlessly_small() is none
+}
+
+test "that holds on fixed maps, which do get small repeats" {
+  var small_repeats = 0
+  for seed in 0..400 {
+    job = wavy_job(seed)
+    finished = finish(job)
+    expect (seed, faults(job, finished.layout), finished.needlessly_small()) == (seed, [], none)
+    small_repeats += finished.layout.labels.count(
+      label => label.form > 0 and is_repeat(finished.layout, label)
+    )
+  }
+
+  expect small_repeats > 400
+}
