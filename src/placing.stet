@@ -27,18 +27,35 @@ pub fn arrange(chart: Chart) -> Board {
 
   claim result.is_on(chart)
 
-  var board = Board(chart)
+  var board = Board(chart), small_seeds = List<List<Spot>>()
   for form in 0..chart.most_forms {
     for is_major in [true, false] {
-      build_ladders(chart, edit board, seed_spots(chart, form, is_major))
+      spots = seed_spots(chart, form, is_major)
+      build_ladders(chart, edit board, spots)
+      if form > 0 { small_seeds.push(spots) }
     }
   }
 
   rescue_lines(chart, edit board)
-  if chart.most_forms == 1 { return board }
-
-  while tidy_repeats(chart, edit board) { rescue_again(chart, edit board) }
+  if chart.most_forms > 1 { settle(chart, edit board, small_seeds) }
   board
+}
+
+// A rescue leaves room for repeats to grow, and for new small ones. Those can turn a line's largest
+// label into a repeat, which allows another rescue. This ends, since no line loses its largest form
+// but to a greater need, and between rescues the map only fills up.
+fn settle(chart: Chart, edit board: Board, small_seeds: [List<Spot>]) {
+  proved require board.is_on(chart), every spots in small_seeds { are_on(spots, chart) }
+
+  claim board.is_on(chart)
+
+  loop {
+    has_tidied = tidy_repeats(chart, edit board)
+    placed = board.spots.size
+    for spots in small_seeds { build_ladders(chart, edit board, spots) }
+    if not has_tidied and board.spots.size == placed { return }
+    rescue_again(chart, edit board)
+  }
 }
 
 // Builds the ladders that start at some spots, best first. A label with no neighbor is a ladder of

@@ -8,6 +8,7 @@ import ../tests/rules { Job, faults, is_repeat }
 import ./geometry { Rectangle, point }
 import ./placing { arrange }
 import ./results { layout_of }
+import ./spots { spots_for }
 
 fn wavy_job(seed: Int) -> Job {
   var rng = random.new(seed), y = 0.0
@@ -96,4 +97,30 @@ test "that holds on fixed maps, which do get small repeats" {
   }
 
   expect small_repeats > 400
+}
+
+// Returns a line that has a stretch of four label heights, all along which a smaller form could be
+// added as a repeat.
+fn Finished.unfilled(self) -> Int? {
+  for line in 0..@chart.paths.size {
+    for form in 1..@chart.form_count(line) {
+      free = spots_for(@chart, line, form).filter(spot => {
+        List.filled_by(@spots.size, label => label).all(label => @is_clear_of(spot, label, false))
+      })
+
+      // Spots are a quarter of a height apart.
+      height = @chart.form(line, form).height
+      for last in 16..free.size {
+        if free[last].distance - free[last - 16].distance < 4.01 * height { return line }
+      }
+    }
+  }
+
+  none
+}
+
+test "smaller repeats fill the stretches that are left, even by labels that were dropped" {
+  for seed in 0..400 {
+    expect (seed, finish(wavy_job(seed)).unfilled()) == (seed, none)
+  }
 }
