@@ -1,6 +1,6 @@
 // Times the package on a large map, and on shapes that could make a search slow.
 
-import contours { Area, Level, Line, Options, Point }
+import contours { Area, Form, Level, Line, Options, Point }
 import ../demo/terrain { hills }
 
 fn main() {
@@ -14,6 +14,14 @@ fn main() {
   })
 
   time("the same, with 10,000 areas", lines, names)
+  steep = hills(1000, 1000, 4.0)
+  time(
+    "steep hills, 4000 by 4000",
+    List
+      .filled_by(100, step => steep.trace(10.0 * F64(step))
+        .map(line => Line { ..line, value: 25.0 * F64(step) }))
+      .flat_map(each => each),
+  )
   time("1,000 long diagonals", List.filled_by(1000, row => {
     Line { value: 25.0 * F64(row), points: [at(0, row * 20), at(4000, 4000 + row * 20)] }
   }))
@@ -31,13 +39,28 @@ fn main() {
 fn at(x: Int, y: Int) -> Point { Point { x: F64(x), y: F64(y) } }
 
 fn time(name: Str, lines: [Line], avoid: [Area] = []) {
+  time_with(name, lines, avoid, [])
+  time_with("  with two smaller forms", lines, avoid, [
+    Form { width: 17.6, height: 7.2 },
+    Form { width: 13.75, height: 5.6 },
+  ])
+}
+
+fn time_with(name: Str, lines: [Line], avoid: [Area], smaller_forms: [Form]) {
   levels = List.filled_by(1000, step => {
-    Level { value: 25.0 * F64(step), width: 22.0, height: 9.0, is_major: step % 4 == 0 }
+    Level {
+      value: 25.0 * F64(step),
+      width: 22.0,
+      height: 9.0,
+      is_major: step % 4 == 0,
+      smaller_forms,
+    }
   })
 
   start = Clock.monotonic()
   layout = contours.place(lines, levels, avoid, Options { min_distance: 280.0 })
   took = Clock.monotonic() - start
   points = lines.sum(line => line.points.size)
-  Console.print("{name}: {points} points, {layout.labels.size} labels, {took.ms()} ms")
+  labels = "{layout.labels.size} labels, {layout.unlabeled.size} bare lines"
+  Console.print("{name}: {points} points, {labels}, {took.ms()} ms")
 }
