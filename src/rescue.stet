@@ -226,11 +226,11 @@ fn best_first(chart: Chart, board: Board, spots: [Spot]) -> List<Spot> {
   spots.sorted_by(spot => (not has_elbow_room(chart, board, spot), -merit(chart, spot)))
 }
 
-// Each other line that has a label in a spot's way, and what it would lose if all those were
-// removed.
+// Each line that has a label under a spot, and what it would lose if all those were removed. A
+// smaller label on the spot's own line is no loss.
 fn losses(chart: Chart, board: Board, counts: [Int], spot: Spot) -> List<(Int, Loss)> {
   var ids = board.touching(spot.box)
-  ids.retain(id => board.spots[id].line != spot.line)
+  ids.retain(id => board.spots[id].line != spot.line or board.spots[id].form <= spot.form)
   lines = ids.map(id => board.spots[id].line)
   Set.of(lines).keys().map(line => {
     level = chart.level_index(line)
