@@ -111,12 +111,10 @@ fn judge(chart: Chart, board: Board, spot: Spot) -> Seed? {
 
   rungs = ladder_through(chart, board, spot, judged_steps)
   if rungs.is_empty() { return none }
-  Seed { spot, worth: rungs.sum(rung => merit(chart, rung) * weight(chart, rung)) }
-}
-
-// A smaller form counts for less, so that ladders go where their rungs can be large.
-fn weight(chart: Chart, rung: Spot) -> F64 {
-  (if chart.is_major(rung.line) { major_weight } else { 1.0 }) / F64(rung.form + 1)
+  worth = rungs.sum(
+    rung => merit(chart, rung) * if chart.is_major(rung.line) { major_weight } else { 1.0 }
+  )
+  Seed { spot, worth }
 }
 
 fn is_better(a: Seed, b: Seed) -> Bool { a.worth > b.worth }
