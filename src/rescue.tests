@@ -3,11 +3,12 @@
 
 import math { tau }
 import random { Rng }
-import ../contours { Label, Layout, Level, Line, Options, place }
-import ../tests/maps { with_random_forms }
+import ../contours { Area, Label, Layout, Level, Line, Options, place }
+import ../tests/maps { across, three_forms, with_random_forms }
 import ../tests/rules { Job, faults, size_of }
+import ../tests/waves { wavy_job }
 import ./geometry { Rectangle, point }
-import ./spots { slack }
+import ./spots { slack, spot_at }
 
 // Short arcs round one center, packed so that labels on neighbors would touch.
 fn crowded_job(seed: Int) -> Job {
@@ -266,4 +267,58 @@ test "nor on fixed maps, where many lines do get less than fits on them" {
   }
 
   expect shrunk > 300 and crowded > 200
+}
+
+test "nor on long lines with repeats in several forms" {
+  set_time_limit(120s)
+  for seed in 0..600 {
+    job = wavy_job(seed)
+    layout = run(job)
+    expect (seed, needlessly_small(job, layout), missed_chance(job, layout)) == (seed, none, none)
+  }
+}
+
+// Areas that block some stretches of the line at y = 0.
+fn blocking(stretches: [(F64, F64)]) -> List<Area> {
+  stretches.map(((from, to)) => Area.rectangle(point(from, -1), point(to, 1)))
+}
+
+// Starts with labels that each have a line, an x and a form. Returns each line's forms once the
+// lines have been rescued.
+fn rescued(
+  lines: [Line],
+  levels: [Level],
+  avoid: [Area],
+  labels: [(Int, F64, Int)],
+) -> List<List<Int>> {
+  chart = Chart(lines, levels, avoid, Options { min_distance: 50.0 })
+  var board = Board(chart)
+  for (line, x, form) in labels {
+    spot = spot_at(chart, line, x - lines[line].points[0].x, form) else panic("it fits")
+    _ = board.try_add(spot) else panic("it has room")
+  }
+
+  rescue_lines(chart, edit board)
+  board.spacings.map(spacing => spacing.openings.map(each => board.spots[each.label].form))
+}
+
+test "a bare line takes the place of two repeats before it makes a label shrink" {
+  // Line 0 has room at 50, between the repeats, and at 150, beside line 3's only label.
+  lines = [
+    across(0, 0, to: 260),
+    across(1, 9, from: -300, to: 80),
+    across(1, -9, from: -300, to: 80),
+    across(1, 10.5, from: 120, to: 180),
+  ]
+  levels = [Level { ..three_forms(0), smaller_forms: [] }, three_forms(1)]
+  avoid = blocking([(0, 33), (67, 133), (167, 260)])
+  labels: List<(Int, F64, Int)> = [(1, -200, 0), (1, 50, 0), (2, -200, 0), (2, 50, 0), (3, 150, 0)]
+  expect rescued(lines, levels, avoid, labels) == [[0], [0], [0], [0]]
+}
+
+test "a major line's largest label may move onto its own small repeat, for a minor line's sake" {
+  lines = [across(0, 0, from: -300, to: 60), across(1, 9, to: 60)]
+  levels = [three_forms(0, is_major: true), three_forms(1)]
+  avoid = blocking([(-300, -217), (-183, 13)])
+  expect rescued(lines, levels, avoid, [(0, -200, 2), (0, 30, 0)]) == [[0], [0]]
 }

@@ -1,7 +1,7 @@
 // Smaller forms of a label. Unless a test says otherwise, a level is minor and has three.
 
 import contours { Form, Layout, Level, Line, Options, Unlabeled, place }
-import ./maps { across, circle, level }
+import ./maps { across, circle, level, three_forms }
 import ./rules { Job, faults, length }
 
 const once = Options { min_distance: F64.infinity() }
@@ -12,11 +12,6 @@ fn short_row(value: F64, y: F64) -> Line { across(value, y, from: 10, to: 50) }
 
 fn sized(value: F64, sizes: [(F64, F64)]) -> Level {
   Level { ..level(value), smaller_forms: sizes.map(((width, height)) => Form { width, height }) }
-}
-
-// 30 by 10, 24 by 8, and 18 by 6.
-fn three_forms(value: F64, is_major: Bool = false) -> Level {
-  Level { ..sized(value, [(24, 8), (18, 6)]), is_major }
 }
 
 // The layout, which has passed the slow checker.
@@ -77,6 +72,10 @@ test "a label shrinks so that a line of its own rank can have one" {
   is_major = each(false, true)
   levels = [three_forms(1, is_major), three_forms(2, is_major)]
   expect forms(checked([row(1, 0), row(2, 9)], levels)) == [[2], [2]]
+}
+
+test "it shrinks no further than that line's smallest form needs" {
+  expect forms(checked([row(1, 0), row(2, 9.5)], [three_forms(1), three_forms(2)])) == [[1], [2]]
 }
 
 test "a major line never gives up size for a minor one" {

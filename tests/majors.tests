@@ -1,4 +1,4 @@
-import contours { Area, Layout, Level, Line, Options, Unlabeled, place }
+import contours { Area, Form, Layout, Level, Line, Options, Unlabeled, place }
 import ./maps { across, at, level, usual }
 
 test "where there's room for one of two labels, the major one gets it" {
@@ -110,7 +110,7 @@ test "a major level doesn't go without because a minor label is beside its rival
 // Each row has room in two places, beside the row before and beside the next. The first is nearer
 // its middle, so its label starts there. Row 0 leans, and so comes last. It gets a label only if
 // `moves` others move along, and the last row goes without.
-fn chain_of_rows(moves: Int, is_last_major: Bool) -> Layout {
+fn chain_of_rows(moves: Int, is_last_major: Bool, smaller_forms: [Form] = []) -> Layout {
   var lines: List<Line> = [Line { value: 0, points: [at(-30, -0.1), at(30, 0.1)] }]
   var avoid = List<Area>()
   for row in 1..=moves {
@@ -123,7 +123,11 @@ fn chain_of_rows(moves: Int, is_last_major: Bool) -> Layout {
 
   (last, x) = (moves + 1, 100.0 * F64(moves))
   lines.push(across(F64(last), 8.0 * F64(last), from: x - 30.0, to: x + 30.0))
-  levels = List.filled_by(lines.size, row => level(F64(row), row != last or is_last_major))
+  levels = List.filled_by(lines.size, row => Level {
+    ..level(F64(row), row != last or is_last_major),
+    smaller_forms,
+  })
+
   place(lines.map(line => Line { ..line, uphill: :left }), levels, avoid, Options {
     min_distance: F64.infinity(),
     ladder_reach: 0.0,
@@ -139,6 +143,12 @@ test "a major level doesn't go without because a minor label is at the end of a 
 test "the search for a chain gives up in time where each of countless arrangements fails" {
   expect chain_of_rows(30, is_last_major: true).unlabeled
     == [Unlabeled { line: 0, reason: :crowded }]
+}
+
+test "smaller forms that don't help leave a chain to be found, and the search still gives up" {
+  forms = [Form { width: 29.0, height: 9.0 }, Form { width: 28.0, height: 8.0 }]
+  expect chain_of_rows(30, false, forms).unlabeled == [Unlabeled { line: 31, reason: :crowded }]
+  expect chain_of_rows(30, true, forms).unlabeled == [Unlabeled { line: 0, reason: :crowded }]
 }
 
 test "a major level doesn't go without because thousands of its rival's spots lead nowhere" {

@@ -13,6 +13,12 @@ pub fn level(value: F64, is_major: Bool = false) -> Level {
   Level { value, width: 30.0, height: 10.0, is_major }
 }
 
+// A label that's 30 by 10, 24 by 8, or 18 by 6.
+pub fn three_forms(value: F64, is_major: Bool = false) -> Level {
+  smaller_forms: List<Form> = [Form { width: 24.0, height: 8.0 }, Form { width: 18.0, height: 6.0 }]
+  Level { ..level(value, is_major), smaller_forms }
+}
+
 // The same levels, with up to three smaller forms each. A form may be narrower, lower, both or
 // neither.
 pub fn with_random_forms(levels: [Level], seed: Int) -> List<Level> {
