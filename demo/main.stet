@@ -1,11 +1,14 @@
 // Labels the contours of some hills, and prints the map as SVG.
 
-import contours { Area, Frame, Layout, Level, Line, Options, Point }
+import contours { Area, Form, Frame, Layout, Level, Line, Options, Point }
 import markup
 import ./terrain { hills }
 
 const width = 1000
 const height = 700
+
+// The size of the type in each form, as a share of the full size.
+const type_sizes = [1.0, 0.75, 0.625]
 const title_from = Point { x: 20.0, y: 630.0 }
 const title_to = Point { x: 250.0, y: 680.0 }
 
@@ -27,19 +30,24 @@ fn main() {
   )
 }
 
-fn font_size(is_major: Bool) -> F64 {
-  if is_major { 12.0 } else { 10.0 }
+fn font_size(is_major: Bool, form: Int) -> F64 {
+  type_sizes[form] * if is_major { 12.0 } else { 10.0 }
 }
 
 // A real program would ask its font. In most, a digit is about 0.6 by 0.75 of the font's size.
 fn measure(meters: Int) -> Level {
   is_major = meters % 100 == 0
-  size = font_size(is_major)
+  forms = List.filled_by(type_sizes.size, form => {
+    size = font_size(is_major, form)
+    Form { width: 0.62 * size * F64("{meters}".size), height: 0.75 * size }
+  })
+
   Level {
     value: F64(meters),
-    width: 0.62 * size * F64("{meters}".size),
-    height: 0.75 * size,
+    width: forms[0].width,
+    height: forms[0].height,
     is_major,
+    smaller_forms: forms[1..],
   }
 }
 
@@ -59,9 +67,9 @@ fn draw(lines: [Line], levels: [Level], layout: Layout) -> Html {
     level = levels[label.level]
     (x, y) = (label.center.x.to_fixed(1), label.center.y.to_fixed(1))
     turn = "translate({x} {y}) rotate({label.angle.to_fixed(1)})"
-    size = font_size(level.is_major)
+    (size, baseline) = (font_size(level.is_major, label.form), level.form(label.form).height / 2.0)
     numbers.push(
-      "<text transform='{turn}' y='{level.height / 2.0}' font-size='{size}'>{label.value}</text>\n"
+      "<text transform='{turn}' y='{baseline}' font-size='{size}'>{label.value}</text>\n"
     )
   }
 

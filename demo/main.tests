@@ -6,4 +6,5 @@ test "the demo draws a map with numbers on it" {
   svg = stdout.out.utf8_lossy()
   expect code == 0 and svg.starts_with("<svg") and svg.ends_with("</svg>\n")
   expect svg.contains(">500</text>") and svg.count("<text") > 80
+  expect ["10", "7.5", "6.25"].all(size => svg.contains("font-size='{size}'"))
 }
