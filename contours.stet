@@ -43,6 +43,11 @@ pub fn place(lines: [Line], levels: [Level], avoid: [Area], options: Options) ->
     }
   }
 
+  // A label names one of its level's forms.
+  claim if succeeds {
+    every label in result.labels { 0 <= label.form <= levels[label.level].smaller_forms.size }
+  }
+
   // A label is centered on its line.
   claim if succeeds {
     every label in result.labels { Path(lines[label.line].points).passes_through(label.center) }

@@ -39,7 +39,9 @@ pub spec fn Board.is_on(self, chart: Chart) -> Bool {
 
 pub fn Board.new(chart: Chart) -> Board {
   proved require chart.options.min_distance >= 0.0,
-    every level in chart.levels { level.height >= 0.0 }
+    every level in chart.levels {
+      level.height >= 0.0 and level.smaller_forms.all(form => form.height >= 0.0)
+    }
 
   claim result.is_on(chart)
 

@@ -93,6 +93,13 @@ pub fn Chart.level_index(self, line: Int) -> Int {
 
 pub fn Chart.form(self, line: Int, form: Int) -> Form { @levels[@level_index(line)].form(form) }
 
+pub spec fn Chart.has_form(self, line: Int, form: Int) -> Bool {
+  0 <= line < @level_of.size
+    and @level_of[line] is some(level)
+    and 0 <= level < @levels.size
+    and 0 <= form <= @levels[level].smaller_forms.size
+}
+
 // A line with no level has no forms.
 pub fn Chart.form_count(self, line: Int) -> Int { @level(line)?.form_count() else 0 }
 

@@ -23,7 +23,9 @@ data Seed { spot: Spot, worth: F64 }
 
 pub fn arrange(chart: Chart) -> Board {
   proved require chart.options.min_distance >= 0.0,
-    every level in chart.levels { level.height >= 0.0 }
+    every level in chart.levels {
+      level.height >= 0.0 and level.smaller_forms.all(form => form.height >= 0.0)
+    }
 
   claim result.is_on(chart)
 

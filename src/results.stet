@@ -28,6 +28,8 @@ pub fn layout_of(chart: Chart, board: Board) -> Layout {
       and identical(label.value, chart.values[label.line])
   }
 
+  claim every label in result.labels { chart.has_form(label.line, label.form) }
+
   claim if chart.options.max_tilt >= 90.0 {
     every label in result.labels {
       label.angle.abs() <= chart.options.max_tilt
@@ -62,6 +64,7 @@ pub fn layout_of(chart: Chart, board: Board) -> Layout {
     invariant every done, cut in lines { makes_up(cut, chart.paths[done].points) }
     invariant every done, cut in lines { cut.gaps.size == labels_on(labels, done).size }
 
+    invariant every label in labels { chart.has_form(label.line, label.form) }
     invariant every label in labels { chart.paths[label.line].passes_through(label.center) }
     invariant every done, cut in lines {
       is_well_cut(cut, chart.paths[done], chart.options.min_distance)

@@ -26,12 +26,16 @@ pub type Spot {
   pub readonly bend: F64,
 }
 
-// Whether the label's center and both ends of its gap are on the spot's own line.
+// Whether the label's center and both ends of its gap are on the spot's own line, which has its
+// form.
 pub spec fn Spot.is_on(self, chart: Chart) -> Bool {
   opaque
 
   path = chart.paths.get(@line) else return false
-  path.passes_through(@box.center) and path.has(@gap.from) and path.has(@gap.to)
+  path.passes_through(@box.center)
+    and path.has(@gap.from)
+    and path.has(@gap.to)
+    and chart.has_form(@line, @form)
 }
 
 pub spec fn are_on(spots: [Spot], chart: Chart) -> Bool {
