@@ -9,7 +9,7 @@ None.
 3. A line's pieces and gaps, put end to end, are the line that was given.
 4. Two labels on one line are never closer than the minimum distance, either way round a line that's closed or whose ends meet. Ends meet if they're no further apart than a millionth of the line's length, and exactly that much counts.
 5. Every line has a label or is listed as unlabeled, and never both.
-6. A major level never goes without a label, in some form, to leave room for a minor one or for a repeat, unless the search for its label reaches its limit. That search tries 20,000 spots for a chain that moves up to 2 labels, and then 20,000 more for one that moves up to 31. It covers every form of every label, and a spot counts once for each form that's tried there. If it gives up, the level's lines that have room are listed as `crowded`.
+6. A major level never goes without a label, in some form, to leave room for a minor one or for a repeat, unless the search for its label reaches its limit. That search tries 20,000 spots for a chain that moves up to 2 labels, and then 20,000 more for one that moves up to 31. It covers every form of every label, and a spot counts once for each form that's tried there, so more forms can reach the limit sooner. If it gives up, the level's lines that have room are listed as `crowded`.
 7. No label is turned further from horizontal than the caller allows.
 8. Neighbors in a ladder, as it's returned, are within the reach and within 30 degrees of each other. A step is the straight distance between their centers, and is at most the ladder reach times the taller label's height, each in the form that it has. A turn is the smaller angle between the ways that their texts read. Exactly the limit is allowed.
 9. A ladder has two or more labels, from low values to high, and no label is in two ladders.

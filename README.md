@@ -42,7 +42,7 @@ A line is closed if its last point equals its first exactly. If the two differ, 
 
 | `place` returns | |
 |-|-|
-| `labels` | Draw each text centered on `center`, and turned by `angle` degrees from the x axis toward the y axis. |
+| `labels` | Draw each text in its `form`, centered on `center`, and turned by `angle` degrees from the x axis toward the y axis. |
 | `lines` | For each line, the `pieces` to draw and the `gaps` that were cut out. |
 | `ladders` | The labels that were lined up, two or more to a ladder, from low to high. Neighbors are within `ladder_reach` and 30 degrees of each other. |
 | `unlabeled` | Each line with no label, and why: `no_level`, `no_room` or `crowded`. |
@@ -58,22 +58,66 @@ A line is closed if its last point equals its first exactly. If the two differ, 
 | `max_bend` | 0.3 | How far the line under a label may stray from straight, up to 0.5. |
 | `ladder_reach` | 10 | The longest step in a ladder, from center to center, by the taller of the two labels. 0 turns ladders off. |
 
-The last four are multiples of the label's height. Uphill is worked out from the neighboring lines, unless you set a line's `uphill`. `place` fails with an `InputError` for a number that's out of range, two levels with one value, or a label under a billionth of the map's size. contours.stet describes every field.
+The last four are multiples of the label's height, in the form that it has. Uphill is worked out from the neighboring lines, unless you set a line's `uphill`. `place` fails with an `InputError` for a number that's out of range, two levels with one value, a form that's wider or taller than the one before it, or a form under a billionth of the map's size. contours.stet describes every field.
 
-demo/main.stet traces some hills and draws them:
+### Smaller forms
+Steep or rough ground has little room for numbers. So a level may list smaller forms, such as smaller type, or "24" for 1024, and the package uses them only where they're needed.
+
+```stet
+import local/contours { Form, Level, Line, Options, Point }
+
+fn row(y: F64, length: F64) -> Line {
+  Line { value: 1024, points: [Point { x: 0, y }, Point { x: length, y }] }
+}
+
+fn main() {
+  texts = ["1024", "1024 in small type", "24"]
+  level = Level {
+    value: 1024,
+    width: 30,
+    height: 10,
+    smaller_forms: [Form { width: 24, height: 8 }, Form { width: 12, height: 8 }],
+  }
+
+  lines = [row(0, 60), row(200, 50), row(400, 40)]
+  for label in contours.place(lines, [level], [], Options { min_distance: 150 }).labels {
+    Console.print("line {label.line}: {texts[label.form]}")
+  }
+}
+```
+```text
+line 0: 1024
+line 1: 1024 in small type
+line 2: 24
+```
+
+The full size is form 0, and the listed ones are 1, 2 and so on. Each may be no wider and no taller than the one before, or the call fails with `bad_level`. `level.form(label.form)` gives a label's size. Its clearance, gap, bend and ladder reach all go by that size, and one line or ladder may have several forms.
+
+When labels compete, this is what matters, from most to least:
+1. a major level's only label
+2. a major line's only label
+3. the size of a major line's largest label
+4. a minor line's only label
+5. the size of a minor line's largest label
+6. repeats, which are labels that a line can lose and still keep one as large.
+
+So a label may shrink to let a bare line have one, but a major line never shrinks for a minor one. Smaller repeats fill the stretches where larger ones won't go. A line has `no_room` only if no form fits on it. NOTES.md has the exact rules.
+
+### The demo, and speed
+demo/main.stet traces some hills and draws them, with three sizes of type:
 
     stet build demo/main.stet -o tmp/demo && tmp/demo > tmp/map.svg
 
-The work grows with the number of points, and with the lines' length in label heights. In bench/main.stet, a map of 8,000 by 8,000 pixels with 1.2 million points gets 9,000 labels in about 6 seconds.
+The work grows with the number of points, and with the lines' length in label heights, for each form. In bench/main.stet, a map of 8,000 by 8,000 pixels with 1.2 million points gets 9,000 labels in about 6 seconds. With two smaller forms it takes about twice as long, and steep ground takes three times as long.
 
 ## What's proved
 These are claims on `place` itself, in contours.stet. They cover every call that returns or fails, and don't rule out a panic.
 
 | Proved | Where the proof stops |
 |-|-|
-| A number that's out of range, or two levels with one value, is refused. Other input is accepted, unless a label is under a billionth of the map's size. | That such a label is always refused, and which error is given, are only tested. |
+| A number that's out of range, two levels with one value, or a form that's wider or taller than the one before, is refused. Other input is accepted, unless a form is under a billionth of the map's size. | That such a form is always refused, and which error is given, are only tested. |
 | Every line either has a label or is listed as unlabeled, and never both. Its reason is `no_level` just when no level has its value. | That a line with room gets a label, and the choice of `no_room` or `crowded`, are only tested. |
-| A label has its line's value, names the level with that value, and is centered on that line. | That it reads along the line is only tested. |
+| A label has its line's value, names the level with that value and one of that level's forms, and is centered on that line. | That it reads along the line, and which form it gets, are only tested. |
 | A line has one gap for each of its labels. | That each label is in the middle of its gap, and the gap's length, are only tested. |
 | A line's pieces and gaps join end to end, and pass through each of its points once, in order. Each cut is on the segment where it's made. This holds for closed lines too. | That two cuts on one segment are in order is proved by their distances along the line, and not by their coordinates. |
 | Any two gaps in a line are at least `min_distance` apart along it, both ways round a line that's closed or whose ends meet. | Distances are the package's running total of the segments' lengths. That a piece is no shorter when it's measured afresh is only tested. |
@@ -86,8 +130,10 @@ These are claims on `place` itself, in contours.stet. They cover every call that
 The proofs rely on a few facts that are checked on every call, which would panic if one were false: a center or a cut lies between the two ends of its segment, a line's cuts are in order, and a line's heading is within 180 degrees.
 
 ## What's only tested
-**That a label touches no line, label or area isn't proved.** A slow checker with its own geometry (tests/rules.tests) looks for that in the layouts of thousands of random maps, and of traced hills. It also checks that each label stays in the frame, that its gap has the right padding and bend and leaves a stub of line, and that repeats keep their distance, also on rings that don't quite close. It checks the room between repeats that can't have been in one ladder. It measures each ladder's steps and turns, and checks that ladders go from low to high and share no label.
+**That a label touches no line, label or area isn't proved.** A slow checker with its own geometry (tests/rules.tests) looks for that in the layouts of thousands of random maps, with and without smaller forms, and of traced hills. It also checks that each label stays in the frame, that its gap has the right padding and bend and leaves a stub of line, and that repeats keep their distance, also on rings that don't quite close. It checks the room between repeats that can't have been in one ladder. It measures each ladder's steps and turns, and checks that ladders go from low to high and share no label.
 
 **Nor is the priority of major levels.** On thousands of crowded maps, with curved lines and labels of many sizes, src/rescue.tests tries every spot of every unlabeled line. It checks that none could be had by dropping lesser labels, or by moving one label aside. For a major level with no label, it tries every arrangement, and checks that none has room for it as well as the other major levels. The package's own search has a limit (rule 6 in NOTES.md), so a very tangled map could still leave one out. tests/majors.tests checks that it goes as far as that limit.
+
+**Nor is the choice of forms.** Those checks of priority also run on crowded maps with smaller forms. There and on long wavy lines, src/rescue.tests tries every spot of every larger form, and checks that no line can have a larger one than it got. src/repeats.tests checks that no repeat could be larger where it is, and that no long stretch with room for a small repeat is left bare.
 
 Other tests cover where ladders go, facing uphill, each option, how closely a line is searched, and how the time grows with the map.

@@ -16,7 +16,8 @@ import ./src/placing { arrange }
 import ./src/results { is_well_cut, labels_on, layout_of }
 
 // Labels the lines, and cuts them open beneath their labels. The same input always gives the same
-// layout. The work grows with the number of points, and with the lines' length in label heights.
+// layout. The work grows with the number of points, and with the lines' length in label heights,
+// for each form.
 pub fn place(lines: [Line], levels: [Level], avoid: [Area], options: Options) -> Layout
     fails InputError {
   // Input that's out of range is refused, and nothing else is but a label that's too small.
