@@ -5,7 +5,7 @@ None.
 
 ## Rules that must always hold
 1. A label sits on a line of its own value, in a gap that was cut to the size of its form.
-2. In whatever form, a label touches no other contour, no other label, no area to avoid, and nothing that's left of its own line.
+2. In whatever form, and at the angle that it's returned with, a label touches no other contour, no other label, no area to avoid, and nothing that's left of its own line.
 3. A line's pieces and gaps, put end to end, are the line that was given.
 4. Two labels on one line are never closer than the minimum distance, either way round a line that's closed or whose ends meet. Ends meet if they're no further apart than a millionth of the line's length, and exactly that much counts.
 5. Every line has a label or is listed as unlabeled, and never both.
@@ -15,6 +15,8 @@ None.
 9. A ladder has two or more labels, from low values to high, and no label is in two ladders.
 10. No line can have a larger form than the largest that it got, and a line that can have any form has a label. A line "can have" a form if that form fits at a spot that's tried on it, and dropping the labels in its way would leave every other line's largest form as it was. A major line needn't spare minor lines.
 11. A repeat is in a smaller form only where each larger one, with the same center, wouldn't fit, keep the minimum distance, or have a repeat's room. A repeat is a label that its line can lose and still keep one as large.
+12. A label whose text would be turned no more than `snap_angle` from horizontal, either way, is set level: its angle is exactly 0, and it's still centered on its line. Exactly the limit counts. Any other label reads along its line, even one that's nearly vertical or upside down.
+13. With `snap_angle` at 0, no label is set level, and the option changes no layout and costs no time.
 
 ## Other rules
 - A label's height or size, here, is always that of the form that it has. An earlier form counts as larger, even if it's the same size.
@@ -22,6 +24,10 @@ None.
 - The caller marks the major levels. The package doesn't count off every fifth level, since it can't know the map's interval or datum.
 - Uphill is worked out from the values of neighboring lines, unless the caller gives it. A line looks straight out to both sides from 16 points, so it can miss a small neighbor: a line 3,200 long, whose only neighbor is a summit 60 wide, can get no uphill side. A line that sees only its own value takes its side from those lines.
 - Facing uphill reads well when the text turns at most 100 degrees from horizontal. The caller can choose from 90 to 180.
+- Which way a label reads, and whether it faces uphill, are settled before it's set level.
+- A label that's set level has to fit as it's drawn. Where it would fit only if it were turned, it isn't put there. So on close lines that slope a little, `snap_angle` can move a label, shrink it, or leave its line with `no_room`.
+- A level label's gap reaches the padding past its ends, measured horizontally, so it's a little longer on a sloping line. The bend is judged along the line, over the stretch that a turned label would have cut. Beyond that stretch the line only has to reach the gap's end, without getting further above or below the label's clearance than its slope accounts for.
+- A ladder leaves each line at right angles to the line, even from a level label. Its turns go by the angles that are returned, so setting a label level can part it from a neighbor, or join it to one.
 - A line is tried at points a quarter of its label's height apart, for each form, so a stretch where a form only just fits can be missed. A line is `no_room` if no form fits at any of its points.
 - When labels compete, a major level's only label comes first, then a major line's only label, the size of a major line's largest label, a minor line's only label, the size of a minor line's largest label, and repeats last. A label that can't be dropped is moved along its line if that makes room, but only one step deep: it never pushes a third label aside. If several have to move, each in turn takes its best free spot. So a line can stay `crowded` where two labels are in its way, and the first to move takes the second one's only spot.
 - A label that's moved aside for a bare line may shrink, but a major line never gives up size for a minor one. A label is also moved aside so that another line can have a larger form, and then it doesn't shrink.
