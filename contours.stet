@@ -158,6 +158,9 @@ pub data Options {
   // How many degrees from horizontal a label may turn in order to face uphill. At 90 no label is
   // ever upside down, and at 180 every label faces uphill.
   max_tilt: F64 = 100.0,
+  // A label that would be turned no more than this many degrees from horizontal is set exactly
+  // level, and has to fit that way. At most 10.
+  snap_angle: F64 = 0.0,
 
   // The rest are multiples of a label's height in the form that it has, so their defaults suit any
   // unit.

@@ -27,6 +27,7 @@ pub spec fn is_in_range(lines: [Line], levels: [Level], avoid: [Area], options: 
     and options.min_distance >= 0.0
     and options.ladder_reach >= 0.0
     and 90.0 <= options.max_tilt <= 180.0
+    and 0.0 <= options.snap_angle <= 10.0
     and 0.0 <= options.clearance <= 1e50
     and 0.0 <= options.padding <= 1e50
     and 0.0 <= options.max_bend <= 0.5
@@ -142,6 +143,7 @@ fn check_options(options: Options) {
   check_option("padding", 0.0 <= options.padding <= largest.sqrt())
   check_option("max_bend", 0.0 <= options.max_bend <= 0.5)
   check_option("max_tilt", 90.0 <= options.max_tilt <= 180.0)
+  check_option("snap_angle", 0.0 <= options.snap_angle <= 10.0)
 
   // These may be infinite.
   check_option("min_distance", options.min_distance >= 0.0)
