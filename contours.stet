@@ -170,7 +170,7 @@ pub data Options {
   clearance: F64 = 0.15,
   // How far a gap reaches past each end of its label. It's never less than the clearance.
   padding: F64 = 0.3,
-  // How far the line under a label may stray from the label's middle line. At most 0.5.
+  // How far the line under a label may stray from straight, even under a level one. At most 0.5.
   max_bend: F64 = 0.3,
   // The longest step from the center of one label of a ladder to the next, in heights of the taller
   // of the two. 0 turns ladders off.
@@ -196,6 +196,7 @@ pub data Label {
   value: F64,
   center: Point,
   // The way that the text reads, in degrees from the x axis toward the y axis, from -180 to 180.
+  // It's along the line, or exactly 0 if that's within `snap_angle` of 0.
   angle: F64,
   // Whether the top of the text is toward higher values. It's false where that would tilt the text
   // too far, and where no neighbor was found that shows which side is higher.

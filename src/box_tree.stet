@@ -74,7 +74,8 @@ data Pending { range: F64, layer: Int, index: Int }
 // Offers items to `pick` in the order of `range_of`, and returns its first answer. It opens no box
 // that's further off than that answer. `least_range` is a lower limit for what's in a box, and an
 // item that's nearer than that is skipped. Either returns none for what's to be left out.
-pub fn BoxTree.first_by_range<T: Owned + Copy, Answer: Owned>(
+// It's `simd` for the copy that uses newer instructions, which the compiler doesn't always make.
+pub simd fn BoxTree.first_by_range<T: Owned + Copy, Answer: Owned>(
   self,
   least_range: fn(Bounds) -> F64?,
   range_of: fn(T) -> F64?,

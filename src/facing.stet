@@ -1,17 +1,29 @@
-// Chooses which of the two ways along its line a label reads.
+// Chooses which of the two ways along its line a label reads, and whether it's set level.
 
 import ../contours { Side }
 import ./chart { Chart }
+import ./geometry { Point }
 import ./spots { Spot }
 
 pub data Facing { angle: F64, is_uphill: Bool }
 
 pub fn facing_at(chart: Chart, spot: Spot) -> Facing {
+  facing_along(chart, spot.line, spot.direction)
+}
+
+// Whether a label is set level where its line runs in `direction`.
+pub fn is_set_level(chart: Chart, line: Int, direction: Point) -> Bool {
+  chart.options.snap_angle > 0.0 and facing_along(chart, line, direction).angle == 0.0
+}
+
+fn facing_along(chart: Chart, line: Int, direction: Point) -> Facing {
   claim if chart.options.max_tilt >= 90.0 { result.angle.abs() <= chart.options.max_tilt }
   claim result.is_uphill or result.angle.abs() <= 90.0
 
-  heading = spot.box.axis.y.atan2(spot.box.axis.x).to_degrees()
-  facing(heading, chart.uphill[spot.line], chart.options.max_tilt)
+  heading = direction.y.atan2(direction.x).to_degrees()
+  turned = facing(heading, chart.uphill[line], chart.options.max_tilt)
+  limit = chart.options.snap_angle
+  if limit > 0.0 and turned.angle.abs() <= limit { Facing { ..turned, angle: 0.0 } } else { turned }
 }
 
 // `heading` is the angle at which the line runs. The top of a text is on its left as it's read, so

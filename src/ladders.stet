@@ -94,7 +94,7 @@ pub fn ladder_through(chart: Chart, board: Board, seed: Spot, max_steps: Int) ->
 
   if not is_free(chart, board, seed) { return [] }
   side = chart.uphill[seed.line] else return [seed]
-  uphill = chart.toward(side, seed.box.axis)
+  uphill = chart.toward(side, seed.direction)
   below = climb(chart, board, seed, -uphill, -1.0, max_steps)
   below.reversed() + [seed] + climb(chart, board, seed, uphill, 1.0, max_steps)
 }
@@ -118,7 +118,7 @@ fn climb(
     rungs.push(rung)
 
     // Leaving each line at right angles bends the ladder with the slope.
-    across = perpendicular(rung.box.axis)
+    across = perpendicular(rung.direction)
     direction = if across.dot(direction) > 0.0 { across } else { -across }
     last = rung
   }

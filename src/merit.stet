@@ -12,7 +12,7 @@ pub fn merit(chart: Chart, spot: Spot) -> F64 {
   path = chart.paths[spot.line]
   off_middle = if path.is_closed { 0.0 } else { (spot.distance / path.length - 0.5).abs() }
   uphill = if facing_at(chart, spot).is_uphill { 0.6 } else { 0.0 }
-  2.0 + uphill - 2.0 * spot.bend - 0.5 * spot.box.axis.y.abs() - 0.4 * off_middle
+  2.0 + uphill - 2.0 * spot.bend - 0.5 * spot.direction.y.abs() - 0.4 * off_middle
 }
 
 // A label that's jammed against the side of a ladder makes both hard to read.

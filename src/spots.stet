@@ -1,9 +1,9 @@
 // Finds the places where a label would fit, if it were the only label on the map.
 
-import ../contours { Form, Options }
 import ./chart { Chart }
 import ./cutting { Gap }
-import ./geometry { Bounds, Point, Rectangle }
+import ./facing { is_set_level }
+import ./geometry { Bounds, Point, Rectangle, point }
 import ./obstacles { Segment }
 import ./path { Path, Position }
 
@@ -19,10 +19,12 @@ pub type Spot {
   pub readonly form: Int,
   // How far along the line the label's center is.
   pub readonly distance: F64,
-  // The label and its clearance. The axis points the way that the line runs.
+  // The way that the line runs there, as a unit vector.
+  pub readonly direction: Point,
+  // The label and its clearance. The axis is `direction`, unless the label is set level.
   pub readonly box: Rectangle,
   pub readonly gap: Gap,
-  // How far the line in the gap strays from the axis, in label heights.
+  // How far the line under the label strays from `direction`, in label heights.
   pub readonly bend: F64,
 }
 
@@ -88,7 +90,7 @@ pub fn spot_at(chart: Chart, line: Int, distance: F64, form: Int = 0) -> Spot? {
   claim if result is some(spot) { spot.line == line and spot.is_on(chart) }
 
   path = chart.paths[line]
-  spot = try straight_stretch(path, line, distance, form, chart.form(line, form), chart.options)
+  spot = try straight_stretch(chart, line, distance, form)
   if chart.options.frame is some(frame) {
     if not Bounds.between(frame.from, frame.to).encloses(spot.box.bounds()) { return none }
   }
@@ -106,14 +108,10 @@ fn is_cut_by(spot: Spot, path: Path, segment: Segment) -> Bool {
     and (segment.index - first).floor_mod(path.segment_count()) <= last - first
 }
 
-fn straight_stretch(
-  path: Path,
-  line: Int,
-  distance: F64,
-  form: Int,
-  size: Form,
-  options: Options,
-) -> Spot? {
+fn straight_stretch(chart: Chart, line: Int, distance: F64, form: Int) -> Spot? {
+  path = chart.paths[line]
+  size = chart.form(line, form)
+  options = chart.options
   margin = (options.clearance + slack) * size.height
   half_gap = size.width / 2.0 + max(options.padding * size.height, margin + slack * size.height)
   if path.length <= 2.0 * half_gap { return none }
@@ -121,12 +119,12 @@ fn straight_stretch(
   center = try path.at(distance)
   behind = try path.at(distance - half_gap)
   ahead = try path.at(distance + half_gap)
-  axis = try (ahead.point - behind.point).normalize()
+  direction = try (ahead.point - behind.point).normalize()
 
   // The line has to run through this from end to end.
   lane = Rectangle {
     center: center.point,
-    axis,
+    axis: direction,
     half_width: half_gap,
     half_height: options.max_bend * size.height + slack * size.height,
   }
@@ -134,20 +132,34 @@ fn straight_stretch(
   (from, stray_behind) = try exit_from(lane, path, center, -1)
   (to, stray_ahead) = try exit_from(lane, path, center, 1)
 
+  var gap = Gap { from, to }
+  var box = Rectangle {
+    ..lane,
+    half_width: size.width / 2.0 + margin,
+    half_height: size.height / 2.0 + margin,
+  }
+
+  // A level label's corners would reach the ends of that gap, so it needs one of its own. The bend
+  // has been judged, so this lane is tall enough for the line's slope and the whole label.
+  if is_set_level(chart, line, direction) {
+    box.axis = point(direction.x.sign(), 0)
+    rise = half_gap * (direction.y / direction.x).abs()
+    level_lane = Rectangle { ..box, half_width: half_gap, half_height: box.half_height + rise }
+    gap.from = (try exit_from(level_lane, path, center, -1)).0
+    gap.to = (try exit_from(level_lane, path, center, 1)).0
+  }
+
   // A label at the very end of a line wouldn't look like a part of it.
-  has_stubs = from.distance >= size.height and to.distance <= path.length - size.height
+  has_stubs = gap.from.distance >= size.height and gap.to.distance <= path.length - size.height
   if not path.is_closed and not has_stubs { return none }
 
   Spot {
     line,
     form,
     distance: center.distance,
-    box: Rectangle {
-      ..lane,
-      half_width: size.width / 2.0 + margin,
-      half_height: size.height / 2.0 + margin,
-    },
-    gap: Gap { from, to },
+    direction,
+    box,
+    gap,
     bend: max(stray_behind, stray_ahead) / size.height,
   }
 }
@@ -155,7 +167,7 @@ fn straight_stretch(
 // Follows the path from the lane's center, forward if `step` is 1 and back if it's -1. Returns
 // where it leaves by that end of the lane, and the furthest that it strayed from the axis. Returns
 // none if it stops short, leaves another way, or winds for more than twice the straight distance.
-fn exit_from(lane: Rectangle, path: Path, center: Position, step: Int) -> (Position, F64)? {
+inline fn exit_from(lane: Rectangle, path: Path, center: Position, step: Int) -> (Position, F64)? {
   claim if result is some((exit, _)) { path.has(exit) }
 
   end = lane.half_width * F64(step)

@@ -1,5 +1,5 @@
 import math { tau }
-import ../contours { Area, Frame, Level, Line }
+import ../contours { Area, Form, Frame, Level, Line, Options }
 import ./geometry { point }
 
 // With these, a label needs 33 by 13 of clear space, and its gap is 36 long.
