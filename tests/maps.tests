@@ -35,6 +35,11 @@ pub fn with_random_forms(levels: [Level], seed: Int) -> List<Level> {
   })
 }
 
+// The same options, with labels set level within some angle.
+pub fn with_random_snap(options: Options, seed: Int) -> Options {
+  Options { ..options, snap_angle: [2.0, 5.0, 10.0, 10.0][seed.floor_mod(4)] }
+}
+
 // A line that runs along the x axis.
 pub fn across(value: F64, y: F64, from: F64 = 0.0, to: F64 = 200.0) -> Line {
   Line { value, points: [at(from, y), at(to, y)] }

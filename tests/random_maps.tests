@@ -1,7 +1,7 @@
 import contours { Area, Frame, Label, Layout, Level, Line, Options, Point, place }
 import math { tau }
 import random { Rng }
-import ./maps { across, at, level, usual, with_random_forms }
+import ./maps { across, at, level, usual, with_random_forms, with_random_snap }
 import ./rules { Job, faults, length }
 
 // Nested rings, as round a hill.
@@ -196,6 +196,39 @@ test "they hold on fixed maps with smaller forms in any units, which do use thos
   expect smaller > count / 4
 }
 
+// The same map turned a little, so that its level lines slope, with labels set level.
+fn with_snapping(take job: Job, seed: Int) -> Job {
+  var rng = random.new(seed)
+  turn = (24.0 * rng.float() - 12.0).to_radians()
+  for edit line in job.lines {
+    line.points = line.points.map(point => {
+      at(turn.cos(), turn.sin()) * point.x + at(-turn.sin(), turn.cos()) * point.y
+    })
+  }
+
+  Job { ..job, options: with_random_snap(job.options, seed) }
+}
+
+test "the rules hold on any map with labels set level" (seed: Int) {
+  job = with_forms(unclosed(with_snapping(random_job(seed), seed), seed), seed)
+  expect faults(job, run(job)) == []
+}
+
+test "they hold on fixed maps of that kind in any units, which get level and turned labels" {
+  (scale, shift, count) =
+    each((1.0, 0.0, 800), (1e-95, 0.0, 100), (1e95, 0.0, 100), (1.0, 1e9, 100))
+  var labels = List<Label>()
+  for seed in 0..count {
+    snapped = with_snapping(random_job(seed), seed)
+    job = if count == 800 { snapped } else { with_forms(moved(snapped, scale, shift), seed) }
+    layout = run(job)
+    expect (seed, faults(job, layout)) == (seed, [])
+    labels.append(layout.labels)
+  }
+
+  expect count / 2 < labels.count(label => label.angle == 0.0) < labels.size - count / 2
+}
+
 // Short lines, packed so that labels on neighbors would touch.
 fn cramped_job(seed: Int) -> Job {
   var rng = random.new(seed)
@@ -279,6 +312,20 @@ test "the rules hold on uneven slopes, which do get ladders" {
   }
 
   expect ladders > 1500
+}
+
+test "and they hold there when some rungs are set level" {
+  var mixed = 0
+  for seed in 0..1000 {
+    job = with_snapping(uneven_job(seed), seed)
+    layout = run(job)
+    expect (seed, faults(job, layout)) == (seed, [])
+    mixed += layout.ladders.count(ladder => {
+      0 < ladder.count(rung => layout.labels[rung].angle == 0.0) < ladder.size
+    })
+  }
+
+  expect mixed > 100
 }
 
 test "the checker notices each kind of fault" {
@@ -370,4 +417,34 @@ test "the checker notices each kind of fault in a ladder" {
   var bad = copy good
   bad.labels[1].angle = 31.0
   expect faults(job, bad).has("ladder 0 turns too far")
+}
+
+test "the checker notices each kind of fault in a level label" {
+  turned = Job {
+    lines: [Line { value: 1, points: [at(0, 0), at(60, 3)] }],
+    levels: [level(1)],
+    avoid: [],
+    options: usual,
+  }
+
+  job = Job { ..turned, options: Options { ..usual, snap_angle: 5.0 } }
+  good = run(job)
+  expect faults(job, good) == []
+  expect faults(job, run(turned)) == ["label 0 is nearly level"]
+  expect faults(turned, good) == ["label 0 isn't along its line"]
+  expect faults(Job { ..job, options: Options { ..usual, snap_angle: 2.8 } }, good)
+    == ["label 0 is level on a steep line"]
+
+  var bad = run(turned)
+  bad.labels[0].angle = 0.0
+  expect faults(job, bad) == ["label 0 has the wrong padding"]
+  bad = copy good
+  bad.lines[0].gaps[0].insert(1, at(40, 2))
+  bad.lines[0].gaps[0].insert(2, at(42, 5.4))
+  bad.lines[0].gaps[0].insert(3, at(44, 2.2))
+  expect faults(job, bad).has("label 0 is on a bend")
+  bad = copy good
+  bad.lines[0].gaps[0].insert(1, at(47.99, 2.3995))
+  bad.lines[0].gaps[0].insert(2, at(47.99, 12))
+  expect faults(job, bad).has("label 0 hides a turn")
 }

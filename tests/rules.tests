@@ -111,11 +111,83 @@ fn gap_fault(label: Label, size: Form, gap: [Point], options: Options) -> Text? 
   }
 
   most_stray = (options.max_bend + 3e-4) * size.height
+  if options.snap_angle > 0.0 and label.angle.abs() <= options.snap_angle {
+    return level_fault(label, size, gap, options, most_stray)
+  }
+
   if gap.any(point => reading.cross(point - label.center).abs() > most_stray) {
     return "is on a bend"
   }
 
-  none
+  ways = ways_at(label.center, gap, ends[0].abs())
+  if ways.any(way => reading.cross(way).abs() < 1e-5) { none } else { "isn't along its line" }
+}
+
+// A level label's bend is judged along the way that its line runs, as far as a turned label's gap
+// would have reached.
+fn level_fault(label: Label, size: Form, gap: [Point], options: Options, most_stray: F64) -> Text? {
+  if label.angle.bits() != 0 { return "is nearly level" }
+
+  reach = (gap[0].x - label.center.x).abs()
+  ways = ways_at(label.center, gap, reach)
+    .filter(way => way.y.abs() <= options.snap_angle.to_radians().sin() + 1e-5)
+  if ways.is_empty() { return "is level on a steep line" }
+
+  is_straight = ways.any(way => {
+    local = gap.map(point => at(way.dot(point - label.center), way.cross(point - label.center)))
+    around_center(at(0, 0), local, reach).any(((behind, ahead)) => {
+      max(stray_within(behind, reach), stray_within(ahead, reach)) <= most_stray
+    })
+  })
+
+  if not is_straight { return "is on a bend" }
+  tallest = (0.5 + options.clearance + 3e-4) * size.height + reach * (ways[0].y / ways[0].x).abs()
+  if gap.all(point => (point.y - label.center.y).abs() <= tallest) { none } else { "hides a turn" }
+}
+
+// The furthest that a line gets from the x axis, until it's `reach` from the y axis.
+fn stray_within(line: [Point], reach: F64) -> F64 {
+  var stray = 0.0
+  for index in 1..line.size {
+    (a, b) = (line[index - 1], line[index])
+    if b.x.abs() > reach {
+      return max(stray, (a.y + (b.y - a.y) * ((reach * b.x.sign() - a.x) / (b.x - a.x))).abs())
+    }
+
+    stray = max(stray, b.y.abs())
+  }
+
+  stray
+}
+
+// The way that a gap runs, between the points that are `reach` along it on each side of a center.
+fn ways_at(center: Point, gap: [Point], reach: F64) -> List<Point> {
+  around_center(center, gap, reach)
+    .filter_map(((behind, ahead)) => { (walk(ahead, reach) - walk(behind, reach)).normalize() })
+}
+
+// A gap's two halves, each starting at the center, for each time that it passes there.
+fn around_center(center: Point, gap: [Point], reach: F64) -> List<(List<Point>, List<Point>)> {
+  var halves = List<(List<Point>, List<Point>)>()
+  for index in 1..gap.size {
+    if distance_to_line(center, gap[index - 1..=index]) <= 1e-6 * reach {
+      halves.push(([center] + gap[..index].reversed(), [center] + gap[index..]))
+    }
+  }
+
+  halves
+}
+
+// The point that's some way along a line, or else its last.
+fn walk(line: [Point], distance: F64) -> Point {
+  var left = distance
+  for index in 1..line.size {
+    along = line[index] - line[index - 1]
+    if left < along.length() { return line[index - 1] + along * (left / along.length()) }
+    left -= along.length()
+  }
+
+  line[line.size - 1]
 }
 
 fn ladder_fault(job: Job, rungs: [Label]) -> Text? {
