@@ -120,3 +120,64 @@ test "no step round a ring is over a quarter of a label's height, whatever the r
   lap = distances + [distances[0] + chart.paths[0].length]
   for index in 1..lap.size { expect 0.0 <= lap[index] - lap[index - 1] <= 2.5 + 1e-9 }
 }
+
+const snapping = Options { ..defaults, snap_angle: 10.0 }
+
+// It falls 1 in 10, and passes through (0, y) halfway along.
+fn sloping(value: F64 = 1.0, y: F64 = 0.0) -> Line {
+  line(value, [(-100, y - 10.0), (100, y + 10.0)])
+}
+
+const halfway = 10_100.0.sqrt()
+
+test "a level label needs room as it's drawn, and none where it would have been turned" {
+  // Each of these is in a corner of one label, and clear of the other.
+  (corner, is_level_clear) = each((point(16, -6), false), (point(15, 7.5), true))
+  speck = corner * each(1.0, -1.0)
+  (lines, avoid): (List<Line>, List<Area>) = each(
+    ([sloping(), Line { value: 2.0, points: [speck] }], []),
+    ([sloping()], [Area { corners: [speck] }]),
+  )
+
+  expect fits(lines, halfway, avoid, snapping) == is_level_clear
+  expect fits(lines, halfway, avoid, defaults) != is_level_clear
+}
+
+test "a level label stays in the frame as it's drawn" {
+  frame = Frame { from: point(-16.6, -6.6), to: point(16.6, 6.6) }
+  expect fits([sloping()], halfway, [], Options { ..snapping, frame })
+  expect not fits([sloping()], halfway, [], Options { ..defaults, frame })
+}
+
+test "a level label leaves a label's height of line beyond its own gap" {
+  // Its gap reaches 18.09 along the line, where a turned label's reaches 18.
+  expect fits([sloping()], 28.05) and not fits([sloping()], 28.05, [], snapping)
+  expect fits([sloping()], 28.1, [], snapping)
+}
+
+test "a line may turn just past a turned label's gap, if it soon clears the level one" {
+  // A turned label's gap ends at an x of 17.91, and a level one's at 18.
+  (drop, is_allowed) = each((2.0, true), (20.0, false))
+  stepped = line(1, [(-100, -10), (17.95, 1.795), (17.95, 1.795 + drop), (100, 1.795 + drop)])
+  expect fits([stepped], halfway, [], Options { ..defaults, max_bend: 0.0 })
+  expect fits([stepped], halfway, [], Options { ..snapping, max_bend: 0.0 }) == is_allowed
+}
+
+test "a stretch is just as straight whether or not its label is level" {
+  options = Options { ..defaults, max_bend: each(0.02, 0.1, 0.3, 0.5) }
+  points = List.filled_by(400, index => {
+    x = 3.0 * F64(index)
+    point(x, 0.08 * x + x / 150.0 * (x / 12.0).sin())
+  })
+
+  [turned, snapped] = [0.0, 10.0].map(snap_angle => {
+    spots_on(
+      Chart([Line { value: 1.0, points }], [level], [], Options { ..options, snap_angle }),
+      0,
+    )
+  }) else panic("there are two")
+
+  expect snapped.any(spot => spot.box.axis != spot.direction) and turned.size < 450
+  expect snapped.map(spot => (spot.distance, spot.bend))
+    == turned.map(spot => (spot.distance, spot.bend))
+}

@@ -1,6 +1,6 @@
 // Labels that are set level. Unless a test says otherwise, that's those within 5 degrees.
 
-import contours { Label, Level, Line, Options, Point, place }
+import contours { Label, Level, Line, Options, Point, Unlabeled, place }
 import ./maps { at, level, three_forms }
 
 const snapping = Options { min_distance: F64.infinity(), snap_angle: 5.0 }
@@ -88,4 +88,47 @@ test "a level label's gap reaches the padding past its ends, however the line sl
   expect layout.lines[0].gaps is [[from, to]]
     and from.x.is_near(85.0 - past_end, 0.003)
     and to.x.is_near(115.0 + past_end, 0.003)
+}
+
+test "where only a turned label would fit, a smaller form is used, or else none" {
+  lines = [sloping(1, 0), sloping(2, 7)]
+  expect place(lines, [level(1)], [], within(0)).labels.size == 1
+  expect place(lines, [level(1)], [], snapping).unlabeled[0]
+    == Unlabeled { line: 0, reason: :no_room }
+  expect place(lines, [three_forms(1)], [], snapping).labels is [label]
+    and label.form == 1
+    and is_level_at(label, at(30, 1.5))
+}
+
+test "level labels keep off each other, where turned ones would both have fitted" {
+  // Their centers are 25 across and 12.5 up from each other, and each needs 33 by 13.
+  lines = [sloping(1, 0), Line { value: 1.0, points: [at(25, -12.5), at(85, -9.5)] }]
+  expect place(lines, [level(1)], [], within(0)).labels.size == 2
+  expect place(lines, [level(1)], [], snapping).unlabeled is [Unlabeled { reason: :crowded, .. }]
+}
+
+// A short line with its middle at (0, y).
+fn leaning(value: F64, y: F64, degrees: F64) -> Line {
+  half = at(degrees.to_radians().cos(), degrees.to_radians().sin()) * 40.0
+  Line { value, points: [at(0, y) - half, at(0, y) + half] }
+}
+
+test "a ladder's turns go by the angles that are returned" {
+  (low, high, is_ladder_when_level) = each((4.0, 33.0, false), (-4.0, 28.0, true))
+  lines = [leaning(1, 0, low), leaning(2, -50, high)]
+  for snap_angle in [0.0, 5.0] {
+    ladders = place(lines, [level(1), level(2)], [], within(snap_angle)).ladders
+    expect (ladders == [[0, 1]]) == (is_ladder_when_level == (snap_angle == 5.0))
+  }
+}
+
+test "a ladder of level labels climbs at right angles to its lines, as a turned one does" {
+  lines = List.filled_by(5, row => {
+    Line { value: F64(row), points: [at(0, -30.0 * F64(row)), at(400, 30.0 - 30.0 * F64(row))] }
+  })
+
+  levels = lines.map(line => level(line.value))
+  (turned, snapped) = (place(lines, levels, [], within(0)), place(lines, levels, [], snapping))
+  expect snapped.ladders == [[0, 1, 2, 3, 4]]
+  expect snapped.labels == turned.labels.map(label => Label { ..label, angle: 0.0 })
 }
