@@ -1,6 +1,7 @@
 // The sizes of repeats, on long waves that run close together in places.
 
 import ../contours { Layout }
+import ../tests/maps { with_random_snap }
 import ../tests/rules { Job, faults, is_repeat }
 import ../tests/waves { wavy_job }
 import ./geometry { Rectangle }
@@ -93,5 +94,15 @@ fn Finished.unfilled(self) -> Int? {
 test "smaller repeats fill the stretches that are left, even by labels that were dropped" {
   for seed in 0..400 {
     expect (seed, finish(wavy_job(seed)).unfilled()) == (seed, none)
+  }
+}
+
+test "repeats that are set level are as large as they can be too, and fill what's left" {
+  for seed in 0..200 {
+    waves = wavy_job(seed)
+    job = Job { ..waves, options: with_random_snap(waves.options, seed) }
+    finished = finish(job)
+    expect (seed, faults(job, finished.layout)) == (seed, [])
+    expect (seed, finished.needlessly_small(), finished.unfilled()) == (seed, none, none)
   }
 }

@@ -4,7 +4,7 @@
 import math { tau }
 import random { Rng }
 import ../contours { Area, Label, Layout, Level, Line, Options, place }
-import ../tests/maps { across, three_forms, with_random_forms }
+import ../tests/maps { across, three_forms, with_random_forms, with_random_snap }
 import ../tests/rules { Job, faults, size_of }
 import ../tests/waves { wavy_job }
 import ./geometry { Rectangle, point }
@@ -276,6 +276,33 @@ test "nor on long lines with repeats in several forms" {
     layout = run(job)
     expect (seed, needlessly_small(job, layout), missed_chance(job, layout)) == (seed, none, none)
   }
+}
+
+// A crowded map that's turned so that its first arc is about level, with labels set level.
+fn crowded_job_with_snapping(seed: Int) -> Job {
+  var job = crowded_job_with_forms(seed)
+  way = (job.lines[0].points[8] - job.lines[0].points[0]).normalize_or_zero()
+  for edit line in job.lines {
+    line.points = line.points.map(each => point(way.dot(each), way.cross(each)))
+  }
+
+  Job { ..job, options: with_random_snap(job.options, seed / 2) }
+}
+
+test "nor where labels are set level" {
+  set_time_limit(120s)
+  var level = 0, crowded = 0
+  for seed in 0..800 {
+    job = crowded_job_with_snapping(seed)
+    layout = run(job)
+    expect (seed, faults(job, layout)) == (seed, [])
+    expect (seed, needlessly_small(job, layout), missed_chance(job, layout)) == (seed, none, none)
+    expect (seed, needlessly_bare_level(job, layout)) == (seed, none)
+    level += layout.labels.count(label => label.angle == 0.0)
+    crowded += layout.unlabeled.count(bare => bare.reason == :crowded)
+  }
+
+  expect level > 1000 and crowded > 100
 }
 
 // Areas that block some stretches of the line at y = 0.
