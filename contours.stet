@@ -76,6 +76,13 @@ pub fn place(lines: [Line], levels: [Level], avoid: [Area], options: Options) ->
     }
   }
 
+  // A label that's within the snap angle of horizontal has an angle of exactly 0.
+  claim if succeeds and options.snap_angle > 0.0 {
+    every label in result.labels {
+      identical(label.angle, 0.0) or label.angle.abs() > options.snap_angle
+    }
+  }
+
   // A line is listed as having no level just when no level has its value.
   claim if succeeds {
     every each in result.unlabeled {

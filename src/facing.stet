@@ -19,6 +19,9 @@ pub fn is_set_level(chart: Chart, line: Int, direction: Point) -> Bool {
 fn facing_along(chart: Chart, line: Int, direction: Point) -> Facing {
   claim if chart.options.max_tilt >= 90.0 { result.angle.abs() <= chart.options.max_tilt }
   claim result.is_uphill or result.angle.abs() <= 90.0
+  claim if chart.options.snap_angle > 0.0 {
+    identical(result.angle, 0.0) or result.angle.abs() > chart.options.snap_angle
+  }
 
   heading = direction.y.atan2(direction.x).to_degrees()
   turned = facing(heading, chart.uphill[line], chart.options.max_tilt)

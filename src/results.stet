@@ -37,6 +37,12 @@ pub fn layout_of(chart: Chart, board: Board) -> Layout {
     }
   }
 
+  claim if chart.options.snap_angle > 0.0 {
+    every label in result.labels {
+      identical(label.angle, 0.0) or label.angle.abs() > chart.options.snap_angle
+    }
+  }
+
   claim every each in result.unlabeled {
     0 <= each.line < result.lines.size
       and (each.reason == :no_level) == (chart.level_of[each.line] is none)
