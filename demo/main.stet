@@ -22,7 +22,8 @@ fn main() {
 
   frame = Frame { from: Point.zero(), to: Point { x: F64(width), y: F64(height) } }
   title = Area.rectangle(title_from, title_to)
-  layout = contours.place(lines, levels, [title], Options { min_distance: 280.0, frame })
+  options = Options { min_distance: 280.0, frame, snap_angle: 5.0 }
+  layout = contours.place(lines, levels, [title], options)
 
   Console.print(draw(lines, levels, layout).text())
   Log.line(
