@@ -40,13 +40,20 @@ fn at(x: Int, y: Int) -> Point { Point { x: F64(x), y: F64(y) } }
 
 fn time(name: Str, lines: [Line], avoid: [Area] = []) {
   time_with(name, lines, avoid, [])
+  time_with("  level within 5 degrees", lines, avoid, [], snap_angle: 5.0)
   time_with("  with two smaller forms", lines, avoid, [
     Form { width: 17.6, height: 7.2 },
     Form { width: 13.75, height: 5.6 },
   ])
 }
 
-fn time_with(name: Str, lines: [Line], avoid: [Area], smaller_forms: [Form]) {
+fn time_with(
+  name: Str,
+  lines: [Line],
+  avoid: [Area],
+  smaller_forms: [Form],
+  snap_angle: F64 = 0.0,
+) {
   levels = List.filled_by(1000, step => {
     Level {
       value: 25.0 * F64(step),
@@ -58,7 +65,7 @@ fn time_with(name: Str, lines: [Line], avoid: [Area], smaller_forms: [Form]) {
   })
 
   start = Clock.monotonic()
-  layout = contours.place(lines, levels, avoid, Options { min_distance: 280.0 })
+  layout = contours.place(lines, levels, avoid, Options { min_distance: 280.0, snap_angle })
   took = Clock.monotonic() - start
   points = lines.sum(line => line.points.size)
   labels = "{layout.labels.size} labels, {layout.unlabeled.size} bare lines"
