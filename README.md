@@ -53,12 +53,18 @@ A line is closed if its last point equals its first exactly. If the two differ, 
 | `frame` | none | A rectangle that labels stay inside. |
 | `y_axis` | `:down` | Use `:up` for PDF or map coordinates. |
 | `max_tilt` | 100 | Degrees that a label may turn to face uphill. 90 is never upside down, and 180 is always uphill. |
+| `snap_angle` | 0 | A label that would be turned no more than this many degrees from horizontal is set exactly level. Up to 10. |
 | `clearance` | 0.15 | The empty margin round a label. Raise it for thick lines. |
 | `padding` | 0.3 | How far a gap reaches past each end of its label. |
 | `max_bend` | 0.3 | How far the line under a label may stray from straight, up to 0.5. |
 | `ladder_reach` | 10 | The longest step in a ladder, from center to center, by the taller of the two labels. 0 turns ladders off. |
 
 The last four are multiples of the label's height, in the form that it has. Uphill is worked out from the neighboring lines, unless you set a line's `uphill`. `place` fails with an `InputError` for a number that's out of range, two levels with one value, a form that's wider or taller than the one before it, or a form under a billionth of the map's size. contours.stet describes every field.
+
+### Level labels
+Text that's turned only a little looks jagged on a screen. With `snap_angle: 5`, a label that would be turned by 5 degrees or less, either way, gets an angle of exactly 0. It's still centered on its line, and still says whether it faces uphill. No other label is straightened, even one that's nearly vertical or upside down.
+
+The bend is still judged along the line, but the gap and the clearance go by the label as it's drawn. A level label needs a little more room on a sloping line, so where lines are close it may move, take a smaller form, or have no room. It's never turned to make it fit.
 
 ### Smaller forms
 Steep or rough ground has little room for numbers. So a level may list smaller forms, such as smaller type, or "24" for 1024, and the package uses them only where they're needed.
@@ -104,7 +110,7 @@ When labels compete, this is what matters, from most to least:
 So a label may shrink to let a bare line have one, but a major line never shrinks for a minor one. Smaller repeats fill the stretches where larger ones won't go. A line has `no_room` only if no form fits on it. NOTES.md has the exact rules.
 
 ### The demo, and speed
-demo/main.stet traces some hills and draws them, with three sizes of type:
+demo/main.stet traces some hills and draws them, with three sizes of type and a `snap_angle` of 5:
 
     stet build demo/main.stet -o tmp/demo && tmp/demo > tmp/map.svg
 
@@ -117,11 +123,12 @@ These are claims on `place` itself, in contours.stet. They cover every call that
 |-|-|
 | A number that's out of range, two levels with one value, or a form that's wider or taller than the one before, is refused. Other input is accepted, unless a form is under a billionth of the map's size. | That such a form is always refused, and which error is given, are only tested. |
 | Every line either has a label or is listed as unlabeled, and never both. Its reason is `no_level` just when no level has its value. | That a line with room gets a label, and the choice of `no_room` or `crowded`, are only tested. |
-| A label has its line's value, names the level with that value and one of that level's forms, and is centered on that line. | That it reads along the line, and which form it gets, are only tested. |
+| A label has its line's value, names the level with that value and one of that level's forms, and is centered on that line. | That it reads along the line unless it's set level, and which form it gets, are only tested. |
 | A line has one gap for each of its labels. | That each label is in the middle of its gap, and the gap's length, are only tested. |
 | A line's pieces and gaps join end to end, and pass through each of its points once, in order. Each cut is on the segment where it's made. This holds for closed lines too. | That two cuts on one segment are in order is proved by their distances along the line, and not by their coordinates. |
 | Any two gaps in a line are at least `min_distance` apart along it, both ways round a line that's closed or whose ends meet. | Distances are the package's running total of the segments' lengths. That a piece is no shorter when it's measured afresh is only tested. |
 | No label turns further than `max_tilt`, and it's upright unless it's marked as facing uphill. | Finding the uphill side is only tested. |
+| With a `snap_angle` above 0, a label's angle is either exactly 0 or further from 0 than that. | That no label is set level where its line is steeper, and that a `snap_angle` of 0 changes nothing, are only tested. |
 | Every ladder has two or more labels, and every two neighbors in it pass the check of their step and their turn. | That check's arithmetic, and finding the ladders, are only tested. |
 
 "On a line" means as nearly as floats allow, and looking up a point or a distance by its number, across a closed line's seam, is only tested for those claims. It's also proved that splitting a ladder never parts neighbors that pass the check.
@@ -130,10 +137,10 @@ These are claims on `place` itself, in contours.stet. They cover every call that
 The proofs rely on a few facts that are checked on every call, which would panic if one were false: a center or a cut lies between the two ends of its segment, a line's cuts are in order, and a line's heading is within 180 degrees.
 
 ## What's only tested
-**That a label touches no line, label or area isn't proved.** A slow checker with its own geometry (tests/rules.tests) looks for that in the layouts of thousands of random maps, with and without smaller forms, and of traced hills. It also checks that each label stays in the frame, that its gap has the right padding and bend and leaves a stub of line, and that repeats keep their distance, also on rings that don't quite close. It checks the room between repeats that can't have been in one ladder. It measures each ladder's steps and turns, and checks that ladders go from low to high and share no label.
+**That a label touches no line, label or area isn't proved.** A slow checker with its own geometry (tests/rules.tests) looks for that in the layouts of thousands of random maps, with and without smaller forms and level labels, and of traced hills. It also checks that each label stays in the frame and reads along its line, or is level just where it should be, that its gap has the right padding and bend and leaves a stub of line, and that repeats keep their distance, also on rings that don't quite close. It checks the room between repeats that can't have been in one ladder. It measures each ladder's steps and turns, and checks that ladders go from low to high and share no label.
 
 **Nor is the priority of major levels.** On thousands of crowded maps, with curved lines and labels of many sizes, src/rescue.tests tries every spot of every unlabeled line. It checks that none could be had by dropping lesser labels, or by moving one label aside. For a major level with no label, it tries every arrangement, and checks that none has room for it as well as the other major levels. The package's own search has a limit (rule 6 in NOTES.md), so a very tangled map could still leave one out. tests/majors.tests checks that it goes as far as that limit.
 
-**Nor is the choice of forms.** Those checks of priority also run on crowded maps with smaller forms. There and on long wavy lines, src/rescue.tests tries every spot of every larger form, and checks that no line can have a larger one than it got. src/repeats.tests checks that no repeat could be larger where it is, and that no long stretch with room for a small repeat is left bare.
+**Nor is the choice of forms.** Those checks of priority also run on crowded maps with smaller forms. There and on long wavy lines, src/rescue.tests tries every spot of every larger form, and checks that no line can have a larger one than it got. src/repeats.tests checks that no repeat could be larger where it is, and that no long stretch with room for a small repeat is left bare. All of these also run with labels set level.
 
 Other tests cover where ladders go, facing uphill, each option, how closely a line is searched, and how the time grows with the map.
