@@ -8,6 +8,12 @@ import ./spots { Spot }
 pub data Facing { angle: F64, is_uphill: Bool }
 
 pub fn facing_at(chart: Chart, spot: Spot) -> Facing {
+  claim if chart.options.max_tilt >= 90.0 { result.angle.abs() <= chart.options.max_tilt }
+  claim result.is_uphill or result.angle.abs() <= 90.0
+  claim if chart.options.snap_angle > 0.0 {
+    identical(result.angle, 0.0) or result.angle.abs() > chart.options.snap_angle
+  }
+
   facing_along(chart, spot.line, spot.direction)
 }
 
@@ -17,12 +23,6 @@ pub fn is_set_level(chart: Chart, line: Int, direction: Point) -> Bool {
 }
 
 fn facing_along(chart: Chart, line: Int, direction: Point) -> Facing {
-  claim if chart.options.max_tilt >= 90.0 { result.angle.abs() <= chart.options.max_tilt }
-  claim result.is_uphill or result.angle.abs() <= 90.0
-  claim if chart.options.snap_angle > 0.0 {
-    identical(result.angle, 0.0) or result.angle.abs() > chart.options.snap_angle
-  }
-
   heading = direction.y.atan2(direction.x).to_degrees()
   turned = facing(heading, chart.uphill[line], chart.options.max_tilt)
   limit = chart.options.snap_angle
