@@ -117,21 +117,23 @@ demo/main.stet traces some hills and draws them, with three sizes of type and a 
 The work grows with the number of points, and with the lines' length in label heights, for each form. In bench/main.stet, a map of 8,000 by 8,000 pixels with 1.2 million points gets 9,000 labels in about 6 seconds. With two smaller forms it takes about twice as long, and steep ground takes three times as long.
 
 ## What's proved
-These are claims on `place` itself, in contours.stet. They cover every call that returns or fails, and don't rule out a panic.
+These are claims on `place` itself, in contours.stet. They cover every call that returns or fails, and don't rule out a panic. None says that a line gets a label or that a ladder is found: those are only tested.
 
-| Proved | Where the proof stops |
+| Proved | Only tested |
 |-|-|
-| A number that's out of range, two levels with one value, or a form that's wider or taller than the one before, is refused. Other input is accepted, unless a form is under a billionth of the map's size. | That such a form is always refused, and which error is given, are only tested. |
-| Every line either has a label or is listed as unlabeled, and never both. Its reason is `no_level` just when no level has its value. | That a line with room gets a label, and the choice of `no_room` or `crowded`, are only tested. |
-| A label has its line's value, names the level with that value and one of that level's forms, and is centered on that line. | That it reads along the line unless it's set level, and which form it gets, are only tested. |
-| A line has one gap for each of its labels. | That each label is in the middle of its gap, and the gap's length, are only tested. |
-| A line's pieces and gaps join end to end, and pass through each of its points once, in order. Each cut is on the segment where it's made. This holds for closed lines too. | That two cuts on one segment are in order is proved by their distances along the line, and not by their coordinates. |
-| Any two gaps in a line are at least `min_distance` apart along it, both ways round a line that's closed or whose ends meet. | Distances are the package's running total of the segments' lengths. That a piece is no shorter when it's measured afresh is only tested. |
-| No label turns further than `max_tilt`, and it's upright unless it's marked as facing uphill. | Finding the uphill side is only tested. |
-| With a `snap_angle` above 0, a label's angle is either exactly 0 or further from 0 than that. | That no label is set level where its line is steeper, and that a `snap_angle` of 0 changes nothing, are only tested. |
-| Every ladder has two or more labels, and every two neighbors in it pass the check of their step and their turn. | That check's arithmetic, and finding the ladders, are only tested. |
+| A number that's out of range, two levels with one value, or a form that's wider or taller than the one before, is refused. Other input is accepted, unless a form is under a billionth of the map's size. | That so small a form is always refused, and which error is given. |
+| Every line either has a label or is listed as unlabeled, and never both. Its reason is `no_level` just when no level has its value. | The choice between `no_room` and `crowded`. |
+| A label has its line's value, names the level with that value and one of that level's forms, and is centered on that line. | Which form it gets. |
+| A line has as many gaps as labels. | That each label sits in its gap, and that the gap is long enough for it. |
+| A line's pieces and gaps join end to end, and pass through each of its points once, in order. Every cut is on the line. This holds for closed lines too. | That the pieces and gaps add up to the line's length when you measure them. |
+| Any two gaps in a line are at least `min_distance` apart along it, both ways round a line that's closed or whose ends meet. This goes by the package's running total of the segments' lengths. | That the piece between them is no shorter when you measure it. |
+| No label turns further than `max_tilt`, and none turns past 90 degrees unless it's marked `faces_uphill`. | That a label with that mark really faces uphill, even where you give the line's `uphill`. REVIEWS.md has a case where the side is worked out wrongly. |
+| With a `snap_angle` above 0, every label is either exactly level or turned by more than `snap_angle`. | That a label is set level only where its line slopes that little, and otherwise reads along its line. That a `snap_angle` of 0 changes nothing. |
+| Every ladder lists two or more labels. Neighbors in it are within `ladder_reach` and 30 degrees of each other, as the package measures them. | That it measures them correctly, that a ladder goes from low to high, and that no label is listed twice. |
 
-"On a line" means as nearly as floats allow, and looking up a point or a distance by its number, across a closed line's seam, is only tested for those claims. It's also proved that splitting a ladder never parts neighbors that pass the check.
+"On a line" means as nearly as floats allow. The claims share the code that looks up a line's points and distances, and that lookup is only tested across a closed line's seam.
+
+A ladder is split where two neighbors turn out too far apart or too differently turned. It's also proved, in src/ladders.stet, that it's split nowhere else.
 
 ## What's checked at run time
 The proofs rely on a few facts that are checked on every call, which would panic if one were false: a center or a cut lies between the two ends of its segment, a line's cuts are in order, and a line's heading is within 180 degrees.
@@ -139,8 +141,8 @@ The proofs rely on a few facts that are checked on every call, which would panic
 ## What's only tested
 **That a label touches no line, label or area isn't proved.** A slow checker with its own geometry (tests/rules.tests) looks for that in the layouts of thousands of random maps, with and without smaller forms and level labels, and of traced hills. It also checks that each label stays in the frame and reads along its line, or is level just where it should be, that its gap has the right padding and bend and leaves a stub of line, and that repeats keep their distance, also on rings that don't quite close. It checks the room between repeats that can't have been in one ladder. It measures each ladder's steps and turns, and checks that ladders go from low to high and share no label.
 
-**Nor is the priority of major levels.** On thousands of crowded maps, with curved lines and labels of many sizes, src/rescue.tests tries every spot of every unlabeled line. It checks that none could be had by dropping lesser labels, or by moving one label aside. For a major level with no label, it tries every arrangement, and checks that none has room for it as well as the other major levels. The package's own search has a limit (rule 6 in NOTES.md), so a very tangled map could still leave one out. tests/majors.tests checks that it goes as far as that limit.
+**The priority of major levels isn't proved.** On thousands of crowded maps, with curved lines and labels of many sizes, src/rescue.tests tries every spot of every unlabeled line. It checks that none could be had by dropping lesser labels, or by moving one label aside. For a major level with no label, it tries every arrangement, and checks that none has room for it as well as the other major levels. The package's own search has a limit (rule 6 in NOTES.md), so a very tangled map could still leave one out. tests/majors.tests checks that it goes as far as that limit.
 
-**Nor is the choice of forms.** Those checks of priority also run on crowded maps with smaller forms. There and on long wavy lines, src/rescue.tests tries every spot of every larger form, and checks that no line can have a larger one than it got. src/repeats.tests checks that no repeat could be larger where it is, and that no long stretch with room for a small repeat is left bare. All of these also run with labels set level.
+**The choice of forms isn't proved.** Those checks of priority also run on crowded maps with smaller forms. There and on long wavy lines, src/rescue.tests tries every spot of every larger form, and checks that no line can have a larger one than it got. src/repeats.tests checks that no repeat could be larger where it is, and that no long stretch with room for a small repeat is left bare. All of these also run with labels set level.
 
 Other tests cover where ladders go, facing uphill, each option, how closely a line is searched, and how the time grows with the map.
