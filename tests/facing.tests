@@ -1,4 +1,4 @@
-import contours { Label, Line, Options, Point, Side, YAxis, place }
+import contours { Label, Layout, Line, Options, Point, Side, YAxis, place }
 import ./maps { across, at, circle, level, usual }
 
 // The direction from a label's center to the top of its text.
@@ -191,4 +191,44 @@ test "a long line faces a small summit near its end" {
 test "a line looks for its uphill side from the middle of each sixteenth of it" {
   middle = 50.0 + 100.0 * F64(each(0..16))
   expect below_a_summit(middle - 1.0, middle + 1.0).faces_uphill
+}
+
+// Whether there are `count` labels, all at one angle and with one mark, and they make one ladder.
+fn is_one_ladder(layout: Layout, count: Int, angle: F64, faces_uphill: Bool) -> Bool {
+  layout.labels.size == count
+    and layout.ladders.map(ladder => ladder.size) == [count]
+    and layout.labels.all(label => {
+      (label.angle - angle).to_radians().cos() > 0.005.to_radians().cos()
+        and label.faces_uphill == faces_uphill
+    })
+}
+
+const one_each = Options { min_distance: F64.infinity() }
+
+// Goes round a map that rises from its corner at (0, 0), and cuts `cut` off that corner's sides.
+fn closed_along_the_edge(value: F64, cut: F64, width: F64 = 400.0, height: F64 = 200.0) -> Line {
+  var points: List<Point> = [
+    at(0, cut),
+    at(cut, 0),
+    at(width, 0),
+    at(width, height),
+    at(0, height),
+    at(0, cut),
+  ]
+  points.dedup()
+  Line { value, points }
+}
+
+test "rings that are closed along the map's edge show the slope, in any order" {
+  (max_tilt, turn, angle) = each((100.0, 0.0, -45.0), (180.0, 0.0, 135.0), (100.0, 30.0, -15.0))
+  (cos, sin) = (turn.to_radians().cos(), turn.to_radians().sin())
+  rings = [(90.0, 0.0), (100.0, 80.0), (110.0, 120.0)].map(((value, cut)) => {
+    points = closed_along_the_edge(value, cut).points
+    Line { value, points: points.map(point => at(cos, sin) * point.x + at(-sin, cos) * point.y) }
+  })
+
+  order = each([0, 1, 2], [0, 2, 1], [1, 0, 2], [1, 2, 0], [2, 0, 1], [2, 1, 0])
+  options = Options { ..one_each, max_tilt }
+  layout = place(order.map(ring => rings[ring]), [level(100), level(110)], [], options)
+  expect is_one_ladder(layout, 2, angle, faces_uphill: max_tilt == 180.0)
 }
