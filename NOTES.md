@@ -17,12 +17,15 @@ None.
 11. A repeat is in a smaller form only where each larger one, with the same center, wouldn't fit, keep the minimum distance, or have a repeat's room. A repeat is a label that its line can lose and still keep one as large.
 12. A label whose text would be turned no more than `snap_angle` from horizontal, either way, is set level: its angle is exactly 0, and it's still centered on its line. Exactly the limit counts. Any other label reads along its line, even one that's nearly vertical or upside down.
 13. With `snap_angle` at 0, no label is set level, and the option changes no layout and costs no time.
+14. On smooth ground with no blanks, a label that says it faces uphill does, whether the lines are open or closed along the map's edge, and in any order.
+15. A side that the caller gives is always believed.
 
 ## Other rules
 - A label's height or size, here, is always that of the form that it has. An earlier form counts as larger, even if it's the same size.
 - The minimum distance is the length of line that's left between two gaps. The labels' centers are then further apart along the line than that too. Round the seam of an open line whose ends meet, it's the first and last pieces added up, without the space between the ends. A single label needs no such room.
 - The caller marks the major levels. The package doesn't count off every fifth level, since it can't know the map's interval or datum.
 - Uphill is worked out from the values of neighboring lines, unless the caller gives it. A line looks straight out to both sides from 16 points, so it can miss a small neighbor: a line 3,200 long, whose only neighbor is a summit 60 wide, can get no uphill side. A line that sees only its own value takes its side from those lines.
+- Where lines of different values run together, that stretch says nothing about the slope, to them or to a line that sees it, and it hides what's behind it. They run together within a thousandth of the height of the looking line's full-size label.
 - Facing uphill reads well when the text turns at most 100 degrees from horizontal. The caller can choose from 90 to 180.
 - Which way a label reads, and whether it faces uphill, are settled before it's set level.
 - A label that's set level has to fit as it's drawn. Where it would fit only if it were turned, it isn't put there. So on close lines that slope a little, `snap_angle` can move a label, shrink it, or leave its line with `no_room`.

@@ -2,7 +2,9 @@
 
 import ../contours { Side }
 import ./chart { Chart }
+import ./geometry { Rectangle }
 import ./obstacles { Ray }
+import ./path { Path, Position }
 
 // Each line looks to both sides from this many points. One view can mislead, as where it leaves the
 // map or passes the loose end of a line, so they vote.
@@ -11,6 +13,9 @@ const viewpoints = 16
 // A viewpoint keeps this share of its segment from each end. From a vertex, the first thing in view
 // would be the line's own next segment.
 const end_margin = 0.01
+
+// Lines run together where they're within this share of a label's height.
+const together = 1e-3
 
 // Looking to `side` of a line, the first thing in view is line `seen`, which shows its `seen_side`.
 data View { side: Side, seen: Int, seen_side: Side }
@@ -75,11 +80,10 @@ fn majority(votes: [Side]) -> Side? {
 fn views_from(chart: Chart, line: Int) -> List<View> {
   if chart.level_of[line] is none or chart.uphill[line] is not none { return [] }
 
-  path = chart.paths[line]
+  (path, height) = (chart.paths[line], chart.form(line, 0).height)
   var views = List<View>()
-  for index in 0..viewpoints {
-    even = path.at(path.length * (F64(index) + 0.5) / F64(viewpoints)) else continue
-    position = path.on_segment(even.segment, even.fraction.clamp(end_margin, 1.0 - end_margin))
+  for position in evenly_along(path, viewpoints) {
+    if runs_together(chart, line, position, height) { continue }
     heading = path.along(position.segment).normalize() else continue
     for side in Side.all {
       direction = chart.toward(side, heading)
@@ -92,11 +96,36 @@ fn views_from(chart: Chart, line: Int) -> List<View> {
         }
       }) else continue
 
-      left_of_seen = chart.toward(:left, chart.paths[hit.line].along(hit.segment))
+      seen = chart.paths[hit.line]
+      if runs_together(chart, hit.line, seen.on_segment(hit.segment, hit.fraction), height) {
+        continue
+      }
+
+      left_of_seen = chart.toward(:left, seen.along(hit.segment))
       seen_side: Side = if left_of_seen.dot(direction) < 0.0 { :left } else { :right }
       views.push(View { side, seen: hit.line, seen_side })
     }
   }
 
   views
+}
+
+// The middle of each of `count` equal parts of a path.
+fn evenly_along(path: Path, count: Int) -> List<Position> {
+  List
+    .filled_by(count, index => path.length * (F64(index) + 0.5) / F64(count))
+    .filter_map(distance => {
+      even = try path.at(distance)
+      path.on_segment(even.segment, even.fraction.clamp(end_margin, 1.0 - end_margin))
+    })
+}
+
+// Whether a line of another value runs with a line at some position, as where contours are closed
+// along the map's edge. Chance decides which of those is in front, so they say nothing of the
+// slope. `height` is that of the full-size label of the line that's looking.
+fn runs_together(chart: Chart, line: Int, position: Position, height: F64) -> Bool {
+  axis = chart.paths[line].along(position.segment).normalize() else return false
+  reach = together * height
+  around = Rectangle { center: position.point, axis, half_width: reach, half_height: reach }
+  chart.lines.touch(around, segment => chart.values[segment.line] == chart.values[line])
 }

@@ -1,5 +1,5 @@
-import contours { Label, Layout, Line, Options, Point, Side, YAxis, place }
-import ./maps { across, at, circle, level, usual }
+import contours { Label, Layout, Level, Line, Options, Point, Side, YAxis, place }
+import ./maps { across, at, circle, level, three_forms, usual }
 
 // The direction from a label's center to the top of its text.
 fn top_of(label: Label, y_axis: YAxis = :down) -> Point {
@@ -231,4 +231,29 @@ test "rings that are closed along the map's edge show the slope, in any order" {
   options = Options { ..one_each, max_tilt }
   layout = place(order.map(ring => rings[ring]), [level(100), level(110)], [], options)
   expect is_one_ladder(layout, 2, angle, faces_uphill: max_tilt == 180.0)
+}
+
+// Which way the label of a line of value 1 at y = 0 faces uphill: 1 is toward larger y, -1 is
+// toward smaller, and 0 is neither. The others have no level.
+fn rise_among(others: [Line], sizes: Level = level(1)) -> Int {
+  line: List<Line> = [either_way(across(1, 0))]
+  lines = if each(false, true) { line + others } else { others.reversed() + line }
+  label = place(lines, [sizes], [], Options { ..one_each, max_tilt: 180.0 }).labels[0]
+  if not label.faces_uphill { 0 } else if top_of(label).y > 0.0 { 1 } else { -1 }
+}
+
+test "lines within a thousandth of a label's height say nothing, and hide what's behind them" {
+  (height, share) = (each(10.0, 20.0), each(0.0, 0.99, 1.01))
+  others = [across(2, 30), across(3, 30.0 + share * height / 1000.0), across(4, 35)]
+  expect rise_among(others, Level { ..three_forms(1), height }) == Int(share > 1.0)
+}
+
+test "lines of one value that run together still show the slope" {
+  expect rise_among([across(2, 30), across(2, 30)]) == 1
+}
+
+test "a line learns nothing where it runs with another, even from its other side" {
+  // The last 60 of the line are by themselves.
+  beside = across(each(0.0, 2.0), each(-0.009, 0.0, 0.009), to: 140)
+  expect rise_among([beside, across(2, -30, to: 140), across(2, 30, from: 150)]) == 1
 }

@@ -79,7 +79,7 @@ test "on smooth ground, a label that says it faces uphill does" (seed: Int) {
 test "that holds on fixed maps, where nearly all say so, whether their lines are open or closed" {
   is_closed = each(false, true)
   var labels = List<Label>()
-  for seed in 0..60 {
+  for seed in 0..100 {
     map = random_map(seed, is_closed)
     layout = laid_out(map.lines)
     expect (seed, misleading(layout, map.high_sides)) == (seed, [])
