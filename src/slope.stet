@@ -82,8 +82,7 @@ fn views_from(chart: Chart, line: Int) -> List<View> {
 
   (path, height) = (chart.paths[line], chart.form(line, 0).height)
   var views = List<View>()
-  for position in evenly_along(path, viewpoints) {
-    if runs_together(chart, line, position, height) { continue }
+  for position in viewpoints_on(chart, line, height) {
     heading = path.along(position.segment).normalize() else continue
     for side in Side.all {
       direction = chart.toward(side, heading)
@@ -108,6 +107,21 @@ fn views_from(chart: Chart, line: Int) -> List<View> {
   }
 
   views
+}
+
+// Spreads the viewpoints over the parts of a line that don't run with another. A ring that's closed
+// along the edge of a large map may have very little of those, so they're searched for.
+fn viewpoints_on(chart: Chart, line: Int, height: F64) -> List<Position> {
+  path = chart.paths[line]
+  even = evenly_along(path, viewpoints)
+  if not even.any(position => runs_together(chart, line, position, height)) { return even }
+
+  heights =
+    (path.length / height).to_int() else panic("a label is at least a billionth of its line")
+  apart = evenly_along(path, max(heights, viewpoints))
+    .filter(position => not runs_together(chart, line, position, height))
+  count = min(apart.size, viewpoints)
+  List.filled_by(count, index => apart[(2 * index + 1) * apart.size / (2 * count)])
 }
 
 // The middle of each of `count` equal parts of a path.

@@ -257,3 +257,12 @@ test "a line learns nothing where it runs with another, even from its other side
   beside = across(each(0.0, 2.0), each(-0.009, 0.0, 0.009), to: 140)
   expect rise_among([beside, across(2, -30, to: 140), across(2, 30, from: 150)]) == 1
 }
+
+test "a ring that's nearly all along the edge of a large map still finds its slope" {
+  rings = [(90.0, 0.0), (100.0, 80.0), (110.0, 120.0)].map(((value, cut)) => {
+    either_way(closed_along_the_edge(value, cut, 4000, 3000))
+  })
+
+  layout = place(rings, [level(100), level(110)], [], Options { ..one_each, max_tilt: 180.0 })
+  expect is_one_ladder(layout, 2, 135, faces_uphill: true)
+}
