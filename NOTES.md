@@ -40,7 +40,7 @@ None.
 - The minimum distance applies along one line. Two lines of the same value don't limit each other.
 - At least a label's height of an open line is left beyond each gap.
 - A label also keeps off the parts of other lines that were cut out.
-- A ladder steps over lines that have no room or no level, or whose text would turn by more than 30 degrees. It ends where the slope turns, or where no next label is found within reach. Crossing one line again within half a label's height isn't a turn.
+- A ladder steps over lines that have no room or no level, or whose text would turn by more than 30 degrees. It ends where the slope turns, or where no next label is found within reach. Crossing one line again within half a label's height isn't a turn, and nor is crossing lines that run together.
 - The search for a ladder's next label goes the reach times the height of the label that it starts from. So a taller label beyond that can be missed, though the step would be allowed: a ladder from a label 10 high doesn't find one 20 high that's 150 away.
 - Where two neighbors in a finished ladder would break rule 8, it's split between them, and both stay on the map. Each part with two or more labels is a ladder of its own, and a label left alone is in none. The returned centers and angles decide this, with no allowance for rounding.
 - A cut that falls exactly on one of a line's points repeats that point.

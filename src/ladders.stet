@@ -7,6 +7,7 @@ import ./facing { facing_at }
 import ./geometry { Point, perpendicular }
 import ./merit { has_elbow_room }
 import ./obstacles { Crossing, Ray }
+import ./slope { runs_together }
 import ./spots { Spot, are_on, spot_at }
 
 // The most degrees by which a rung's text turns from the one before. Text that flips over has
@@ -146,7 +147,13 @@ fn next_rung(
   var passed = last.line, passed_at = 0.0
   step = try chart.lines.first_along<Step>(ray, crossing => {
     if crossing.line == passed and crossing.range - passed_at <= wiggle * height { return none }
-    if (chart.values[crossing.line] - chart.values[passed]) * rise <= 0.0 { return :end }
+    if (chart.values[crossing.line] - chart.values[passed]) * rise <= 0.0 {
+      // Lines that run together are crossed in no sure order, so they don't show a turn.
+      position = chart.paths[crossing.line].on_segment(crossing.segment, crossing.fraction)
+      full_height = chart.form(last.line, 0).height
+      return if runs_together(chart, crossing.line, position, full_height) { none } else { :end }
+    }
+
     (passed, passed_at) = (crossing.line, crossing.range)
 
     outranks = may_replace and chart.is_major(crossing.line) and not chart.is_major(last.line)

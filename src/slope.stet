@@ -137,7 +137,7 @@ fn evenly_along(path: Path, count: Int) -> List<Position> {
 // Whether a line of another value runs with a line at some position, as where contours are closed
 // along the map's edge. Chance decides which of those is in front, so they say nothing of the
 // slope. `height` is that of the full-size label of the line that's looking.
-fn runs_together(chart: Chart, line: Int, position: Position, height: F64) -> Bool {
+pub fn runs_together(chart: Chart, line: Int, position: Position, height: F64) -> Bool {
   axis = chart.paths[line].along(position.segment).normalize() else return false
   reach = together * height
   around = Rectangle { center: position.point, axis, half_width: reach, half_height: reach }

@@ -62,6 +62,20 @@ test "a ladder ends at a ridge" {
   expect ladder_values(place(lines, levels(3), [], once)) == [[0.0, 1.0, 2.0], [0.0, 1.0, 2.0]]
 }
 
+test "a ladder steps over a cliff where lines run together, whatever order they come in" {
+  rows = [(0.0, 0.0), (1.0, -20.0), (2.0, -40.0), (3.0, -40.0), (4.0, -60.0), (5.0, -80.0)]
+  var lines = rows.map(((value, y)) => across(value, y))
+  if each(false, true) { lines.reverse() }
+
+  // The line at the foot of the cliff may be a hair behind the one at its top.
+  hair = each(0.0, -0.009)
+  for edit line in lines {
+    if line.value == 2.0 { line = across(2, -40.0 + hair) }
+  }
+
+  expect ladder_values(place(lines, levels(6), [], once)) == [[0.0, 1.0, 4.0, 5.0]]
+}
+
 test "a ladder takes no step longer than its reach" {
   expect place(staggered(3, 99.0), levels(3), [], once).ladders.size == 1
   expect place(staggered(3, 101.0), levels(3), [], once).ladders.is_empty()
