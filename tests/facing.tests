@@ -266,3 +266,15 @@ test "a ring that's nearly all along the edge of a large map still finds its slo
   layout = place(rings, [level(100), level(110)], [], Options { ..one_each, max_tilt: 180.0 })
   expect is_one_ladder(layout, 2, 135, faces_uphill: true)
 }
+
+test "a line far off across blank ground doesn't outweigh a near one" {
+  lines = [across(100, 0), across(110, 20, 20, 180), across(120, 40, 40, 160), across(150, -5000)]
+  (max_tilt, angle) = each((100.0, 0.0), (180.0, 180.0))
+  layout = place(lines, [level(100), level(110), level(120)], [], Options { ..one_each, max_tilt })
+  expect is_one_ladder(layout, 3, angle, faces_uphill: max_tilt == 180.0)
+}
+
+test "the nearer side wins, unless both are within four heights, and a far line alone is enough" {
+  (rows, rise): (List<F64>, Int) = each(([20, -60], 1), ([20, -30], 0), ([5000], 1))
+  expect rise_among(rows.map(y => across(2, y))) == rise
+}
