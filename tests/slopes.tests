@@ -1,10 +1,10 @@
 // Which way labels face on random ground, compared with the way that the ground really slopes.
 
-import contours { Label, Layout, Line, Options, Side, place }
+import contours { Label, Layout, Level, Line, Options, Side, place }
 import math { tau }
 import random { Rng }
 import ../demo/terrain { Terrain }
-import ./maps { at, level }
+import ./maps { across, at, level, three_forms }
 
 // Smooth ground from about -6 to 6 high.
 fn random_ground(edit rng: Rng) -> Terrain {
@@ -100,4 +100,49 @@ test "a side that's given is believed, whatever the ground does" (seed: Int) {
       expect label.faces_uphill and top_side(layout, label) == side
     }
   }
+}
+
+// A line 1,600 long with dashes scattered on both sides of it, each in view of one of its 16
+// points. Returns them, and how far the ground at larger y is ahead, by the rule in README.md.
+fn among_dashes(height: F64, edit rng: Rng) -> (List<Line>, F64) {
+  var lines: List<Line> = [across(1, 0, to: 1600)], lead = 0.0
+  share_seen = rng.float().powi(2)
+  for middle in 50..1600 by 100 {
+    for way in [1.0, -1.0] {
+      if not rng.chance(share_seen) { continue }
+      heights = [2.0, 4.0, 5.0, 8.0, 8.0, 16.0, 500.0][rng.below(7)]
+      dash = across(F64(rng.below(3)), way * heights * height, F64(middle - 5), F64(middle + 5))
+
+      // A dash of the line's own value has the ground between them as its uphill side.
+      lines.push(Line { ..dash, uphill: if way > 0.0 { :left } else { :right } })
+      weight = if heights <= 4.0 { 1.0 } else { 16.0 / (heights * heights) }
+      lead += weight * if dash.value == 0.0 { -way } else { way }
+    }
+  }
+
+  (lines, lead)
+}
+
+test "each sighting counts by its distance, and a line whose sides balance has no uphill side" {
+  var balanced = 0
+  for seed in 0..300 {
+    var rng = random.new(seed)
+    (height, turn) = (10.0 + 10.0 * rng.float(), tau * rng.float())
+    (lines, lead) = among_dashes(height, edit rng)
+    (x, y) = (at(turn.cos(), turn.sin()), at(-turn.sin(), turn.cos()))
+    layout = place(
+      lines.map(line => Line { ..line, points: line.points.map(each => x * each.x + y * each.y) }),
+      [Level { ..three_forms(1), height }],
+      [],
+      Options { min_distance: F64.infinity(), max_tilt: 180.0 },
+    )
+
+    label = layout.labels[0]
+    found = if label.faces_uphill { some(top_side(layout, label)) } else { none }
+    expected: Side? = if lead > 1e-9 { :right } else if lead < -1e-9 { :left } else { none }
+    expect (seed, found) == (seed, expected)
+    if expected is none and lines.size > 1 { balanced += 1 }
+  }
+
+  expect balanced > 3
 }
