@@ -24,7 +24,8 @@ None.
 - A label's height or size, here, is always that of the form that it has. An earlier form counts as larger, even if it's the same size.
 - The minimum distance is the length of line that's left between two gaps. The labels' centers are then further apart along the line than that too. Round the seam of an open line whose ends meet, it's the first and last pieces added up, without the space between the ends. A single label needs no such room.
 - The caller marks the major levels. The package doesn't count off every fifth level, since it can't know the map's interval or datum.
-- Uphill is worked out from the values of neighboring lines, unless the caller gives it. A line looks straight out to both sides from 16 points, so it can miss a small neighbor: a line 3,200 long, whose only neighbor is a summit 60 wide, can get no uphill side. A line that sees only its own value takes its side from those lines.
+- Uphill is worked out from the values of neighboring lines, unless the caller gives it. A line looks straight out to both sides from 16 points, so it can miss a small neighbor: a line 3,200 long, whose only neighbor is a summit 60 wide, can get no uphill side. A sighting of a line of its own value goes by that line's side, since the ground between them is uphill from both or from neither. It counts if that side was given, or has a greater lead from other values than the looking line has. A line that still has no side counts all such lines that have one.
+- Two sides balance if their weights differ by no more than a billionth of their sum, which allows for rounding.
 - Where lines of different values run together, that stretch says nothing about the slope, to them or to a line that sees it, and it hides what's behind it. They run together within a thousandth of the height of the looking line's full-size label. If any of a line's 16 points falls on such a stretch, they're spread over the rest of the line.
 - Facing uphill reads well when the text turns at most 100 degrees from horizontal. The caller can choose from 90 to 180.
 - Which way a label reads, and whether it faces uphill, are settled before it's set level.

@@ -59,7 +59,14 @@ A line is closed if its last point equals its first exactly. If the two differ, 
 | `max_bend` | 0.3 | How far the line under a label may stray from straight, up to 0.5. |
 | `ladder_reach` | 10 | The longest step in a ladder, from center to center, by the taller of the two labels. 0 turns ladders off. |
 
-The last four are multiples of the label's height, in the form that it has. Uphill is worked out from the neighboring lines, unless you set a line's `uphill`. `place` fails with an `InputError` for a number that's out of range, two levels with one value, a form that's wider or taller than the one before it, or a form under a billionth of the map's size. contours.stet describes every field.
+The last four are multiples of the label's height, in the form that it has. `place` fails with an `InputError` for a number that's out of range, two levels with one value, a form that's wider or taller than the one before it, or a form under a billionth of the map's size. contours.stet describes every field.
+
+### Which side is uphill
+If you set a line's `uphill`, it's always believed. Otherwise the line looks out to both sides at its neighbors. Each sighting counts fully within four heights of the line's full-size label, and beyond that by the inverse square of its distance: a quarter at eight heights. If the two sides balance, the line has no uphill side, and its labels are just upright.
+
+**Across blank ground, the side can still be wrong.** Where a patch has no data, a line may see one that isn't really its neighbor. Giving `uphill` makes sure.
+
+Lines may be left open at the map's edge, or closed along it. Where lines of different values run together, within a thousandth of a label's height, that stretch says nothing about the slope.
 
 ### Level labels
 Text that's turned only a little looks jagged on a screen. With `snap_angle: 5`, a label that would be turned by 5 degrees or less, either way, gets an angle of exactly 0. It's still centered on its line, and still says whether it faces uphill. No other label is straightened, even one that's nearly vertical or upside down.
@@ -127,7 +134,7 @@ These are claims on `place` itself, in contours.stet. They cover every call that
 | A line has as many gaps as labels. | That each label sits in its gap, and that the gap is long enough for it. |
 | A line's pieces and gaps join end to end, and pass through each of its points once, in order. Every cut is on the line. This holds for closed lines too. | That the pieces and gaps add up to the line's length when you measure them. |
 | Any two gaps in a line are at least `min_distance` apart along it, both ways round a line that's closed or whose ends meet. This goes by the package's running total of the segments' lengths. | That the piece between them is no shorter when you measure it. |
-| No label turns further than `max_tilt`, and none turns past 90 degrees unless it's marked `faces_uphill`. | That a label with that mark really faces uphill, even where you give the line's `uphill`. REVIEWS.md has a case where the side is worked out wrongly. |
+| No label turns further than `max_tilt`, and none turns past 90 degrees unless it's marked `faces_uphill`. | That a label with that mark really faces uphill, even where you give the line's `uphill`. |
 | With a `snap_angle` above 0, every label is either exactly level or turned by more than `snap_angle`. | That a label is set level only where its line slopes that little, and otherwise reads along its line. That a `snap_angle` of 0 changes nothing. |
 | Every ladder lists two or more labels. Neighbors in it are within `ladder_reach` and 30 degrees of each other, as the package measures them. | That it measures them correctly, that a ladder goes from low to high, and that no label is listed twice. |
 
@@ -145,4 +152,6 @@ The proofs rely on a few facts that are checked on every call, which would panic
 
 **The choice of forms isn't proved.** Those checks of priority also run on crowded maps with smaller forms. There and on long wavy lines, src/rescue.tests tries every spot of every larger form, and checks that no line can have a larger one than it got. src/repeats.tests checks that no repeat could be larger where it is, and that no long stretch with room for a small repeat is left bare. All of these also run with labels set level.
 
-Other tests cover where ladders go, facing uphill, each option, how closely a line is searched, and how the time grows with the map.
+**Which side is uphill isn't proved.** tests/slopes.tests compares it with the real slope on random smooth ground, with the lines open and closed, and in any order. It also checks what each sighting counts for, and that a side that you give is believed.
+
+Other tests cover where ladders go, each option, how closely a line is searched, and how the time grows with the map.

@@ -114,7 +114,8 @@ pub type Side = left | right
 pub data Line {
   value: F64,
   points: List<Point>,
-  // The side where values are higher. If it's none, it's worked out from the neighboring lines.
+  // The side where values are higher. If it's none, it's worked out from the neighboring lines,
+  // which can go wrong across ground that has no data.
   uphill: Side? = none,
 }
 

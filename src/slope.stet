@@ -17,20 +17,42 @@ const end_margin = 0.01
 // Lines run together where they're within this share of a label's height.
 const together = 1e-3
 
+// A view counts fully within this many label heights, and beyond that by the inverse square of its
+// length, since a long one may have crossed ground that has no data.
+const near = 4.0
+
+// Two sides balance if they differ by no more than this share of their sum.
+const rounding = 1e-9
+
 // Looking to `side` of a line, the first thing in view is line `seen`, which shows its `seen_side`.
-data View { side: Side, seen: Int, seen_side: Side }
+data View { side: Side, seen: Int, seen_side: Side, weight: F64 }
+
+// The side that a line's views favor, and by what weight.
+data Verdict { side: Side, lead: F64 }
 
 // Returns a side for each line, or none where there's no telling or no label to turn. A side that
 // the chart already has is kept.
 pub fn find_uphill_sides(chart: Chart) -> List<Side?> {
   views = List.filled_by(chart.paths.size, line => views_from(chart, line))
+  by_value = List.filled_by(views.size, line => {
+    chart.uphill[line].map(side => Verdict { side, lead: F64.infinity() })
+      else count_votes(chart, line, views[line], _ => none)
+  })
+
+  // A twin is a neighbor of the same value. It counts here only if it's surer of its side, so that
+  // a line that's misled by a far one is put right by its twin, and doesn't mislead the twin.
   var sides = List.filled_by(views.size, line => {
-    chart.uphill[line]
-      else majority(views[line].filter_map(view => vote_by_value(chart, line, view)))
+    verdict =
+      count_votes(chart, line, views[line], twin => if_surer(by_value[twin], by_value[line]))
+    chart.uphill[line] else verdict?.side
   })
 
   spread_to_twins(chart, views, edit sides)
   sides
+}
+
+fn if_surer(verdict: Verdict?, than: Verdict?) -> Side? {
+  if verdict is some(each) and each.lead > (than?.lead else 0.0) { each.side } else { none }
 }
 
 // A ring inside another of the same value, as in a crater, sees no other value. It takes its side
@@ -46,8 +68,8 @@ fn spread_to_twins(chart: Chart, views: [List<View>], edit sides: List<Side?>) {
   // A line votes again only when one that it sees has just been decided.
   while not undecided.is_empty() {
     decided = undecided.filter_map(line => {
-      votes = views[line].filter_map(view => vote_by_twin(chart, line, view, sides))
-      majority(votes).map(side => (line, side))
+      count_votes(chart, line, views[line], twin => sides[twin])
+        .map(verdict => (line, verdict.side))
     })
 
     for (line, side) in decided { sides[line] = side }
@@ -61,20 +83,26 @@ fn opposite(side: Side) -> Side {
   if side == :left { :right } else { :left }
 }
 
-fn vote_by_value(chart: Chart, line: Int, view: View) -> Side? {
+// `side_of` gives the uphill side of each twin that's to count.
+fn vote(chart: Chart, line: Int, view: View, side_of: fn(Int) -> Side?) -> Side? {
   (own, seen) = (chart.values[line], chart.values[view.seen])
-  if seen > own { view.side } else if seen < own { opposite(view.side) } else { none }
+
+  // The ground between two lines of one value is uphill from both, or downhill from both.
+  is_uphill = if seen == own { (try side_of(view.seen)) == view.seen_side } else { seen > own }
+  if is_uphill { view.side } else { opposite(view.side) }
 }
 
-// The ground between two lines of one value is uphill from both, or downhill from both.
-fn vote_by_twin(chart: Chart, line: Int, view: View, known: [Side?]) -> Side? {
-  if chart.values[view.seen] != chart.values[line] { return none }
-  if (try known[view.seen]) == view.seen_side { view.side } else { opposite(view.side) }
-}
+// Returns none if the two sides balance.
+fn count_votes(chart: Chart, line: Int, views: [View], side_of: fn(Int) -> Side?) -> Verdict? {
+  var left = 0.0, right = 0.0
+  for view in views {
+    side = vote(chart, line, view, side_of) else continue
+    if side == :left { left += view.weight } else { right += view.weight }
+  }
 
-fn majority(votes: [Side]) -> Side? {
-  lead = votes.count(side => side == :left) - votes.count(side => side == :right)
-  if lead > 0 { :left } else if lead < 0 { :right } else { none }
+  lead = (left - right).abs()
+  if lead <= rounding * (left + right) { return none }
+  Verdict { side: if left > right { :left } else { :right }, lead }
 }
 
 fn views_from(chart: Chart, line: Int) -> List<View> {
@@ -102,7 +130,8 @@ fn views_from(chart: Chart, line: Int) -> List<View> {
 
       left_of_seen = chart.toward(:left, seen.along(hit.segment))
       seen_side: Side = if left_of_seen.dot(direction) < 0.0 { :left } else { :right }
-      views.push(View { side, seen: hit.line, seen_side })
+      weight = if hit.range <= near * height { 1.0 } else { (near * height / hit.range).powi(2) }
+      views.push(View { side, seen: hit.line, seen_side, weight })
     }
   }
 

@@ -278,3 +278,14 @@ test "the nearer side wins, unless both are within four heights, and a far line 
   (rows, rise): (List<F64>, Int) = each(([20, -60], 1), ([20, -30], 0), ([5000], 1))
   expect rise_among(rows.map(y => across(2, y))) == rise
 }
+
+test "a far line doesn't outweigh a near one of the line's own value, across a ridge" {
+  lines = [across(1, 0), across(1, 20, 20, 180), across(0, 40, 40, 160), across(2, -5000)]
+  layout = place(lines.map(line => either_way(line)), [level(1)], [], Options {
+    ..one_each,
+    max_tilt: 180.0,
+  })
+
+  expect layout.labels.all(label => label.faces_uphill)
+  expect layout.labels.map(label => top_of(label).y.round()) == [1.0, -1.0]
+}

@@ -107,10 +107,11 @@ test "a side that's given is believed, whatever the ground does" (seed: Int) {
 fn among_dashes(height: F64, edit rng: Rng) -> (List<Line>, F64) {
   var lines: List<Line> = [across(1, 0, to: 1600)], lead = 0.0
   share_seen = rng.float().powi(2)
+  distances = rng.sample([2.0, 4.0, 5.0, 8.0, 16.0, 500.0], rng.between(1, 4))
   for middle in 50..1600 by 100 {
     for way in [1.0, -1.0] {
       if not rng.chance(share_seen) { continue }
-      heights = [2.0, 4.0, 5.0, 8.0, 8.0, 16.0, 500.0][rng.below(7)]
+      heights = distances[rng.below(distances.size)]
       dash = across(F64(rng.below(3)), way * heights * height, F64(middle - 5), F64(middle + 5))
 
       // A dash of the line's own value has the ground between them as its uphill side.
