@@ -38,6 +38,14 @@ line 3 has no label: no_level
 
 Give everything in the units that you draw in. A `Level` is the measured label for the lines with exactly its value, so leave out the levels that you don't want numbered. An `Area` is any polygon.
 
+**All the lines have to be of one quantity,** with a level or without, since each one's value says which way the ground slopes. To keep labels off a line of another kind, such as an isotherm among isobars or a coast, give it as an area that goes out along its points and back again:
+
+```stet
+isotherm = Area { corners: points + points.reversed() }
+```
+
+That covers only the line, however many points it has. Without the way back, the area would also cover the inside of each bend.
+
 A line is closed if its last point equals its first exactly. If the two differ, but are no further apart than a millionth of the line's length, its ends meet, and repeats keep `min_distance` across the seam too. In every other way that line is open: its pieces run from its first point to its last, no point is added or moved, and no gap crosses the seam.
 
 | `place` returns | |

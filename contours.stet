@@ -110,7 +110,8 @@ pub type Point = geometry.Point
 pub type Side = left | right
 
 // A contour line. It's closed if its last point equals its first. Otherwise it's open, but its ends
-// still meet if they're no further apart than a millionth of its length.
+// still meet if they're no further apart than a millionth of its length. All the lines of a map
+// have to be of one quantity, so give a line of another kind as an Area.
 pub data Line {
   value: F64,
   points: List<Point>,
@@ -120,7 +121,8 @@ pub data Line {
 }
 
 // The measured label for the lines that have exactly this value. Lines whose value has no Level get
-// no labels, but other labels still keep off them.
+// no labels, but other labels still keep off them. Their values still show the slope, so they have
+// to be of the same quantity as the rest. Give an isotherm among isobars, or a coast, as an Area.
 pub data Level {
   value: F64,
   width: F64,
@@ -143,6 +145,7 @@ pub fn Level.form_count(self) -> Int { @smaller_forms.size + 1 }
 
 // A polygon that labels keep out of. Its last corner is joined to its first. With one or two
 // corners it's a spot or a stroke. Where it overlaps itself, the even-odd rule says what's inside.
+// So `Area { corners: points + points.reversed() }` covers only the line through `points`.
 pub data Area { corners: List<Point> }
 
 // The rectangle that has these two opposite corners.

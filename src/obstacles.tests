@@ -44,6 +44,20 @@ test "overlapping areas don't cancel, and a tiny one under a box counts" {
   expect Areas([Area { corners: [point(10.5, 10)] }]).touch(small_box(10, 10))
 }
 
+test "an area that goes out along a line and back covers just what the line does" (seed: Int) {
+  // Points are on a grid, so the line often closes, crosses itself or is level with a box's center.
+  var rng = random.new(seed)
+  points = List.filled_by(rng.below(12), _ => point(F64(rng.below(5)), F64(rng.below(5))) * 10.0)
+  (areas, lines) =
+    (Areas([Area { corners: points + points.reversed() }]), Lines([Path(points)], 100.0))
+  for x in -5..=45 by 5 {
+    for y in -5..=45 by 5 {
+      box = small_box(F64(x), F64(y))
+      expect areas.touch(box) == lines.touch(box, _ => false)
+    }
+  }
+}
+
 test "a ray offers just the crossings that a look at every segment finds, nearest first" (
   seed: Int,
 ) {

@@ -1,4 +1,4 @@
-import contours { Label, Layout, Level, Line, Options, Point, Side, YAxis, place }
+import contours { Area, Label, Layout, Level, Line, Options, Point, Side, YAxis, place }
 import ./maps { across, at, circle, level, three_forms, usual }
 
 // The direction from a label's center to the top of its text.
@@ -288,4 +288,13 @@ test "a far line doesn't outweigh a near one of the line's own value, across a r
 
   expect layout.labels.all(label => label.faces_uphill)
   expect layout.labels.map(label => top_of(label).y.round()) == [1.0, -1.0]
+}
+
+test "an isotherm that's given as an area leaves the isobars' slope alone, and its bend free" {
+  points: List<Point> = each([at(0, 10), at(200, 20)], [at(0, -30), at(100, 30), at(200, -30)])
+  isotherm = Area { corners: points + points.reversed() }
+  lines = [across(1000, 0), across(1004, 60)]
+  layout = place(lines, [level(1000), level(1004)], [isotherm], one_each)
+  expect is_one_ladder(layout, 2, 0, faces_uphill: false)
+  if points.size == 3 { expect layout.labels[0].center == at(100, 0) }
 }
