@@ -200,3 +200,36 @@ test "the search tries 20,000 spots for a short chain, and 20,000 more for a lon
 test "the search moves 31 labels, and no more" {
   expect is_saved(10, moves: 31) and not is_saved(10, moves: 32)
 }
+
+// Line 2 has room at 0, beside line 0, which leans and so comes last, and at 100, beside line 3.
+fn with_one_way_aside(third: Line, is_third_major: Bool = false) -> Layout {
+  lines = [
+    Line { value: 0, points: [at(-30, -0.1), at(30, 0.1)] },
+    across(0, 1000),
+    across(1, 8, from: -140, to: 140),
+    third,
+  ]
+
+  avoid = [(-140.0, -18.0), (18.0, 82.0), (118.0, 140.0)].map(((from, to)) => {
+    Area.rectangle(at(from, 7), at(to, 9))
+  })
+
+  levels = [level(0, is_major: true), level(1, is_major: true), level(2, is_third_major)]
+  place(lines, levels, avoid, Options { min_distance: F64.infinity() })
+}
+
+test "a label that moves aside for a major line takes the place of a minor one" {
+  layout = with_one_way_aside(across(2, 16, from: 70, to: 130))
+  expect layout.unlabeled == [Unlabeled { line: 3, reason: :crowded }]
+  expect layout.labels[2].value == 1.0 and (layout.labels[2].center - at(100, 8)).length() <= 1.5
+}
+
+test "the minor line then gets another label, if it has room" {
+  expect with_one_way_aside(across(2, 16)).labels.map(label => label.line) == [0, 1, 2, 3]
+}
+
+test "a label that moves aside doesn't take the place of one that matters as much" {
+  layout = with_one_way_aside(across(2, 16, from: 70, to: 130), is_third_major: true)
+  expect layout.labels.map(label => label.value) == [0.0, 1.0, 2.0]
+  expect layout.unlabeled == [Unlabeled { line: 0, reason: :crowded }]
+}
