@@ -8,6 +8,7 @@ import ../tests/maps { across, three_forms, with_random_forms, with_random_snap 
 import ../tests/rules { Job, faults, size_of }
 import ../tests/waves { wavy_job }
 import ./geometry { Rectangle, point }
+import ./placing { arrange }
 import ./spots { slack, spot_at }
 
 // Short arcs round one center, packed so that labels on neighbors would touch.
@@ -303,6 +304,99 @@ test "nor where labels are set level" {
   }
 
   expect level > 1000 and crowded > 100
+}
+
+// The first thing in README.md's list that some labels have and the others lack, from 1 for a major
+// level's only label to 6 for repeats or nothing.
+fn most_missed(job: Job, labels: [Spot], others: [Spot]) -> Int {
+  places = labels.map(spot => {
+    on_level = others.filter(other => job.lines[other.line].value == job.lines[spot.line].value)
+    on_line = on_level.filter(other => other.line == spot.line)
+    if on_line.any(other => other.form <= spot.form) { return 6 }
+    if not is_major(job, spot.line) {
+      return if on_line.is_empty() { 4 } else { 5 }
+    }
+
+    if on_level.is_empty() { 1 } else if on_line.is_empty() { 2 } else { 3 }
+  })
+
+  places.min() else 6
+}
+
+fn spots_in(board: Board) -> List<Spot> {
+  board.spacings.flat_map(spacing => spacing.openings.map(each => board.spots[each.label]))
+}
+
+// The labels that there are once a spot has been made its line's only one.
+fn pushed_in(spots: [Spot], spot: Spot) -> List<Spot> {
+  spots.filter(other => other.line != spot.line and not other.box.touches(spot.box)) + [spot]
+}
+
+// Returns a line that could have a label, or a larger one, if one other moved aside, and all that
+// was lost came later in README.md's list.
+fn missed_move(job: Job) -> Int? {
+  chart = Chart(job.lines, job.levels, job.avoid, job.options)
+  now = spots_in(arrange(chart))
+  choices = List.filled_by(job.lines.size, line => spots_on(chart, line))
+  for spot in choices.flat_map(spots => spots) {
+    gain = most_missed(job, [spot], now)
+    if gain == 6 { continue }
+    for rival in now.filter(other => other.line != spot.line and other.box.touches(spot.box)) {
+      can_move = choices[rival.line].any(moved => {
+        not moved.box.touches(spot.box)
+          and most_missed(job, now, pushed_in(pushed_in(now, spot), moved)) > gain
+      })
+
+      if can_move { return spot.line }
+    }
+  }
+
+  none
+}
+
+test "no line has less than it could if one label moved aside, onto ones that matter less" (
+  seed: Int,
+) {
+  expect missed_move(each(crowded_job(seed), crowded_job_with_forms(seed))) is none
+}
+
+test "that holds on fixed maps too, with and without smaller forms" {
+  set_time_limit(120s)
+  has_forms = each(false, true)
+  for seed in 0..1500 {
+    job = if has_forms { crowded_job_with_forms(seed) } else { crowded_job(seed) }
+    expect (seed, missed_move(job)) == (seed, none)
+  }
+}
+
+test "and on long lines with repeats" {
+  set_time_limit(120s)
+  for seed in 0..300 { expect (seed, missed_move(wavy_job(seed))) == (seed, none) }
+}
+
+test "a rescue costs only what matters less than it gains, wherever the labels were" {
+  set_time_limit(120s)
+  var rescues = 0
+  for seed in 0..1500 {
+    job = crowded_job_with_forms(seed)
+    chart = Chart(job.lines, job.levels, job.avoid, job.options)
+    var board = Board(chart), rng = random.new(seed)
+    spots = List.filled_by(job.lines.size, line => spots_on(chart, line)).flat_map(each => each)
+    for spot in rng.sample(spots, min(spots.size, 30)) { _ = board.try_add(spot) }
+
+    var counts = count_by_level(chart, board)
+    for line in 0..job.lines.size {
+      need = need_of(chart, board, counts, line) else continue
+      before = spots_in(board)
+      if not rescue(chart, edit board, edit counts, line, need) { continue }
+      after = spots_in(board)
+      gain = most_missed(job, after.filter(spot => spot.line == line), before)
+      expect (seed, most_missed(job, before, after) > gain) == (seed, true)
+      rescues += 1
+    }
+  }
+
+  expect rescues > 1500
 }
 
 // Areas that block some stretches of the line at y = 0.
