@@ -19,6 +19,8 @@ None.
 13. With `snap_angle` at 0, no label is set level, and the option changes no layout and costs no time.
 14. On smooth ground with no blanks, a label that says it faces uphill does, whether the lines are open or closed along the map's edge, and in any order.
 15. A side that the caller gives is always believed.
+16. No major line goes bare where moving one label aside, and dropping only minor labels or repeats, would make room for it.
+17. A label that moves aside may take the place of labels that matter less than the one that it makes room for, and never of one that matters as much or more. Only the search of rule 6 goes further.
 
 ## Other rules
 - A label's height or size, here, is always that of the form that it has. An earlier form counts as larger, even if it's the same size.
@@ -33,7 +35,7 @@ None.
 - A level label's gap reaches the padding past its ends, measured horizontally, so it's a little longer on a sloping line. The bend is judged along the line, over the stretch that a turned label would have cut. Beyond that stretch the line only has to reach the gap's end, without getting further above or below the label's clearance than its slope accounts for.
 - A ladder leaves each line at right angles to the line, even from a level label. Its turns go by the angles that are returned, so setting a label level can part it from a neighbor, or join it to one.
 - A line is tried at points a quarter of its label's height apart, for each form, so a stretch where a form only just fits can be missed. A line is `no_room` if no form fits at any of its points.
-- When labels compete, a major level's only label comes first, then a major line's only label, the size of a major line's largest label, a minor line's only label, the size of a minor line's largest label, and repeats last. A label that can't be dropped is moved along its line if that makes room, but only one step deep: it never pushes a third label aside. If several have to move, each in turn takes its best free spot. So a line can stay `crowded` where two labels are in its way, and the first to move takes the second one's only spot.
+- When labels compete, a major level's only label comes first, then a major line's only label, the size of a major line's largest label, a minor line's only label, the size of a minor line's largest label, and repeats last. A label that can't be dropped is moved along its line if that makes room, but only one step deep. It takes a free spot if that will do, and otherwise the place of labels that matter as little as it can (rule 17). A line that loses its label that way gets another if it has room. If several have to move, each in turn takes its best spot. So a line can stay `crowded` where two labels are in its way, and the first to move takes the second one's only spot.
 - A label that's moved aside for a bare line may shrink, but a major line never gives up size for a minor one. A label is also moved aside so that another line can have a larger form, and then it doesn't shrink.
 - A major level that still has no label may take the place of any labels, so long as every other major level keeps one or gets a new one, on any of its lines. So the search of rule 6 may drop lesser labels.
 - Repeats are optional. Each keeps about four label heights from the ends of labels outside its ladder, and two from their sides, even if the minimum distance is 0. A line's only label may come closer, and so may the parts of a ladder that was split. Two labels may also be closer if neither is a repeat. The room is measured by the later of two labels, so a small repeat can be within four heights of a large one.

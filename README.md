@@ -122,7 +122,7 @@ When labels compete, this is what matters, from most to least:
 5. the size of a minor line's largest label
 6. repeats, which are labels that a line can lose and still keep one as large.
 
-So a label may shrink to let a bare line have one, but a major line never shrinks for a minor one. Smaller repeats fill the stretches where larger ones won't go. A line has `no_room` only if no form fits on it. NOTES.md has the exact rules.
+A label moves aside to make room for another if it can. It may then take the place of labels that matter less than the one that it makes room for, and their lines get new ones if they have room. A label may also shrink to let a bare line have one, but a major line never shrinks for a minor one. Smaller repeats fill the stretches where larger ones won't go. A line has `no_room` only if no form fits on it. NOTES.md has the exact rules.
 
 ### The demo, and speed
 demo/main.stet traces some hills and draws them, with three sizes of type and a `snap_angle` of 5:
@@ -156,7 +156,7 @@ The proofs rely on a few facts that are checked on every call, which would panic
 ## What's only tested
 **That a label touches no line, label or area isn't proved.** A slow checker with its own geometry (tests/rules.tests) looks for that in the layouts of thousands of random maps, with and without smaller forms and level labels, and of traced hills. It also checks that each label stays in the frame and reads along its line, or is level just where it should be, that its gap has the right padding and bend and leaves a stub of line, and that repeats keep their distance, also on rings that don't quite close. It checks the room between repeats that can't have been in one ladder. It measures each ladder's steps and turns, and checks that ladders go from low to high and share no label.
 
-**The priority of major levels isn't proved.** On thousands of crowded maps, with curved lines and labels of many sizes, src/rescue.tests tries every spot of every unlabeled line. It checks that none could be had by dropping lesser labels, or by moving one label aside. For a major level with no label, it tries every arrangement, and checks that none has room for it as well as the other major levels. The package's own search has a limit (rule 6 in NOTES.md), so a very tangled map could still leave one out. tests/majors.tests checks that it goes as far as that limit.
+**The priority of major levels isn't proved.** On thousands of crowded maps, with curved lines and labels of many sizes, src/rescue.tests tries every spot of every unlabeled line. It checks that none could be had by dropping lesser labels, or by moving one label aside, even onto lesser labels, and that making room never costs a label that matters as much. For a major level with no label, it tries every arrangement, and checks that none has room for it as well as the other major levels. The package's own search has a limit (rule 6 in NOTES.md), so a very tangled map could still leave one out. tests/majors.tests checks that it goes as far as that limit.
 
 **The choice of forms isn't proved.** Those checks of priority also run on crowded maps with smaller forms. There and on long wavy lines, src/rescue.tests tries every spot of every larger form, and checks that no line can have a larger one than it got. src/repeats.tests checks that no repeat could be larger where it is, and that no long stretch with room for a small repeat is left bare. All of these also run with labels set level.
 

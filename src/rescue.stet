@@ -1,6 +1,6 @@
 // Gives a label to each line that the ladders missed, and a larger one to each that can have it.
 // Labels in its way are removed if they matter less, and otherwise moved along their own lines if
-// they can be.
+// they can be. One that's moved may take the place of labels that matter less too.
 
 import ./board { Board }
 import ./chains { Choices, find_chain }
@@ -89,15 +89,16 @@ fn rescue(chart: Chart, edit board: Board, edit counts: List<Int>, line: Int, ne
 
   claim board.is_on(chart)
 
+  spots = better_spots(chart, board, counts, line)
   var elsewhere = Elsewhere()
-  for spot in better_spots(chart, board, counts, line) {
-    to_move = losses(chart, board, counts, spot).filter_map(((other, loss)) => {
-      if Int(loss) >= Int(need) { some(other) } else { none }
-    })
 
-    added = plan_moves(chart, board, spot, need, to_move, edit elsewhere) else continue
-    push_in(chart, edit board, edit counts, added)
-    return true
+  // At first a label that moves has to spare even repeats, and then less and less.
+  for spared in Loss.all[..=Int(need)] {
+    for spot in spots {
+      added = plan_moves(chart, board, counts, spot, need, spared, edit elsewhere) else continue
+      push_in(chart, edit board, edit counts, added)
+      return true
+    }
   }
 
   false
@@ -134,15 +135,17 @@ fn push_in(chart: Chart, edit board: Board, edit counts: List<Int>, added: [Spot
   }
 }
 
-// Returns `spot` and new spots for `lines`, which all fit once the labels in their way are gone.
-// It's none if a line that can't be moved would lose as much as `need`. `elsewhere` remembers each
-// line's spots from one call to the next.
+// Returns `spot`, and new spots for the lines that it would cost as much as `need`. They all fit
+// once the labels in their way are gone, and the new spots cost any other line less than `spared`.
+// It's none if there's no such plan. `elsewhere` remembers each line's spots from one call to the
+// next.
 fn plan_moves(
   chart: Chart,
   board: Board,
+  counts: [Int],
   spot: Spot,
   need: Loss,
-  lines: [Int],
+  spared: Loss,
   edit elsewhere: Elsewhere,
 ) -> List<Spot>? {
   proved require spot.is_on(chart), every _, choices in elsewhere { are_on(choices, chart) }
@@ -150,11 +153,21 @@ fn plan_moves(
   claim if result is some(added) { are_on(added, chart) }
   claim every _, choices in elsewhere { are_on(choices, chart) }
 
-  leaving = board.in_the_way(spot)
-  var added: List<Spot> = [spot]
+  lines = losses(chart, board, counts, spot).filter_map(((line, loss)) => {
+    if Int(loss) >= Int(need) { some(line) } else { none }
+  })
+
+  served = lines + [spot.line]
+  var added: List<Spot> = [spot], leaving = board.in_the_way(spot)
   for index, line in lines {
-    if free_spot(chart, board, line, need, added, leaving, edit elsewhere) is some(moved) {
+    found = new_spot(chart, board, line, need, edit elsewhere, choice => {
+      not added.any(other => other.box.touches(choice.box))
+        and can_displace(chart, board, counts, choice, spared, leaving, served)
+    })
+
+    if found is some(moved) {
       added.push(moved)
+      for id in board.in_the_way(moved) { leaving.push_unique(id) }
       continue
     }
 
@@ -169,16 +182,38 @@ fn plan_moves(
   added
 }
 
+// Whether a label that's moved to `spot` would cost each line under it less than `spared`. The
+// labels in `leaving` are going anyway. The lines in `served` are getting new ones, so those that
+// they have are only repeats.
+fn can_displace(
+  chart: Chart,
+  board: Board,
+  counts: [Int],
+  spot: Spot,
+  spared: Loss,
+  leaving: [Int],
+  served: [Int],
+) -> Bool {
+  var ids = board.touching(spot.box)
+  ids.retain(id => not leaving.has(id) and board.spots[id].line != spot.line)
+  if spared == :repeat { return ids.is_empty() }
+
+  gone = ids + leaving
+  ids.all(id => {
+    line = board.spots[id].line
+    served.has(line) or Int(loss_on(chart, board, counts, line, gone)) < Int(spared)
+  })
+}
+
 // Where a line's label could move to, in the largest form that has a place. It shrinks only for a
-// need that's greater than its size. It may take the place of its own line's smaller repeats.
-fn free_spot(
+// need that's greater than its size.
+fn new_spot(
   chart: Chart,
   board: Board,
   line: Int,
   need: Loss,
-  added: [Spot],
-  leaving: [Int],
   edit elsewhere: Elsewhere,
+  is_allowed: fn(Spot) -> Bool,
 ) -> Spot? {
   proved require every _, choices in elsewhere { are_on(choices, chart) }
 
@@ -196,12 +231,7 @@ fn free_spot(
       (line, form),
       () => best_first(chart, board, spots_for(chart, line, form)),
     )
-    free = choices.first_where(choice => {
-      not added.any(other => other.box.touches(choice.box))
-        and board.touching(choice.box).all(id => leaving.has(id) or board.spots[id].line == line)
-    })
-
-    if free is some(spot) { return spot }
+    if choices.first_where(is_allowed) is some(spot) { return spot }
   }
 
   none
@@ -231,15 +261,18 @@ fn best_first(chart: Chart, board: Board, spots: [Spot]) -> List<Spot> {
 fn losses(chart: Chart, board: Board, counts: [Int], spot: Spot) -> List<(Int, Loss)> {
   var ids = board.touching(spot.box)
   ids.retain(id => board.spots[id].line != spot.line or board.spots[id].form <= spot.form)
-  lines = ids.map(id => board.spots[id].line)
-  Set.of(lines).keys().map(line => {
-    level = chart.level_index(line)
-    left_on_line = board.count_on(line) - lines.count(other => other == line)
-    left_on_level = counts[level] - lines.count(other => chart.level_index(other) == level)
-    if left_on_line == 0 { return (line, loss_if_bare(chart, line, left_on_level)) }
-    keeps_size = ids.all(id => board.spots[id].line != line or board.is_repeat(id, ids))
-    (line, if keeps_size { Loss.repeat } else { loss_if_smaller(chart, line) })
-  })
+  lines = Set.of(ids.map(id => board.spots[id].line)).keys()
+  lines.map(line => (line, loss_on(chart, board, counts, line, ids)))
+}
+
+// What a line would lose if the labels in `ids` were all removed.
+fn loss_on(chart: Chart, board: Board, counts: [Int], line: Int, ids: [Int]) -> Loss {
+  level = chart.level_index(line)
+  left_on_line = board.count_on(line) - ids.count(id => board.spots[id].line == line)
+  left_on_level = counts[level] - ids.count(id => chart.level_index(board.spots[id].line) == level)
+  if left_on_line == 0 { return loss_if_bare(chart, line, left_on_level) }
+  keeps_size = ids.all(id => board.spots[id].line != line or board.is_repeat(id, ids))
+  if keeps_size { :repeat } else { loss_if_smaller(chart, line) }
 }
 
 fn loss_if_smaller(chart: Chart, line: Int) -> Loss {

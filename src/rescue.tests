@@ -4,7 +4,7 @@
 import math { tau }
 import random { Rng }
 import ../contours { Area, Label, Layout, Level, Line, Options, place }
-import ../tests/maps { across, three_forms, with_random_forms, with_random_snap }
+import ../tests/maps { across, level, three_forms, with_random_forms, with_random_snap }
 import ../tests/rules { Job, faults, size_of }
 import ../tests/waves { wavy_job }
 import ./geometry { Rectangle, point }
@@ -36,6 +36,27 @@ fn crowded_job(seed: Int) -> Job {
 
   ladder_reach = if rng.chance(0.3) { 0.0 } else { 10.0 }
   Job { lines, levels, avoid: [], options: Options { min_distance: 10.0, ladder_reach } }
+}
+
+// Rows whose labels would touch, where areas leave each row room in just a few of four columns.
+fn windowed_job(seed: Int) -> Job {
+  var rng = random.new(seed), avoid = List<Area>()
+  lines = List.filled_by(rng.between(3, 12), row => {
+    y = 9.0 * F64(row)
+    for x in [0.0, 80.0, 160.0, 240.0] {
+      // A window may be shut, or too narrow for the full size.
+      window = [0.0, 0.0, 0.0, 30.0, 38.0, 38.0][rng.below(6)]
+      avoid.push(Area.rectangle(point(x + window, y - 1.0), point(x + 80.0, y + 1.0)))
+    }
+
+    across(F64(rng.below(5)), y, from: -20, to: 320)
+  })
+
+  avoid.push(Area.rectangle(point(-20, -1), point(0, 200)))
+  var levels = List.filled_by(5, value => level(F64(value), is_major: rng.chance(0.5)))
+  if rng.chance(0.5) { levels = with_random_forms(levels, seed) }
+  min_distance = if rng.chance(0.5) { 10.0 } else { F64.infinity() }
+  Job { lines, levels, avoid, options: Options { min_distance } }
 }
 
 fn run(job: Job) -> Layout { place(job.lines, job.levels, job.avoid, job.options) }
@@ -357,7 +378,8 @@ fn missed_move(job: Job) -> Int? {
 test "no line has less than it could if one label moved aside, onto ones that matter less" (
   seed: Int,
 ) {
-  expect missed_move(each(crowded_job(seed), crowded_job_with_forms(seed))) is none
+  expect missed_move(each(crowded_job(seed), crowded_job_with_forms(seed), windowed_job(seed)))
+    is none
 }
 
 test "that holds on fixed maps too, with and without smaller forms" {
@@ -366,6 +388,16 @@ test "that holds on fixed maps too, with and without smaller forms" {
   for seed in 0..1500 {
     job = if has_forms { crowded_job_with_forms(seed) } else { crowded_job(seed) }
     expect (seed, missed_move(job)) == (seed, none)
+  }
+}
+
+test "and on rows with few places to move to, where the other rules hold too" {
+  set_time_limit(120s)
+  for seed in 0..500 {
+    job = windowed_job(seed)
+    layout = run(job)
+    expect (seed, missed_move(job), faults(job, layout)) == (seed, none, [])
+    expect (seed, needlessly_small(job, layout), missed_chance(job, layout)) == (seed, none, none)
   }
 }
 
@@ -378,7 +410,7 @@ test "a rescue costs only what matters less than it gains, wherever the labels w
   set_time_limit(120s)
   var rescues = 0
   for seed in 0..1500 {
-    job = crowded_job_with_forms(seed)
+    job = if seed % 3 == 0 { windowed_job(seed) } else { crowded_job_with_forms(seed) }
     chart = Chart(job.lines, job.levels, job.avoid, job.options)
     var board = Board(chart), rng = random.new(seed)
     spots = List.filled_by(job.lines.size, line => spots_on(chart, line)).flat_map(each => each)
