@@ -233,3 +233,27 @@ test "a label that moves aside doesn't take the place of one that matters as muc
   expect layout.labels.map(label => label.value) == [0.0, 1.0, 2.0]
   expect layout.unlabeled == [Unlabeled { line: 0, reason: :crowded }]
 }
+
+// The last line has room only between two areas, and its label needs a little over 33.
+fn between_areas(from: F64, to: F64, first_line: Int = 0) -> Layout {
+  lines = [
+    across(0, 0, to: 60),
+    Line { value: 1, points: [at(0, 15), at(60, 25)] },
+    across(2, 40, to: 102),
+  ]
+  avoid = [Area.rectangle(at(0, 38), at(from, 42)), Area.rectangle(at(to, 38), at(102, 42))]
+  levels = [level(0, is_major: true), level(1), level(2, is_major: true)]
+  place(lines[first_line..], levels, avoid, Options { min_distance: F64.infinity() })
+}
+
+test "a major level gets a label that only just fits, beside a minor level or by itself" {
+  layout = between_areas(13, 47, first_line: each(0, 2))
+  expect layout.unlabeled.is_empty()
+  expect layout.labels.any(
+    label => label.value == 2.0 and (label.center - at(30, 40)).length() <= 0.5
+  )
+}
+
+test "a major level whose label doesn't quite fit has no room" {
+  expect between_areas(14, 46).unlabeled == [Unlabeled { line: 2, reason: :no_room }]
+}
