@@ -34,7 +34,7 @@ None.
 - A label that's set level has to fit as it's drawn. Where it would fit only if it were turned, it isn't put there. So on close lines that slope a little, `snap_angle` can move a label, shrink it, or leave its line with `no_room`.
 - A level label's gap reaches the padding past its ends, measured horizontally, so it's a little longer on a sloping line. The bend is judged along the line, over the stretch that a turned label would have cut. Beyond that stretch the line only has to reach the gap's end, without getting further above or below the label's clearance than its slope accounts for.
 - A ladder leaves each line at right angles to the line, even from a level label. Its turns go by the angles that are returned, so setting a label level can part it from a neighbor, or join it to one.
-- A line is tried at points a quarter of its label's height apart, for each form, so a stretch where a form only just fits can be missed. A line is `no_room` if no form fits at any of its points.
+- A line is tried at points a quarter of its label's height apart, for each form, so a stretch where a form only just fits can be missed. If a major level has no room at those, in any form on any of its lines, all its lines are tried at points a twentieth of the form's height apart instead. The rules on priority go by the points that are tried. A line is `no_room` if no form fits at any of its points.
 - When labels compete, a major level's only label comes first, then a major line's only label, the size of a major line's largest label, a minor line's only label, the size of a minor line's largest label, and repeats last. A label that can't be dropped is moved along its line if that makes room, but only one step deep. It takes a free spot if that will do, and otherwise the place of labels that matter as little as it can (rule 17). A line that loses its label that way gets another if it has room. If several have to move, each in turn takes its best spot. So a line can stay `crowded` where two labels are in its way, and the first to move takes the second one's only spot.
 - A label that's moved aside for a bare line may shrink, but a major line never gives up size for a minor one. A label is also moved aside so that another line can have a larger form, and then it doesn't shrink.
 - A major level that still has no label may take the place of any labels, so long as every other major level keeps one or gets a new one, on any of its lines. So the search of rule 6 may drop lesser labels.

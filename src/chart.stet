@@ -6,10 +6,10 @@ import ./geometry { Point, perpendicular }
 import ./obstacles { Areas, Lines }
 import ./path { Path }
 import ./slope { find_uphill_sides }
-import ./spots { find_first_fit }
+import ./spots { find_first_fit, has_room }
 
 // `paths`, `values`, `level_of`, `uphill` and `first_fit` have an item for each line, and
-// `lines_of` has one for each level.
+// `lines_of` and `is_tight` have one for each level.
 pub data Chart {
   paths: List<Path>,
   values: List<F64>,
@@ -21,6 +21,8 @@ pub data Chart {
   // The number of forms of the level that has most.
   most_forms: Int,
   lines_of: List<List<Int>>,
+  // Whether the level is major and has no room at the usual points, so that closer ones are tried.
+  is_tight: List<Bool>,
   lines: Lines,
   areas: Areas,
   options: Options,
@@ -61,6 +63,7 @@ pub fn Chart.new(lines: [Line], levels: [Level], avoid: [Area], options: Options
     paths,
     values: lines.map(line => line.value),
     lines_of: lines_by_level(level_of, levels.size),
+    is_tight: List.filled(levels.size, false),
     level_of,
     uphill: lines.map(line => line.uphill),
     first_fit: [],
@@ -71,6 +74,8 @@ pub fn Chart.new(lines: [Line], levels: [Level], avoid: [Area], options: Options
   }
 
   chart.uphill = find_uphill_sides(chart)
+  chart.is_tight =
+    List.filled_by(levels.size, level => levels[level].is_major and not has_room(chart, level))
   chart.first_fit = List.filled_by(lines.size, line => find_first_fit(chart, line))
   chart
 }

@@ -10,6 +10,9 @@ import ./path { Path, Position }
 // A line is tried at points that are this many label heights apart.
 const sample_step = 0.25
 
+// The same for the lines of a major level that has no room at any of those.
+const fine_step = 0.05
+
 // Every margin has this share of the label's height added, so that rounding can't make it touch.
 pub const slack = 1e-4
 
@@ -55,33 +58,47 @@ pub fn spots_on(chart: Chart, line: Int) -> List<Spot> {
   spots
 }
 
-// Returns one form's spots at evenly spaced points of a line, in order. Its midpoint is one of
-// those points, since that's where a short line has most room.
+// Returns one form's spots on a line, in order.
 pub fn spots_for(chart: Chart, line: Int, form: Int) -> List<Spot> {
   claim are_on(result, chart)
 
+  points_to_try(chart, line, form).filter_map(distance => spot_at(chart, line, distance, form))
+}
+
+fn has_spot(chart: Chart, line: Int, form: Int) -> Bool {
+  points_to_try(chart, line, form).any(distance => spot_at(chart, line, distance, form) is not none)
+}
+
+// Returns evenly spaced distances along a line, in order. Its midpoint is one of them, since that's
+// where a short line has most room.
+fn points_to_try(chart: Chart, line: Int, form: Int) -> List<F64> {
   middle = chart.paths[line].length / 2.0
-  step = chart.form(line, form).height * sample_step
+  share = if chart.is_tight[chart.level_index(line)] { fine_step } else { sample_step }
+  step = chart.form(line, form).height * share
   count = (middle / step).to_int() else panic("a label is at least a billionth of its line")
-  var spots = List<Spot>()
+  var distances = List<F64>()
 
   // On a ring, the first and last of those points can be up to two steps apart across the seam.
-  if chart.paths[line].is_closed and spot_at(chart, line, 0.0, form) is some(spot) {
-    spots.push(spot)
+  if chart.paths[line].is_closed { distances.push(0.0) }
+  for index in -count..=count { distances.push(middle + F64(index) * step) }
+  distances
+}
+
+// Whether a level has a spot in any form, on any of its lines. Its smallest form is tried first,
+// since that's the likeliest to end the search.
+pub fn has_room(chart: Chart, level: Int) -> Bool {
+  for form in reverse 0..chart.levels[level].form_count() {
+    if chart.lines_of[level].any(line => has_spot(chart, line, form)) { return true }
   }
 
-  for index in -count..=count {
-    if spot_at(chart, line, middle + F64(index) * step, form) is some(spot) { spots.push(spot) }
-  }
-
-  spots
+  false
 }
 
 // Returns the largest form that has a spot on a line. The last form isn't searched, since it's also
 // the answer if none has.
 pub fn find_first_fit(chart: Chart, line: Int) -> Int {
   var form = 0
-  while form + 1 < chart.form_count(line) and spots_for(chart, line, form).is_empty() { form += 1 }
+  while form + 1 < chart.form_count(line) and not has_spot(chart, line, form) { form += 1 }
   form
 }
 

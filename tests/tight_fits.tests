@@ -2,7 +2,7 @@
 
 import contours { Area, Form, Layout, Level, Line, Options, Unlabeled, place }
 import random
-import ./maps { across, at, level, with_random_forms }
+import ./maps { across, at, level, three_forms, with_random_forms }
 import ./rules { Job, faults }
 
 const one_each = Options { min_distance: F64.infinity() }
@@ -47,4 +47,37 @@ test "a major level that has a twentieth of a height to spare gets a label, what
   job = Job { lines, levels, avoid, options: one_each }
   layout = run(job)
   expect faults(job, layout) == [] and layout.unlabeled.all(bare => bare.reason == :no_level)
+}
+
+// The room on a line at y = 0 is halfway between two of the usual points.
+fn between_points(spare: F64, middle: F64 = 101.25) -> List<Area> {
+  window(0, middle, Form { width: 30, height: 10 }, spare)
+}
+
+test "the closer points are a twentieth of a height apart, so a tighter fit can be missed" {
+  (middle, has_room) = each((100.5, true), (101.0, true), (100.25, false), (101.25, false))
+  layout = place([across(1, 0)], [level(1, is_major: true)], between_points(0.01, middle), one_each)
+  expect layout.unlabeled == if has_room { [] } else { [Unlabeled { line: 0, reason: :no_room }] }
+}
+
+test "closer points aren't tried for a minor level, or a major one with room on another line" {
+  is_major = each(false, true)
+  lines: List<Line> = if is_major { [across(1, 0), across(1, 500)] } else { [across(1, 0)] }
+  layout = place(lines, [level(1, is_major)], between_points(0.1), one_each)
+  expect layout.unlabeled == [Unlabeled { line: 0, reason: :no_room }]
+}
+
+test "nor for a major level with room in a smaller form" {
+  layout = place([across(1, 0)], [three_forms(1, is_major: true)], between_points(0.1), one_each)
+  expect layout.labels.map(label => label.form) == [1]
+}
+
+test "priorities and reasons go by the closer points" {
+  // The lines' labels would touch, and the second has room only in its middle.
+  is_rival_major = each(false, true)
+  lines = [across(1, 0), across(2, 8, from: 72, to: 130)]
+  levels = [level(1, is_major: true), level(2, is_rival_major)]
+  layout = place(lines, levels, between_points(0.1), one_each)
+  expect layout.unlabeled is [Unlabeled { line, reason: :crowded }]
+    and (is_rival_major or line == 1)
 }
