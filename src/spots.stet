@@ -58,30 +58,32 @@ pub fn spots_on(chart: Chart, line: Int) -> List<Spot> {
   spots
 }
 
-// Returns one form's spots on a line, in order.
-pub fn spots_for(chart: Chart, line: Int, form: Int) -> List<Spot> {
+// Returns one form's spots at evenly spaced points of a line, in order, and stops at `most`. Its
+// midpoint is one of those points, since that's where a short line has most room.
+pub fn spots_for(chart: Chart, line: Int, form: Int, most: Int = Int.max_value()) -> List<Spot> {
   claim are_on(result, chart)
 
-  points_to_try(chart, line, form).filter_map(distance => spot_at(chart, line, distance, form))
-}
-
-fn has_spot(chart: Chart, line: Int, form: Int) -> Bool {
-  points_to_try(chart, line, form).any(distance => spot_at(chart, line, distance, form) is not none)
-}
-
-// Returns evenly spaced distances along a line, in order. Its midpoint is one of them, since that's
-// where a short line has most room.
-fn points_to_try(chart: Chart, line: Int, form: Int) -> List<F64> {
   middle = chart.paths[line].length / 2.0
   share = if chart.is_tight[chart.level_index(line)] { fine_step } else { sample_step }
   step = chart.form(line, form).height * share
   count = (middle / step).to_int() else panic("a label is at least a billionth of its line")
-  var distances = List<F64>()
+  var spots = List<Spot>()
 
   // On a ring, the first and last of those points can be up to two steps apart across the seam.
-  if chart.paths[line].is_closed { distances.push(0.0) }
-  for index in -count..=count { distances.push(middle + F64(index) * step) }
-  distances
+  if chart.paths[line].is_closed and spot_at(chart, line, 0.0, form) is some(spot) {
+    spots.push(spot)
+  }
+
+  for index in -count..=count {
+    if spots.size >= most { break }
+    if spot_at(chart, line, middle + F64(index) * step, form) is some(spot) { spots.push(spot) }
+  }
+
+  spots
+}
+
+fn has_spot(chart: Chart, line: Int, form: Int) -> Bool {
+  not spots_for(chart, line, form, most: 1).is_empty()
 }
 
 // Whether a level has a spot in any form, on any of its lines. Its smallest form is tried first,
