@@ -1,7 +1,7 @@
 # Notes
 
 ## Open questions about the spec
-None.
+- Should a neighbor of a line's own value count as a sighting, beside those of other values? It does today, as "Other rules" says. If it counted only for a line that sees no other value, a far line would still outweigh a near one across a ridge or a valley.
 
 ## Rules that must always hold
 1. A label sits on a line of its own value, in a gap that was cut to the size of its form.
@@ -29,6 +29,7 @@ None.
 - Uphill is worked out from the values of neighboring lines, unless the caller gives it. A line looks straight out to both sides from 16 points, so it can miss a small neighbor: a line 3,200 long, whose only neighbor is a summit 60 wide, can get no uphill side. A sighting of a line of its own value goes by that line's side, since the ground between them is uphill from both or from neither. It counts if that side was given, or has a greater lead from other values than the looking line has. A line that still has no side counts all such lines that have one.
 - Two sides balance if their weights differ by no more than a billionth of their sum, which allows for rounding.
 - Where lines of different values run together, that stretch says nothing about the slope, to them or to a line that sees it, and it hides what's behind it. They run together within a thousandth of the height of the looking line's full-size label. If any of a line's 16 points falls on such a stretch, they're spread over the rest of the line.
+- Where just one ring runs along the map's edge, that stretch is like any other, and the ring's high side is uphill there. So it can get a label, unless a `frame` keeps labels off the edge.
 - Facing uphill reads well when the text turns at most 100 degrees from horizontal. The caller can choose from 90 to 180.
 - Which way a label reads, and whether it faces uphill, are settled before it's set level.
 - A label that's set level has to fit as it's drawn. Where it would fit only if it were turned, it isn't put there. So on close lines that slope a little, `snap_angle` can move a label, shrink it, or leave its line with `no_room`.

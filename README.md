@@ -122,7 +122,7 @@ When labels compete, this is what matters, from most to least:
 5. the size of a minor line's largest label
 6. repeats, which are labels that a line can lose and still keep one as large.
 
-A label moves aside to make room for another if it can. It may then take the place of labels that matter less than the one that it makes room for, and their lines get new ones if they have room. A label may also shrink to let a bare line have one, but a major line never shrinks for a minor one. Smaller repeats fill the stretches where larger ones won't go. A line has `no_room` only if no form fits on it. NOTES.md has the exact rules.
+A label moves aside to make room for another if it can. It may then take the place of labels that matter less than the one that it makes room for, and their lines get new ones if they have room. A label may also shrink to let a bare line have one, but a major line never shrinks for a minor one. Smaller repeats fill the stretches where larger ones won't go. A line has `no_room` only if no form fits at any point that's tried on it. NOTES.md has the exact rules.
 
 ### Tight fits
 A line is tried at points a quarter of a form's height apart. Where a major level has no room at any of those, in any form on any of its lines, its lines are tried at points a twentieth of the height apart. Priorities and the reasons in `unlabeled` then go by those points. **A tighter fit can still be missed,** and is listed as `no_room`.
@@ -132,7 +132,7 @@ demo/main.stet traces some hills and draws them, with three sizes of type and a 
 
     stet build demo/main.stet -o tmp/demo && tmp/demo > tmp/map.svg
 
-The work grows with the number of points, and with the lines' length in label heights, for each form. In bench/main.stet, a map of 8,000 by 8,000 pixels with 1.2 million points gets 9,000 labels in about 6 seconds. With two smaller forms it takes about twice as long, and steep ground takes three times as long. The lines of a major level that needs the closer points take about five times the work.
+The work grows with the number of points, and with the lines' length in label heights, for each form. In bench/main.stet, a map of 8,000 by 8,000 pixels with 1.2 million points gets 9,000 labels in about 6 seconds. With two smaller forms it takes about twice as long, and steep ground takes three times as long. The lines of a major level that needs the closer points are tried at five times as many.
 
 ## What's proved
 These are claims on `place` itself, in contours.stet. They cover every call that returns or fails, and don't rule out a panic. None says that a line gets a label or that a ladder is found: those are only tested.
