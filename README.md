@@ -36,7 +36,7 @@ line 0 is drawn in 2 pieces
 line 3 has no label: no_level
 ```
 
-Give everything in the units that you draw in. A `Level` is the measured label for the lines with exactly its value, so leave out the levels that you don't want numbered. An `Area` is any polygon.
+Give everything in the units that you draw in. A `Level` is the measured label for the lines with exactly its value, so leave out the levels that you don't want numbered. You mark the major levels with `is_major`. The package doesn't count off every fifth one, since it can't know the map's interval or datum. An `Area` is any polygon.
 
 **All the lines have to be of one quantity,** with a level or without, since each one's value says which way the ground slopes. To keep labels off a line of another kind, such as an isotherm among isobars or a coast, give it as an area that goes out along its points and back again:
 
