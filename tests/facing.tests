@@ -1,4 +1,6 @@
-import contours { Area, Label, Layout, Level, Line, Options, Point, Side, YAxis, place }
+import contours {
+  Area, Frame, Label, Layout, Level, Line, Options, Point, Side, Unlabeled, YAxis, place,
+}
 import ./maps { across, at, circle, level, three_forms, usual }
 
 // The direction from a label's center to the top of its text.
@@ -193,6 +195,14 @@ test "a line looks for its uphill side from the middle of each sixteenth of it" 
   expect below_a_summit(middle - 1.0, middle + 1.0).faces_uphill
 }
 
+test "a small summit is missed where it's between two of the points that a line looks from" {
+  (from, is_seen) = each((120.0, false), (70.0, true))
+  lines = [across(1, 0, to: 3200), across(2, -40, from, from + 60.0)]
+  expect place(lines, [level(1)], [], one_each).labels is [label]
+    and label.angle == 0.0
+    and label.faces_uphill == is_seen
+}
+
 // Whether there are `count` labels, all at one angle and with one mark, and they make one ladder.
 fn is_one_ladder(layout: Layout, count: Int, angle: F64, faces_uphill: Bool) -> Bool {
   layout.labels.size == count
@@ -231,6 +241,23 @@ test "rings that are closed along the map's edge show the slope, in any order" {
   options = Options { ..one_each, max_tilt }
   layout = place(order.map(ring => rings[ring]), [level(100), level(110)], [], options)
   expect is_one_ladder(layout, 2, angle, faces_uphill: max_tilt == 180.0)
+}
+
+test "a lone ring along the map's edge gets a label there, unless a frame keeps it off" {
+  lines = [(1.0, at(0, 0), at(400, 200)), (2.0, at(150, 50), at(250, 150))].map(
+    ((value, from, to)) => {
+      Line { value, points: Area.rectangle(from, to).corners + [from] }
+    }
+  )
+
+  expect place(lines, [level(1)], [], one_each).labels is [label]
+    and label.center.y == 200.0
+    and label.angle == 0.0
+    and label.faces_uphill
+
+  framed = Options { ..one_each, frame: Frame { from: at(0, 0), to: at(400, 200) } }
+  expect place(lines, [level(1)], [], framed).unlabeled[0]
+    == Unlabeled { line: 0, reason: :no_room }
 }
 
 // Which way the label of a line of value 1 at y = 0 faces uphill: 1 is toward larger y, -1 is

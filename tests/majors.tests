@@ -234,6 +234,36 @@ test "a label that moves aside doesn't take the place of one that matters as muc
   expect layout.unlabeled == [Unlabeled { line: 0, reason: :crowded }]
 }
 
+test "a label that moves aside takes the place of what matters least" {
+  // Value 1 has room at 0, beside line 0, at -100, beside value 2's only label, and at 100, beside
+  // one of value 3's two.
+  lines = [
+    Line { value: 0, points: [at(-30, -0.1), at(30, 0.1)] },
+    across(0, 1000),
+    across(1, 8, from: -140, to: 140),
+    across(2, 16, from: -200, to: 0),
+    across(3, 16, from: 70, to: 630),
+  ]
+
+  avoid = [
+    Area.rectangle(at(-82, 7), at(-18, 9)),
+    Area.rectangle(at(18, 7), at(82, 9)),
+    Area.rectangle(at(118, 15), at(582, 17)),
+  ]
+
+  levels = [level(0, is_major: true), level(1, is_major: true), level(2), level(3)]
+  options = Options { min_distance: 400.0 }
+  labels = place(lines, levels, avoid, options).labels
+  expect labels.map(label => label.line) == [0, 1, 2, 3, 4]
+  for (line, center) in [(2, at(100, 8)), (3, at(-100, 16)), (4, at(600, 16))] {
+    expect (labels[line].center - center).length() <= 1.5
+  }
+
+  unmoved = place(lines[1..], levels, avoid, options).labels
+  expect unmoved.map(label => label.value) == [0.0, 1.0, 2.0, 3.0, 3.0]
+  expect (unmoved[1].center - at(0, 8)).length() <= 1.5
+}
+
 // The last line has room only between two areas, and its label needs a little over 33.
 fn between_areas(from: F64, to: F64, first_line: Int = 0) -> Layout {
   lines = [

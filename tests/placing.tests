@@ -38,6 +38,21 @@ test "a label goes on the straight stretch of a ragged line" {
   expect layout.labels.size == 1 and 405.0 < layout.labels[0].center.x < 425.0
 }
 
+test "a line that winds for over twice the straight distance has no room, even within max_bend" {
+  (count, step, has_room) = each((600, 0.5, false), (300, 1.0, true))
+  points = List.filled_by(count + 1, index => at(step * F64(index), F64(index % 2)))
+  layout =
+    place([Line { value: 1, points }], [level(1)], [], Options { min_distance: F64.infinity() })
+  expect layout.labels.size == Int(has_room)
+  expect layout.unlabeled == if has_room { [] } else { [Unlabeled { line: 0, reason: :no_room }] }
+}
+
+test "a line that's given twice has no room" {
+  layout =
+    place([across(1, 0), across(1, 0)], [level(1)], [], Options { min_distance: F64.infinity() })
+  expect layout.unlabeled == [0, 1].map(line => Unlabeled { line, reason: :no_room })
+}
+
 test "room that's a quarter of a height longer than a label needs is found, wherever it lies" {
   // With its clearance the label is 33 long. The room stays clear of the line's ends.
   from = 12.0 + F64(each(0..200)) * 0.7
@@ -91,6 +106,14 @@ test "an empty map has an empty layout" {
 
 test "a line at minus zero has the level of zero" {
   expect place([across(-0.0, 0)], [level(0)], [], usual).labels.size == 1
+}
+
+test "a line whose value is a rounding error off a level's has no level" {
+  layout = place([across(0.30000000000000004, 0)], [level(0.3)], [], Options {
+    min_distance: F64.infinity(),
+  })
+
+  expect layout.unlabeled == [Unlabeled { line: 0, reason: :no_level }]
 }
 
 test "bad input is refused" {

@@ -28,6 +28,14 @@ test "a line's only label may come closer than a repeat" {
   expect layout.unlabeled.is_empty()
 }
 
+test "the minimum distance doesn't carry on from one line to another that continues it" {
+  options = Options { min_distance: 500.0 }
+  halves = place([across(1, 0, to: 60), across(1, 0, from: 60, to: 120)], [level(1)], [], options)
+  expect halves.labels.map(label => label.center) == [at(30, 0), at(90, 0)]
+  whole = place([across(1, 0, to: 120)], [level(1)], [], options)
+  expect whole.labels.map(label => label.center) == [at(60, 0)]
+}
+
 test "rounding never leaves less than the minimum distance, where that's just what spots allow" {
   // Spots are 2.5 apart and a gap is 36 long, so two can have exactly 64 between them.
   turn = F64(each(1..40))
