@@ -13,6 +13,8 @@ pub type Board {
   pub readonly ladders: List<List<Int>>,
   // One for each line.
   pub readonly spacings: List<Spacing>,
+  // How many labels each level has.
+  level_counts: List<Int>,
   // The ids of the labels whose centers are in each cell of a grid. No label reaches as far as half
   // a cell from its center.
   cells: Map<(Int, Int), List<Int>>,
@@ -59,10 +61,13 @@ pub fn Board.new(chart: Chart) -> Board {
     cell_size = max(cell_size, level.width + level.height + margins)
   }
 
-  Board { spots: [], ladders: [], spacings, cells: Map(), cell_size }
+  level_counts = List.filled(chart.levels.size, 0)
+  Board { spots: [], ladders: [], spacings, level_counts, cells: Map(), cell_size }
 }
 
 pub fn Board.count_on(self, line: Int) -> Int { @spacings[line].openings.size }
+
+pub fn Board.count_of_level(self, level: Int) -> Int { @level_counts[level] }
 
 // The form of a line's largest label, or none if it's bare.
 pub fn Board.largest_form(self, line: Int) -> Int? {
@@ -99,8 +104,18 @@ pub fn Board.try_add(edit self, spot: Spot) -> Int? {
   if not @touching(spot.box).is_empty() { return none }
   if not @spacings[spot.line].try_add(Opening { gap: spot.gap, label: id }) { return none }
   @spots.push(spot)
-  @cells.get_or_insert(@cell_of(spot.box.center), []).push(id)
+  @record(id)
   id
+}
+
+// Adds a label, and removes those in its way.
+pub fn Board.push_in(edit self, spot: Spot) {
+  claim every chart: Chart {
+    if (old self).is_on(chart) and spot.is_on(chart) { @is_on(chart) }
+  }
+
+  for id in @in_the_way(spot) { @remove(id) }
+  _ = @try_add(spot) else panic("the labels that were in the way are gone")
 }
 
 pub fn Board.remove(edit self, id: Int) {
@@ -110,7 +125,9 @@ pub fn Board.remove(edit self, id: Int) {
 
   spot = @spots[id]
   @spacings[spot.line].remove(id)
-  @cells.get_or_insert(@cell_of(spot.box.center), []).retain(other => other != id)
+  edit cell = @cells.get_or_insert(@cell_of(spot.box.center), [])
+  cell.remove(cell.find(id) else panic("only a label that's on the board is removed"))
+  @level_counts[spot.level] -= 1
 }
 
 // Puts a spot on the same line in a label's place, under its id, so that it stays in its ladder. No
@@ -129,7 +146,7 @@ pub fn Board.replace(edit self, id: Int, spot: Spot) {
     panic("no other label is in the way")
   }
 
-  @cells.get_or_insert(@cell_of(spot.box.center), []).push(id)
+  @record(id)
 }
 
 // Adds those of the rungs that there's room for.
@@ -161,6 +178,13 @@ pub fn Board.touching(self, box: Rectangle) -> List<Int> {
   }
 
   found
+}
+
+// Enters a new label in the grid and in its level's count. `remove` undoes this.
+fn Board.record(edit self, id: Int) {
+  spot = @spots[id]
+  @cells.get_or_insert(@cell_of(spot.box.center), []).push(id)
+  @level_counts[spot.level] += 1
 }
 
 fn Board.cell_of(self, place: Point) -> (Int, Int) {

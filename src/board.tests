@@ -82,3 +82,34 @@ test "a label that's removed gives back its room, on its own line and beside it"
   expect board.has_room(spot(chart, 0, 10)) and board.has_room(spot(chart, 1, 10))
   expect not board.has_room(spot(chart, 1, 200)) and board.count_on(0) == 1
 }
+
+// Each step names a line, and an x from -250 to 250 by fifties.
+data Step { action: Action, line: Row, column: Column }
+type Action = add | push_in | remove | replace
+type Row = Int where 0 <= it <= 2
+type Column = Int where -5 <= it <= 5
+
+test "a level's count is that of its lines' labels, whatever comes and goes" (steps: List<Step>) {
+  lines = [(1.0, -8.0), (2.0, 0.0), (1.0, 8.0)].map(((value, y)) => {
+    Line { value, points: [point(-300, y), point(300, y)] }
+  })
+
+  levels = [1.0, 2.0].map(value => Level { value, width: 30.0, height: 10.0 })
+  chart = Chart(lines, levels, [], Options { min_distance: 50.0 })
+  var board = Board(chart)
+  for step in steps {
+    next = spot(chart, step.line, 50 * step.column)
+    in_the_way = board.in_the_way(next)
+    match step.action {
+      :add => { _ = board.try_add(next) }
+      :push_in => board.push_in(next)
+      :remove => for id in in_the_way { board.remove(id) }
+      :replace => if in_the_way is [id] and board.spots[id].line == next.line {
+        board.replace(id, next)
+      }
+    }
+
+    expect board.count_of_level(0) == board.count_on(0) + board.count_on(2)
+    expect board.count_of_level(1) == board.count_on(1)
+  }
+}

@@ -26,14 +26,8 @@ data Chain {
 }
 
 // Returns spots that give `level` a label, and leave every other major level that has one with one,
-// once the labels that they touch are gone. `counts` has the number of labels of each level.
-pub fn find_chain(
-  chart: Chart,
-  board: Board,
-  counts: [Int],
-  level: Int,
-  edit choices: Choices,
-) -> List<Spot>? {
+// once the labels that they touch are gone.
+pub fn find_chain(chart: Chart, board: Board, level: Int, edit choices: Choices) -> List<Spot>? {
   proved require every _, spots in choices { are_on(spots, chart) }
 
   claim if result is some(added) { are_on(added, chart) }
@@ -42,7 +36,7 @@ pub fn find_chain(
   start = Chain { added: [], leaving: [], waiting: [level] }
   for size in chain_sizes {
     var tries = most_tries
-    found = complete(chart, board, counts, start, size, edit tries, edit choices) else continue
+    found = complete(chart, board, start, size, edit tries, edit choices) else continue
     return found
   }
 
@@ -53,7 +47,6 @@ pub fn find_chain(
 fn complete(
   chart: Chart,
   board: Board,
-  counts: [Int],
   chain: Chain,
   size: Int,
   edit tries: Int,
@@ -68,7 +61,7 @@ fn complete(
   for level in chain.waiting {
     if choices.has(level) { continue }
     spots = chart.lines_of[level].flat_map(line => spots_on(chart, line))
-    choices[level] = cheapest_first(chart, board, counts, spots)
+    choices[level] = cheapest_first(chart, board, spots)
   }
 
   // The level with the fewest spots is the likeliest to fail, so it goes first.
@@ -79,10 +72,10 @@ fn complete(
 
     spot = choices[level][index]
     if chain.added.any(other => other.box.touches(spot.box)) { continue }
-    longer = extended(chart, board, counts, chain, spot)
+    longer = extended(chart, board, chain, spot)
 
     // allow(may-not-terminate): each call adds a spot to the chain, which stops at `size`.
-    found = complete(chart, board, counts, longer, size, edit tries, edit choices) else continue
+    found = complete(chart, board, longer, size, edit tries, edit choices) else continue
     return found
   }
 
@@ -90,18 +83,18 @@ fn complete(
 }
 
 // The chain with a spot for one of its waiting levels.
-fn extended(chart: Chart, board: Board, counts: [Int], chain: Chain, spot: Spot) -> Chain {
+fn extended(chart: Chart, board: Board, chain: Chain, spot: Spot) -> Chain {
   claim identical(result.added, chain.added + [spot])
 
   var leaving = copy chain.leaving
-  var waiting = chain.waiting.filter(level => level != chart.level_index(spot.line))
+  var waiting = chain.waiting.filter(level => level != spot.level)
   for id in board.touching(spot.box) {
     if leaving.has(id) { continue }
     leaving.push(id)
 
-    level = chart.level_index(board.spots[id].line)
-    lost = leaving.count(each => chart.level_of[board.spots[each].line] == level)
-    if chart.levels[level].is_major and lost == counts[level] { waiting.push(level) }
+    level = board.spots[id].level
+    lost = leaving.count(each => board.spots[each].level == level)
+    if chart.levels[level].is_major and lost == board.count_of_level(level) { waiting.push(level) }
   }
 
   Chain { added: chain.added + [spot], leaving, waiting }

@@ -6,7 +6,7 @@ import ./chart { Chart }
 import ./ladders { ladder_through }
 import ./merit { merit }
 import ./repeats { tidy_repeats }
-import ./rescue { rescue_again, rescue_lines }
+import ./rescue { rescue_each, rescue_lines }
 import ./spots { Spot, are_on, spots_for }
 
 // Ladders are tried from the best spot in each stretch of this many label heights.
@@ -56,7 +56,9 @@ fn settle(chart: Chart, edit board: Board, small_seeds: [List<Spot>]) {
     placed = board.spots.size
     for spots in small_seeds { build_ladders(chart, edit board, spots) }
     if not has_tidied and board.spots.size == placed { return }
-    rescue_again(chart, edit board)
+
+    // A change in repeats can't help a major level that the search for a chain gave up on.
+    rescue_each(chart, edit board)
   }
 }
 

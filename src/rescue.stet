@@ -27,38 +27,22 @@ pub fn rescue_lines(chart: Chart, edit board: Board) {
 
   claim board.is_on(chart)
 
-  var counts = count_by_level(chart, board)
-  rescue_each(chart, edit board, edit counts)
+  rescue_each(chart, edit board)
 
   // No major level ever loses its last label, so one that can't be saved now never can be.
   var choices = Choices(), has_changed = false
   for index, level in chart.levels {
-    if not level.is_major or counts[index] > 0 { continue }
-    chain = find_chain(chart, board, counts, index, edit choices) else continue
-    push_in(chart, edit board, edit counts, chain)
+    if not level.is_major or board.count_of_level(index) > 0 { continue }
+    chain = find_chain(chart, board, index, edit choices) else continue
+    for spot in chain { board.push_in(spot) }
     has_changed = true
   }
 
-  if has_changed { rescue_each(chart, edit board, edit counts) }
-}
-
-// For after repeats have changed, which can't help a major level that the search gave up on.
-pub fn rescue_again(chart: Chart, edit board: Board) {
-  proved require board.is_on(chart)
-
-  claim board.is_on(chart)
-
-  var counts = count_by_level(chart, board)
-  rescue_each(chart, edit board, edit counts)
-}
-
-// How many labels each level has.
-fn count_by_level(chart: Chart, board: Board) -> List<Int> {
-  chart.lines_of.map(lines => lines.sum(line => board.count_on(line)))
+  if has_changed { rescue_each(chart, edit board) }
 }
 
 // Each rescue mends a greater loss than any that it causes, so this ends.
-fn rescue_each(chart: Chart, edit board: Board, edit counts: List<Int>) {
+pub fn rescue_each(chart: Chart, edit board: Board) {
   proved require board.is_on(chart)
 
   claim board.is_on(chart)
@@ -67,8 +51,8 @@ fn rescue_each(chart: Chart, edit board: Board, edit counts: List<Int>) {
     var has_changed = false
     for need in reverse Loss.all[1..] {
       for line in 0..chart.paths.size {
-        if need_of(chart, board, counts, line) != need { continue }
-        if rescue(chart, edit board, edit counts, line, need) { has_changed = true }
+        if need_of(chart, board, line) != need { continue }
+        if rescue(chart, edit board, line, need) { has_changed = true }
       }
     }
 
@@ -77,26 +61,27 @@ fn rescue_each(chart: Chart, edit board: Board, edit counts: List<Int>) {
 }
 
 // What a line lacks, if anything.
-fn need_of(chart: Chart, board: Board, counts: [Int], line: Int) -> Loss? {
+fn need_of(chart: Chart, board: Board, line: Int) -> Loss? {
   level = try chart.level_of[line]
-  largest = board.largest_form(line) else return loss_if_bare(chart, line, counts[level])
+  largest =
+    board.largest_form(line) else return loss_if_bare(chart, line, board.count_of_level(level))
   if largest > chart.first_fit[line] { loss_if_smaller(chart, line) } else { none }
 }
 
 // Returns whether the line got a label, or a larger one than it had.
-fn rescue(chart: Chart, edit board: Board, edit counts: List<Int>, line: Int, need: Loss) -> Bool {
+fn rescue(chart: Chart, edit board: Board, line: Int, need: Loss) -> Bool {
   proved require board.is_on(chart)
 
   claim board.is_on(chart)
 
-  spots = better_spots(chart, board, counts, line)
+  spots = better_spots(chart, board, line)
   var elsewhere = Elsewhere()
 
   // At first a label that moves has to spare even repeats, and then less and less.
   for spared in Loss.all[..=Int(need)] {
     for spot in spots {
-      added = plan_moves(chart, board, counts, spot, need, spared, edit elsewhere) else continue
-      push_in(chart, edit board, edit counts, added)
+      added = plan_moves(chart, board, spot, need, spared, edit elsewhere) else continue
+      for each in added { board.push_in(each) }
       return true
     }
   }
@@ -105,34 +90,16 @@ fn rescue(chart: Chart, edit board: Board, edit counts: List<Int>, line: Int, ne
 }
 
 // The spots that would improve on what a line has, in the order that they're tried.
-fn better_spots(chart: Chart, board: Board, counts: [Int], line: Int) -> List<Spot> {
+fn better_spots(chart: Chart, board: Board, line: Int) -> List<Spot> {
   claim are_on(result, chart)
 
-  largest =
-    board.largest_form(line) else return cheapest_first(chart, board, counts, spots_on(chart, line))
+  largest = board.largest_form(line) else return cheapest_first(chart, board, spots_on(chart, line))
   var spots = List<Spot>()
   for form in chart.first_fit[line]..largest {
-    spots.append(cheapest_first(chart, board, counts, spots_for(chart, line, form)))
+    spots.append(cheapest_first(chart, board, spots_for(chart, line, form)))
   }
 
   spots
-}
-
-// Adds labels, and removes those in their way.
-fn push_in(chart: Chart, edit board: Board, edit counts: List<Int>, added: [Spot]) {
-  proved require board.is_on(chart), are_on(added, chart)
-
-  claim board.is_on(chart)
-
-  for each in added {
-    for id in board.in_the_way(each) {
-      counts[chart.level_index(board.spots[id].line)] -= 1
-      board.remove(id)
-    }
-
-    _ = board.try_add(each) else panic("the labels that were in the way are gone")
-    counts[chart.level_index(each.line)] += 1
-  }
 }
 
 // Returns `spot`, and new spots for the lines that it would cost as much as `need`. They all fit
@@ -142,7 +109,6 @@ fn push_in(chart: Chart, edit board: Board, edit counts: List<Int>, added: [Spot
 fn plan_moves(
   chart: Chart,
   board: Board,
-  counts: [Int],
   spot: Spot,
   need: Loss,
   spared: Loss,
@@ -153,7 +119,7 @@ fn plan_moves(
   claim if result is some(added) { are_on(added, chart) }
   claim every _, choices in elsewhere { are_on(choices, chart) }
 
-  lines = losses(chart, board, counts, spot).filter_map(((line, loss)) => {
+  lines = losses(chart, board, spot).filter_map(((line, loss)) => {
     if Int(loss) >= Int(need) { some(line) } else { none }
   })
 
@@ -162,7 +128,7 @@ fn plan_moves(
   for index, line in lines {
     found = new_spot(chart, board, line, need, edit elsewhere, choice => {
       not added.any(other => other.box.touches(choice.box))
-        and can_displace(chart, board, counts, choice, spared, leaving, served)
+        and can_displace(chart, board, choice, spared, leaving, served)
     })
 
     if found is some(moved) {
@@ -188,7 +154,6 @@ fn plan_moves(
 fn can_displace(
   chart: Chart,
   board: Board,
-  counts: [Int],
   spot: Spot,
   spared: Loss,
   leaving: [Int],
@@ -201,7 +166,7 @@ fn can_displace(
   gone = ids + leaving
   ids.all(id => {
     line = board.spots[id].line
-    served.has(line) or Int(loss_on(chart, board, counts, line, gone)) < Int(spared)
+    served.has(line) or Int(loss_on(chart, board, line, gone)) < Int(spared)
   })
 }
 
@@ -240,11 +205,11 @@ fn new_spot(
 // Sorts spots, starting with those where a label would cost the others least. Where labels can
 // shrink, the worst loss comes before the total, so that no size is given up to spare some repeats.
 // Of equals, the smallest form is first, since it leaves most room, and can be enlarged later.
-pub fn cheapest_first(chart: Chart, board: Board, counts: [Int], spots: [Spot]) -> List<Spot> {
+pub fn cheapest_first(chart: Chart, board: Board, spots: [Spot]) -> List<Spot> {
   claim if are_on(spots, chart) { are_on(result, chart) }
 
   best_first(chart, board, spots).sorted_by(spot => {
-    lost = losses(chart, board, counts, spot)
+    lost = losses(chart, board, spot)
     worst = if chart.most_forms > 1 { lost.map(((_, loss)) => Int(loss)).max() else 0 } else { 0 }
     (worst, lost.sum(((_, loss)) => loss.cost), -spot.form)
   })
@@ -258,18 +223,18 @@ fn best_first(chart: Chart, board: Board, spots: [Spot]) -> List<Spot> {
 
 // Each line that has a label under a spot, and what it would lose if all those were removed. A
 // smaller label on the spot's own line is no loss.
-fn losses(chart: Chart, board: Board, counts: [Int], spot: Spot) -> List<(Int, Loss)> {
+fn losses(chart: Chart, board: Board, spot: Spot) -> List<(Int, Loss)> {
   var ids = board.touching(spot.box)
   ids.retain(id => board.spots[id].line != spot.line or board.spots[id].form <= spot.form)
   lines = Set.of(ids.map(id => board.spots[id].line)).keys()
-  lines.map(line => (line, loss_on(chart, board, counts, line, ids)))
+  lines.map(line => (line, loss_on(chart, board, line, ids)))
 }
 
 // What a line would lose if the labels in `ids` were all removed.
-fn loss_on(chart: Chart, board: Board, counts: [Int], line: Int, ids: [Int]) -> Loss {
+fn loss_on(chart: Chart, board: Board, line: Int, ids: [Int]) -> Loss {
   level = chart.level_index(line)
   left_on_line = board.count_on(line) - ids.count(id => board.spots[id].line == line)
-  left_on_level = counts[level] - ids.count(id => chart.level_index(board.spots[id].line) == level)
+  left_on_level = board.count_of_level(level) - ids.count(id => board.spots[id].level == level)
   if left_on_line == 0 { return loss_if_bare(chart, line, left_on_level) }
   keeps_size = ids.all(id => board.spots[id].line != line or board.is_repeat(id, ids))
   if keeps_size { :repeat } else { loss_if_smaller(chart, line) }

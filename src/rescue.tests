@@ -416,11 +416,10 @@ test "a rescue costs only what matters less than it gains, wherever the labels w
     spots = List.filled_by(job.lines.size, line => spots_on(chart, line)).flat_map(each => each)
     for spot in rng.sample(spots, min(spots.size, 30)) { _ = board.try_add(spot) }
 
-    var counts = count_by_level(chart, board)
     for line in 0..job.lines.size {
-      need = need_of(chart, board, counts, line) else continue
+      need = need_of(chart, board, line) else continue
       before = spots_in(board)
-      if not rescue(chart, edit board, edit counts, line, need) { continue }
+      if not rescue(chart, edit board, line, need) { continue }
       after = spots_in(board)
       gain = most_missed(job, after.filter(spot => spot.line == line), before)
       expect (seed, most_missed(job, before, after) > gain) == (seed, true)

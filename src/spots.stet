@@ -19,6 +19,7 @@ pub const slack = 1e-4
 // Only this module can make or change one, so no label gets past the checks in `spot_at`.
 pub type Spot {
   pub readonly line: Int,
+  pub readonly level: Int,
   pub readonly form: Int,
   // How far along the line the label's center is.
   pub readonly distance: F64,
@@ -47,7 +48,7 @@ pub spec fn are_on(spots: [Spot], chart: Chart) -> Bool {
   every spot in spots { spot.is_on(chart) }
 }
 
-pub fn Spot.height(self, chart: Chart) -> F64 { chart.form(@line, @form).height }
+pub fn Spot.height(self, chart: Chart) -> F64 { chart.levels[@level].form(@form).height }
 
 // Returns a line's spots for each of its forms, from the largest.
 pub fn spots_on(chart: Chart, line: Int) -> List<Spot> {
@@ -174,6 +175,7 @@ fn straight_stretch(chart: Chart, line: Int, distance: F64, form: Int) -> Spot? 
 
   Spot {
     line,
+    level: chart.level_index(line),
     form,
     distance: center.distance,
     direction,
