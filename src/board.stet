@@ -6,12 +6,15 @@ import ./geometry { Point, Rectangle, point }
 import ./spacing { Opening, Spacing }
 import ./spots { Spot, are_on, slack }
 
+// How a label came to be placed. A ladder is named by the id of its first rung.
+type Origin = ladder(Int) | rescue
+
 pub type Board {
-  // A label's id is its position here. One that's removed stays in this list and in `ladders`.
-  pub readonly spots: List<Spot>,
-  // The ids of labels that were placed together, from the lowest value to the highest.
-  pub readonly ladders: List<List<Int>>,
-  // One for each line.
+  // A label's id is its position in these two. One that's removed stays in both, so that no other
+  // id changes.
+  spots: List<Spot>,
+  origins: List<Origin>,
+  // The gaps in each line, in order, which is where the line is cut in the end.
   pub readonly spacings: List<Spacing>,
   // How many labels each level has.
   level_counts: List<Int>,
@@ -62,7 +65,27 @@ pub fn Board.new(chart: Chart) -> Board {
   }
 
   level_counts = List.filled(chart.levels.size, 0)
-  Board { spots: [], ladders: [], spacings, level_counts, cells: Map(), cell_size }
+  Board { spots: [], origins: [], spacings, level_counts, cells: Map(), cell_size }
+}
+
+pub fn Board.spot(self, id: Int) -> read Spot { @spots[id] }
+
+// The ids of the labels that are on the board, in the order of their lines and then along each.
+pub fn Board.labels(self) -> List<Int> {
+  @spacings.flat_map(spacing => spacing.openings.map(opening => opening.label))
+}
+
+// The ids of the labels that are left of each ladder, from the lowest value to the highest.
+pub fn Board.ladders(self) -> List<List<Int>> {
+  rungs = @labels().filter(id => not @is_rescued(id)).sorted()
+  rungs.chunks_by(id => @origins[id]).map(ladder => copy ladder)
+}
+
+// Whether a label was pushed in by a rescue, for its own line's sake or to make way for another.
+pub fn Board.is_rescued(self, id: Int) -> Bool { @origins[id] == :rescue }
+
+pub fn Board.are_in_one_ladder(self, a: Int, b: Int) -> Bool {
+  @origins[a] is :ladder(_) and @origins[a] == @origins[b]
 }
 
 pub fn Board.count_on(self, line: Int) -> Int { @spacings[line].openings.size }
@@ -83,6 +106,23 @@ pub fn Board.is_repeat(self, id: Int, leaving: [Int] = []) -> Bool {
   })
 }
 
+// Returns the ids of the labels that a box touches.
+pub fn Board.touching(self, box: Rectangle) -> List<Int> {
+  (bounds, reach) = (box.bounds(), point(@cell_size, @cell_size) / 2)
+  (low, high) = (@cell_of(bounds.low - reach), @cell_of(bounds.high + reach))
+  var found = List<Int>()
+  for x in low.0..=high.0 {
+    for y in low.1..=high.1 {
+      ids = @cells.get((x, y)) else continue
+      for id in ids {
+        if @spots[id].box.touches(box) { found.push(id) }
+      }
+    }
+  }
+
+  found
+}
+
 // The ids of the labels that a spot touches, or is too near along its line.
 pub fn Board.in_the_way(self, spot: Spot) -> List<Int> {
   var ids = @touching(spot.box)
@@ -90,32 +130,31 @@ pub fn Board.in_the_way(self, spot: Spot) -> List<Int> {
   ids
 }
 
-pub fn Board.has_room(self, spot: Spot) -> Bool {
-  @spacings[spot.line].has_room(spot.gap) and @touching(spot.box).is_empty()
+// Whether a spot is the minimum distance from each label on its own line.
+pub fn Board.keeps_distance(self, spot: Spot) -> Bool {
+  @spacings[spot.line].is_far_enough(spot.gap)
 }
 
-// Returns the new label's id, or none if there's no room for it.
-pub fn Board.try_add(edit self, spot: Spot) -> Int? {
+// Adds those of the rungs that there's room for, and returns whether there were any. They go from
+// the lowest value to the highest.
+pub fn Board.add_ladder(edit self, rungs: [Spot]) -> Bool {
   claim every chart: Chart {
-    if (old self).is_on(chart) and spot.is_on(chart) { @is_on(chart) }
+    if (old self).is_on(chart) and are_on(rungs, chart) { @is_on(chart) }
   }
 
-  id = @spots.size
-  if not @touching(spot.box).is_empty() { return none }
-  if not @spacings[spot.line].try_add(Opening { gap: spot.gap, label: id }) { return none }
-  @spots.push(spot)
-  @record(id)
-  id
+  first = @spots.size
+  for rung in rungs { _ = @try_add(rung, :ladder(first)) }
+  @spots.size > first
 }
 
-// Adds a label, and removes those in its way.
+// Adds a rescued label, and removes those in its way.
 pub fn Board.push_in(edit self, spot: Spot) {
   claim every chart: Chart {
     if (old self).is_on(chart) and spot.is_on(chart) { @is_on(chart) }
   }
 
   for id in @in_the_way(spot) { @remove(id) }
-  _ = @try_add(spot) else panic("the labels that were in the way are gone")
+  _ = @try_add(spot, :rescue) else panic("the labels that were in the way are gone")
 }
 
 pub fn Board.remove(edit self, id: Int) {
@@ -149,35 +188,19 @@ pub fn Board.replace(edit self, id: Int, spot: Spot) {
   @record(id)
 }
 
-// Adds those of the rungs that there's room for.
-pub fn Board.add_ladder(edit self, rungs: [Spot]) {
+// Returns the new label's id, or none if there's no room for it.
+fn Board.try_add(edit self, spot: Spot, origin: Origin) -> Int? {
   claim every chart: Chart {
-    if (old self).is_on(chart) and are_on(rungs, chart) { @is_on(chart) }
+    if (old self).is_on(chart) and spot.is_on(chart) { @is_on(chart) }
   }
 
-  var ids = List<Int>()
-  for rung in rungs {
-    if @try_add(rung) is some(id) { ids.push(id) }
-  }
-
-  @ladders.push(ids)
-}
-
-// Returns the ids of the labels that a box touches.
-pub fn Board.touching(self, box: Rectangle) -> List<Int> {
-  (bounds, reach) = (box.bounds(), point(@cell_size, @cell_size) / 2)
-  (low, high) = (@cell_of(bounds.low - reach), @cell_of(bounds.high + reach))
-  var found = List<Int>()
-  for x in low.0..=high.0 {
-    for y in low.1..=high.1 {
-      ids = @cells.get((x, y)) else continue
-      for id in ids {
-        if @spots[id].box.touches(box) { found.push(id) }
-      }
-    }
-  }
-
-  found
+  id = @spots.size
+  if not @touching(spot.box).is_empty() { return none }
+  if not @spacings[spot.line].try_add(Opening { gap: spot.gap, label: id }) { return none }
+  @spots.push(spot)
+  @origins.push(origin)
+  @record(id)
+  id
 }
 
 // Enters a new label in the grid and in its level's count. `remove` undoes this.

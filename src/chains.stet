@@ -92,8 +92,8 @@ fn extended(chart: Chart, board: Board, chain: Chain, spot: Spot) -> Chain {
     if leaving.has(id) { continue }
     leaving.push(id)
 
-    level = board.spots[id].level
-    lost = leaving.count(each => board.spots[each].level == level)
+    level = board.spot(id).level
+    lost = leaving.count(each => board.spot(each).level == level)
     if chart.levels[level].is_major and lost == board.count_of_level(level) { waiting.push(level) }
   }
 

@@ -6,7 +6,7 @@ import ./geometry { Point, perpendicular }
 import ./obstacles { Areas, Lines }
 import ./path { Path }
 import ./slope { find_uphill_sides }
-import ./spots { find_first_fit, has_room }
+import ./spots { find_first_fit, fits_anywhere }
 
 // `paths`, `values`, `level_of`, `uphill` and `first_fit` have an item for each line, and
 // `lines_of` and `is_tight` have one for each level.
@@ -75,7 +75,7 @@ pub fn Chart.new(lines: [Line], levels: [Level], avoid: [Area], options: Options
 
   chart.uphill = find_uphill_sides(chart)
   chart.is_tight =
-    List.filled_by(levels.size, level => levels[level].is_major and not has_room(chart, level))
+    List.filled_by(levels.size, level => levels[level].is_major and not fits_anywhere(chart, level))
   chart.first_fit = List.filled_by(lines.size, line => find_first_fit(chart, line))
   chart
 }

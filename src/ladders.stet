@@ -183,6 +183,7 @@ fn rung_at(chart: Chart, board: Board, crossing: Crossing, form: Int, last: Spot
   none
 }
 
+// Whether a ladder may have a rung at a spot. One that has elbow room touches no label either.
 fn is_free(chart: Chart, board: Board, spot: Spot) -> Bool {
-  board.spacings[spot.line].has_room(spot.gap) and has_elbow_room(chart, board, spot)
+  board.keeps_distance(spot) and has_elbow_room(chart, board, spot)
 }

@@ -20,7 +20,7 @@ fn has_room_at(height: F64, reading: Point, is_beside: Bool, between: F64) -> Bo
   )
 
   var board = Board(chart)
-  _ = board.try_add(spot_at(chart, 0, 26.0) else panic("it fits"))
+  expect board.add_ladder([spot_at(chart, 0, 26.0) else panic("it fits")])
   has_elbow_room(chart, board, spot_at(chart, 1, 26.0) else panic("it fits"))
 }
 

@@ -33,7 +33,7 @@ pub fn arrange(chart: Chart) -> Board {
   for form in 0..chart.most_forms {
     for is_major in [true, false] {
       spots = seed_spots(chart, form, is_major)
-      build_ladders(chart, edit board, spots)
+      _ = build_ladders(chart, edit board, spots)
       if form > 0 { small_seeds.push(spots) }
     }
   }
@@ -52,24 +52,26 @@ fn settle(chart: Chart, edit board: Board, small_seeds: [List<Spot>]) {
   claim board.is_on(chart)
 
   loop {
-    has_tidied = tidy_repeats(chart, edit board)
-    placed = board.spots.size
-    for spots in small_seeds { build_ladders(chart, edit board, spots) }
-    if not has_tidied and board.spots.size == placed { return }
+    var has_changed = tidy_repeats(chart, edit board)
+    for spots in small_seeds {
+      if build_ladders(chart, edit board, spots) { has_changed = true }
+    }
+
+    if not has_changed { return }
 
     // A change in repeats can't help a major level that the search for a chain gave up on.
     rescue_each(chart, edit board)
   }
 }
 
-// Builds the ladders that start at some spots, best first. A label with no neighbor is a ladder of
-// one rung.
-fn build_ladders(chart: Chart, edit board: Board, spots: [Spot]) {
+// Builds the ladders that start at some spots, best first, and returns whether any label was added.
+// A label with no neighbor is a ladder of one rung.
+fn build_ladders(chart: Chart, edit board: Board, spots: [Spot]) -> Bool {
   proved require board.is_on(chart), are_on(spots, chart)
 
   claim board.is_on(chart)
 
-  var seeds = Heap<Seed>()
+  var seeds = Heap<Seed>(), has_added = false
   for spot in spots {
     if judge(chart, board, spot) is some(seed) { seeds.push(seed, is_better) }
   }
@@ -81,10 +83,12 @@ fn build_ladders(chart: Chart, edit board: Board, spots: [Spot]) {
     seed = judge(chart, board, stale.spot) else continue
     if seed.worth < stale.worth {
       seeds.push(seed, is_better)
-    } else {
-      board.add_ladder(ladder_through(chart, board, seed.spot, Int.max_value()))
+    } else if board.add_ladder(ladder_through(chart, board, seed.spot, Int.max_value())) {
+      has_added = true
     }
   }
+
+  has_added
 }
 
 // Where ladders may start in one form, on the major lines or on the minor ones.

@@ -11,7 +11,7 @@ test "a repeat that grows lets its line spare a full-size label for a bare line"
   chart = Chart(lines, levels, avoid, Options { min_distance: 50.0 })
   var board = Board(chart)
   for (distance, form) in [(99.0, 2), (330.0, 0)] {
-    board.add_ladder([spot_at(chart, 0, distance, form) else panic("it fits")])
+    expect board.add_ladder([spot_at(chart, 0, distance, form) else panic("it fits")])
   }
 
   rescue_lines(chart, edit board)

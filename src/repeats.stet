@@ -12,16 +12,12 @@ pub fn tidy_repeats(chart: Chart, edit board: Board) -> Bool {
 
   claim board.is_on(chart)
 
-  var ladder_of = Map<Int, Int>(), has_changed = false
-  for ladder, ids in board.ladders {
-    for id in ids { ladder_of[id] = ladder }
-  }
-
-  for id in board.spacings.flat_map(spacing => spacing.openings.map(opening => opening.label)) {
-    if is_jammed(chart, board, ladder_of, id) {
+  var has_changed = false
+  for id in board.labels() {
+    if is_jammed(chart, board, id) {
       board.remove(id)
       has_changed = true
-    } else if enlarged(chart, board, ladder_of, id) is some(spot) {
+    } else if enlarged(chart, board, id) is some(spot) {
       board.replace(id, spot)
       has_changed = true
     }
@@ -30,29 +26,28 @@ pub fn tidy_repeats(chart: Chart, edit board: Board) -> Bool {
   has_changed
 }
 
-// A label that was rescued is in no ladder, and was placed with no regard for elbow room. That's
+// A label that was rescued was placed with no regard for elbow room. That's
 // excused for as long as it's its line's only label, and otherwise the repeat has to go.
-fn is_jammed(chart: Chart, board: Board, ladder_of: Map<Int, Int>, id: Int) -> Bool {
-  in_elbow_room(chart, board, board.spots[id]).any(other => {
+fn is_jammed(chart: Chart, board: Board, id: Int) -> Bool {
+  in_elbow_room(chart, board, board.spot(id)).any(other => {
     other != id
-      and not (ladder_of.has(id) and ladder_of.has(other))
-      and board.count_on(board.spots[other].line) > 1
+      and (board.is_rescued(id) or board.is_rescued(other))
+      and board.count_on(board.spot(other).line) > 1
   }) and board.is_repeat(id)
 }
 
 // The largest form with a label's center that fits, keeps the minimum distance and has elbow room
 // from all but its own ladder. It's none if that's no larger than the label.
-fn enlarged(chart: Chart, board: Board, ladder_of: Map<Int, Int>, id: Int) -> Spot? {
+fn enlarged(chart: Chart, board: Board, id: Int) -> Spot? {
   claim if result is some(spot) { spot.is_on(chart) }
 
-  (small, ladder) = (board.spots[id], ladder_of.get(id))
+  small = board.spot(id)
   for form in 0..small.form {
     spot = spot_at(chart, small.line, small.distance, form) else continue
-    has_room = in_elbow_room(chart, board, spot).all(other => {
-      other == id or (ladder is not none and ladder_of.get(other) == ladder)
-    })
+    is_clear = in_elbow_room(chart, board, spot)
+      .all(other => { other == id or board.are_in_one_ladder(id, other) })
 
-    if has_room and board.in_the_way(spot).all(other => other == id) { return spot }
+    if is_clear and board.in_the_way(spot).all(other => other == id) { return spot }
   }
 
   none

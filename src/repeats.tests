@@ -15,7 +15,7 @@ data Finished { chart: Chart, layout: Layout, spots: List<Spot> }
 fn finish(job: Job) -> Finished {
   chart = Chart(job.lines, job.levels, job.avoid, job.options)
   board = arrange(chart)
-  spots = board.spacings.flat_map(spacing => spacing.openings.map(each => board.spots[each.label]))
+  spots = board.labels().map(id => board.spot(id))
   Finished { layout: layout_of(chart, board), chart, spots }
 }
 

@@ -160,12 +160,12 @@ fn can_displace(
   served: [Int],
 ) -> Bool {
   var ids = board.touching(spot.box)
-  ids.retain(id => not leaving.has(id) and board.spots[id].line != spot.line)
+  ids.retain(id => not leaving.has(id) and board.spot(id).line != spot.line)
   if spared == :repeat { return ids.is_empty() }
 
   gone = ids + leaving
   ids.all(id => {
-    line = board.spots[id].line
+    line = board.spot(id).line
     served.has(line) or Int(loss_on(chart, board, line, gone)) < Int(spared)
   })
 }
@@ -225,18 +225,18 @@ fn best_first(chart: Chart, board: Board, spots: [Spot]) -> List<Spot> {
 // smaller label on the spot's own line is no loss.
 fn losses(chart: Chart, board: Board, spot: Spot) -> List<(Int, Loss)> {
   var ids = board.touching(spot.box)
-  ids.retain(id => board.spots[id].line != spot.line or board.spots[id].form <= spot.form)
-  lines = Set.of(ids.map(id => board.spots[id].line)).keys()
+  ids.retain(id => board.spot(id).line != spot.line or board.spot(id).form <= spot.form)
+  lines = Set.of(ids.map(id => board.spot(id).line)).keys()
   lines.map(line => (line, loss_on(chart, board, line, ids)))
 }
 
 // What a line would lose if the labels in `ids` were all removed.
 fn loss_on(chart: Chart, board: Board, line: Int, ids: [Int]) -> Loss {
   level = chart.level_index(line)
-  left_on_line = board.count_on(line) - ids.count(id => board.spots[id].line == line)
-  left_on_level = board.count_of_level(level) - ids.count(id => board.spots[id].level == level)
+  left_on_line = board.count_on(line) - ids.count(id => board.spot(id).line == line)
+  left_on_level = board.count_of_level(level) - ids.count(id => board.spot(id).level == level)
   if left_on_line == 0 { return loss_if_bare(chart, line, left_on_level) }
-  keeps_size = ids.all(id => board.spots[id].line != line or board.is_repeat(id, ids))
+  keeps_size = ids.all(id => board.spot(id).line != line or board.is_repeat(id, ids))
   if keeps_size { :repeat } else { loss_if_smaller(chart, line) }
 }
 

@@ -344,9 +344,7 @@ fn most_missed(job: Job, labels: [Spot], others: [Spot]) -> Int {
   places.min() else 6
 }
 
-fn spots_in(board: Board) -> List<Spot> {
-  board.spacings.flat_map(spacing => spacing.openings.map(each => board.spots[each.label]))
-}
+fn spots_in(board: Board) -> List<Spot> { board.labels().map(id => board.spot(id)) }
 
 // The labels that there are once a spot has been made its line's only one.
 fn pushed_in(spots: [Spot], spot: Spot) -> List<Spot> {
@@ -414,7 +412,7 @@ test "a rescue costs only what matters less than it gains, wherever the labels w
     chart = Chart(job.lines, job.levels, job.avoid, job.options)
     var board = Board(chart), rng = random.new(seed)
     spots = List.filled_by(job.lines.size, line => spots_on(chart, line)).flat_map(each => each)
-    for spot in rng.sample(spots, min(spots.size, 30)) { _ = board.try_add(spot) }
+    for spot in rng.sample(spots, min(spots.size, 30)) { _ = board.add_ladder([spot]) }
 
     for line in 0..job.lines.size {
       need = need_of(chart, board, line) else continue
@@ -447,11 +445,14 @@ fn rescued(
   var board = Board(chart)
   for (line, x, form) in labels {
     spot = spot_at(chart, line, x - lines[line].points[0].x, form) else panic("it fits")
-    _ = board.try_add(spot) else panic("it has room")
+    expect board.add_ladder([spot])
   }
 
   rescue_lines(chart, edit board)
-  board.spacings.map(spacing => spacing.openings.map(each => board.spots[each.label].form))
+  List.filled_by(
+    lines.size,
+    line => spots_in(board).filter(spot => spot.line == line).map(spot => spot.form),
+  )
 }
 
 test "a bare line takes the place of two repeats before it makes a label shrink" {

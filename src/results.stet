@@ -81,7 +81,7 @@ pub fn layout_of(chart: Chart, board: Board) -> Layout {
     }
 
     for index, opening in spacing.openings { position_of[opening.label] = labels.size + index }
-    added = spacing.openings.map(opening => label_at(chart, line, board.spots[opening.label]))
+    added = spacing.openings.map(opening => label_at(chart, line, board.spot(opening.label)))
     proof adding_a_line(labels, added, line)
     labels.append(added)
 
@@ -100,8 +100,8 @@ pub fn layout_of(chart: Chart, board: Board) -> Layout {
 
   // Rungs may have been shifted, replaced or removed since they were found, so only now is it known
   // which labels are neighbors.
-  ladders = board.ladders.flat_map(ids => {
-    rungs = ids.filter_map(id => position_of.get(id))
+  ladders = board.ladders().flat_map(ids => {
+    rungs = ids.map(id => position_of[id])
     lined_up_parts(rungs, labels, chart.levels, chart.options.ladder_reach)
   })
 

@@ -35,7 +35,8 @@ pub fn Spacing.new(min_distance: F64, lap: F64?) -> Spacing {
   Spacing { min_distance, lap, openings: [] }
 }
 
-pub fn Spacing.has_room(self, gap: Gap) -> Bool { @slot_for(gap) is not none }
+// Whether a gap is the minimum distance from all the others.
+pub fn Spacing.is_far_enough(self, gap: Gap) -> Bool { @slot_for(gap) is not none }
 
 // The labels that would have to go before there was room for a gap.
 pub fn Spacing.too_near(self, gap: Gap) -> List<Int> {

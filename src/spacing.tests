@@ -33,7 +33,7 @@ test "it agrees with measuring to every other gap, both ways round a ring" (cent
 
     is_free = near.is_empty()
     expect spacing.too_near(opening(center - 5, center + 5).gap) == near.map(other => other - 5)
-    expect spacing.has_room(opening(center - 5, center + 5).gap) == is_free
+    expect spacing.is_far_enough(opening(center - 5, center + 5).gap) == is_free
     expect spacing.try_add(opening(center - 5, center + 5)) == is_free
     if is_free { taken.push(center) }
   }

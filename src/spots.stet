@@ -89,7 +89,7 @@ fn has_spot(chart: Chart, line: Int, form: Int) -> Bool {
 
 // Whether a level has a spot in any form, on any of its lines. Its smallest form is tried first,
 // since that's the likeliest to end the search.
-pub fn has_room(chart: Chart, level: Int) -> Bool {
+pub fn fits_anywhere(chart: Chart, level: Int) -> Bool {
   for form in reverse 0..chart.levels[level].form_count() {
     if chart.lines_of[level].any(line => has_spot(chart, line, form)) { return true }
   }
