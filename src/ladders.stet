@@ -3,9 +3,9 @@
 import ../contours { Label, Level }
 import ./board { Board }
 import ./chart { Chart }
+import ./elbow_room { has_elbow_room }
 import ./facing { facing_at }
 import ./geometry { Point, perpendicular }
-import ./merit { has_elbow_room }
 import ./obstacles { Crossing, Ray }
 import ./slope { runs_together }
 import ./spots { Spot, are_on, spot_at }

@@ -2,7 +2,7 @@
 
 import ./board { Board }
 import ./chart { Chart }
-import ./merit { in_elbow_room }
+import ./elbow_room { in_elbow_room }
 import ./spots { Spot, spot_at }
 
 // Drops the repeats that are jammed against a rescued label, and enlarges the labels that have room

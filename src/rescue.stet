@@ -5,7 +5,8 @@
 import ./board { Board }
 import ./chains { Choices, find_chain }
 import ./chart { Chart }
-import ./merit { has_elbow_room, merit }
+import ./elbow_room { has_elbow_room }
+import ./merit { merit }
 import ./spots { Spot, are_on, spots_for, spots_on }
 
 // What the map loses without a label, from least to most. A line loses size if the labels that it

@@ -4,7 +4,7 @@ import ./spots { spot_at }
 
 // Whether a label that's 30 by `height` has elbow room from one that's 30 by 10, with `between` of
 // empty space between them. Both read along `reading`, and the space is beside them or beyond them.
-fn has_room_at(height: F64, reading: Point, is_beside: Bool, between: F64) -> Bool {
+fn has_elbow_room_at(height: F64, reading: Point, is_beside: Bool, between: F64) -> Bool {
   offset = if is_beside {
     perpendicular(reading) * (5.0 + between + height / 2.0)
   } else {
@@ -27,6 +27,6 @@ fn has_room_at(height: F64, reading: Point, is_beside: Bool, between: F64) -> Bo
 test "elbow room is four of a label's heights at its ends, and two at its sides" {
   (height, reading) = (each(6.0, 9.0), each(point(1, 0), point(0, -1), point(-0.6, 0.8)))
   (is_beside, heights) = each((false, 4.0), (true, 2.0))
-  expect has_room_at(height, reading, is_beside, heights * height + 0.01)
-  expect not has_room_at(height, reading, is_beside, heights * height - 0.01)
+  expect has_elbow_room_at(height, reading, is_beside, heights * height + 0.01)
+  expect not has_elbow_room_at(height, reading, is_beside, heights * height - 0.01)
 }
