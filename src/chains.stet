@@ -3,7 +3,7 @@
 
 import ./board { Board }
 import ./chart { Chart }
-import ./rescue { cheapest_first }
+import ./ordering { cheapest_first }
 import ./spots { Spot, are_on, spots_on }
 
 // The most labels in a chain. Short ones are tried first, since they disturb the map least.

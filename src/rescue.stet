@@ -5,20 +5,9 @@
 import ./board { Board }
 import ./chains { Choices, find_chain }
 import ./chart { Chart }
-import ./elbow_room { has_elbow_room }
-import ./merit { merit }
+import ./losses { Loss, loss_if_bare, loss_if_smaller, loss_on, losses, need_of }
+import ./ordering { best_first, cheapest_first }
 import ./spots { Spot, are_on, spots_for, spots_on }
-
-// What the map loses without a label, from least to most. A line loses size if the labels that it
-// has left are all smaller.
-table Loss    | cost: Int {
-  repeat      | 1
-  minor_size  | 2
-  minor_line  | 2
-  major_size  | 3
-  major_line  | 3
-  major_level | 4
-}
 
 // The spots for each line and form, best first.
 type Elsewhere = Map<(Int, Int), List<Spot>>
@@ -61,14 +50,6 @@ pub fn rescue_each(chart: Chart, edit board: Board) {
   }
 }
 
-// What a line lacks, if anything.
-fn need_of(chart: Chart, board: Board, line: Int) -> Loss? {
-  level = try chart.level_of[line]
-  largest =
-    board.largest_form(line) else return loss_if_bare(chart, line, board.count_of_level(level))
-  if largest > chart.first_fit[line] { loss_if_smaller(chart, line) } else { none }
-}
-
 // Returns whether the line got a label, or a larger one than it had.
 fn rescue(chart: Chart, edit board: Board, line: Int, need: Loss) -> Bool {
   proved require board.is_on(chart)
@@ -79,7 +60,7 @@ fn rescue(chart: Chart, edit board: Board, line: Int, need: Loss) -> Bool {
   var elsewhere = Elsewhere()
 
   // At first a label that moves has to spare even repeats, and then less and less.
-  for spared in Loss.all[..=Int(need)] {
+  for spared in Loss.all[..=need.rank()] {
     for spot in spots {
       added = plan_moves(chart, board, spot, need, spared, edit elsewhere) else continue
       for each in added { board.push_in(each) }
@@ -121,7 +102,7 @@ fn plan_moves(
   claim every _, choices in elsewhere { are_on(choices, chart) }
 
   lines = losses(chart, board, spot).filter_map(((line, loss)) => {
-    if Int(loss) >= Int(need) { some(line) } else { none }
+    if loss.is_less_than(need) { none } else { some(line) }
   })
 
   served = lines + [spot.line]
@@ -143,7 +124,7 @@ fn plan_moves(
     others = (added.map(each => each.line) + lines[index + 1..]).count(
       other => chart.level_of[other] == chart.level_of[line]
     )
-    if Int(loss_if_bare(chart, line, others)) >= Int(need) { return none }
+    if not loss_if_bare(chart, line, others).is_less_than(need) { return none }
   }
 
   added
@@ -167,7 +148,7 @@ fn can_displace(
   gone = ids + leaving
   ids.all(id => {
     line = board.spot(id).line
-    served.has(line) or Int(loss_on(chart, board, line, gone)) < Int(spared)
+    served.has(line) or loss_on(chart, board, line, gone).is_less_than(spared)
   })
 }
 
@@ -186,7 +167,7 @@ fn new_spot(
   claim if result is some(spot) { spot.is_on(chart) }
   claim every _, choices in elsewhere { are_on(choices, chart) }
 
-  last_form = if Int(loss_if_smaller(chart, line)) < Int(need) {
+  last_form = if loss_if_smaller(chart, line).is_less_than(need) {
     chart.form_count(line) - 1
   } else {
     board.largest_form(line) else panic("a line that's in the way has a label")
@@ -201,57 +182,4 @@ fn new_spot(
   }
 
   none
-}
-
-// Sorts spots, starting with those where a label would cost the others least. Where labels can
-// shrink, the worst loss comes before the total, so that no size is given up to spare some repeats.
-// Of equals, the smallest form is first, since it leaves most room, and can be enlarged later.
-pub fn cheapest_first(chart: Chart, board: Board, spots: [Spot]) -> List<Spot> {
-  claim if are_on(spots, chart) { are_on(result, chart) }
-
-  best_first(chart, board, spots).sorted_by(spot => {
-    lost = losses(chart, board, spot)
-    worst = if chart.most_forms > 1 { lost.map(((_, loss)) => Int(loss)).max() else 0 } else { 0 }
-    (worst, lost.sum(((_, loss)) => loss.cost), -spot.form)
-  })
-}
-
-fn best_first(chart: Chart, board: Board, spots: [Spot]) -> List<Spot> {
-  claim if are_on(spots, chart) { are_on(result, chart) }
-
-  spots.sorted_by(spot => (not has_elbow_room(chart, board, spot), -merit(chart, spot)))
-}
-
-// Each line that has a label under a spot, and what it would lose if all those were removed. A
-// smaller label on the spot's own line is no loss.
-fn losses(chart: Chart, board: Board, spot: Spot) -> List<(Int, Loss)> {
-  var ids = board.touching(spot.box)
-  ids.retain(id => board.spot(id).line != spot.line or board.spot(id).form <= spot.form)
-  lines = Set.of(ids.map(id => board.spot(id).line)).keys()
-  lines.map(line => (line, loss_on(chart, board, line, ids)))
-}
-
-// What a line would lose if the labels in `ids` were all removed.
-fn loss_on(chart: Chart, board: Board, line: Int, ids: [Int]) -> Loss {
-  level = chart.level_index(line)
-  left_on_line = board.count_on(line) - ids.count(id => board.spot(id).line == line)
-  left_on_level = board.count_of_level(level) - ids.count(id => board.spot(id).level == level)
-  if left_on_line == 0 { return loss_if_bare(chart, line, left_on_level) }
-  keeps_size = ids.all(id => board.spot(id).line != line or board.is_repeat(id, ids))
-  if keeps_size { :repeat } else { loss_if_smaller(chart, line) }
-}
-
-fn loss_if_smaller(chart: Chart, line: Int) -> Loss {
-  if chart.is_major(line) { :major_size } else { :minor_size }
-}
-
-// What's lost if a line has no label, while other lines of its level have `others` between them.
-fn loss_if_bare(chart: Chart, line: Int, others: Int) -> Loss {
-  if not chart.is_major(line) {
-    :minor_line
-  } else if others > 0 {
-    :major_line
-  } else {
-    :major_level
-  }
 }
