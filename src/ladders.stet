@@ -19,7 +19,7 @@ const shifts = [0.0, 0.5, -0.5]
 
 // Meeting a line again within this many label heights is a wiggle in it, and not a turn of the
 // slope.
-const wiggle = 0.5
+const wiggle_size = 0.5
 
 // Whether two labels may be neighbors in a ladder. `reach` is in heights of the taller label.
 fn are_lined_up(a: Label, b: Label, levels: [Level], reach: F64) -> Bool {
@@ -88,87 +88,127 @@ fn turn_between(a: F64, b: F64) -> F64 {
 }
 
 // Returns the ladder through `seed`, from its lowest rung to its highest, with at most `max_steps`
-// on each side of the seed. It's empty if the seed itself has no room. A rung is smaller than the
-// seed only on a line where nothing larger fits, so that it takes no room from a larger label.
+// on each side of the seed. It's empty if the seed itself has no room.
 pub fn ladder_through(chart: Chart, board: Board, seed: Spot, max_steps: Int) -> List<Spot> {
   claim if seed.is_on(chart) { are_on(result, chart) }
 
   if not is_free(chart, board, seed) { return [] }
   side = chart.uphill[seed.line] else return [seed]
   uphill = chart.toward(side, seed.direction)
-  below = climb(chart, board, seed, -uphill, -1.0, max_steps)
-  below.reversed() + [seed] + climb(chart, board, seed, uphill, 1.0, max_steps)
+  up = Climb { rise: 1.0, seed_form: seed.form, last: seed, direction: uphill, is_at_seed: true }
+  below = rungs_from(chart, board, Climb { ..up, rise: -1.0, direction: -uphill }, max_steps)
+  below.reversed() + [seed] + rungs_from(chart, board, up, max_steps)
 }
 
-// `rise` is 1 on the way up and -1 on the way down.
-fn climb(
-  chart: Chart,
-  board: Board,
-  seed: Spot,
-  first_direction: Point,
+// One side of a ladder, which goes up or down the slope from its seed.
+data Climb {
+  // 1 on the way up, and -1 on the way down.
   rise: F64,
-  max_steps: Int,
-) -> List<Spot> {
+  seed_form: Int,
+  // The rung that it has got to, and the way on from there.
+  last: Spot,
+  direction: Point,
+  // Whether `last` is still the seed.
+  is_at_seed: Bool,
+}
+
+// What comes after a ladder's last rung: one more, one that takes its place, or nothing.
+type Step = add(Spot) | replace_last(Spot) | end
+
+// Returns the rungs on one side of a seed, going away from it.
+fn rungs_from(chart: Chart, board: Board, start: Climb, max_steps: Int) -> List<Spot> {
   claim are_on(result, chart)
 
-  var rungs = List<Spot>(), last = seed, direction = first_direction
+  var rungs = List<Spot>(), climb = start
   while rungs.size < max_steps {
-    may_replace = not rungs.is_empty()
-    rung = next_rung(chart, board, last, direction, rise, seed.form, may_replace) else break
-    if rung.box.touches(last.box) { _ = rungs.pop() }
-    rungs.push(rung)
+    match next_step(chart, board, climb) {
+      :add(rung) => rungs.push(rung)
+      :replace_last(rung) => rungs[rungs.size - 1] = rung
+      :end => break
+    }
 
-    // Leaving each line at right angles bends the ladder with the slope.
-    across = perpendicular(rung.direction)
-    direction = if across.dot(direction) > 0.0 { across } else { -across }
-    last = rung
+    climb = climb.onto(rungs[rungs.size - 1])
   }
 
   rungs
 }
 
-type Step = rung(Spot) | end
-
-// Steps over lines that have no room, and stops where the slope turns. Where lines are too close
-// for a label on each, a major rung may touch a minor `last`, and then takes its place.
-fn next_rung(
-  chart: Chart,
-  board: Board,
-  last: Spot,
-  direction: Point,
-  rise: F64,
-  seed_form: Int,
-  may_replace: Bool,
-) -> Spot? {
-  claim if result is some(rung) { rung.is_on(chart) }
-
-  height = last.height(chart)
-  ray = Ray { origin: last.box.center, direction, reach: chart.options.ladder_reach * height }
-  var passed = last.line, passed_at = 0.0
-  step = try chart.lines.first_along<Step>(ray, crossing => {
-    if crossing.line == passed and crossing.range - passed_at <= wiggle * height { return none }
-    if (chart.values[crossing.line] - chart.values[passed]) * rise <= 0.0 {
-      // Lines that run together are crossed in no sure order, so they don't show a turn.
-      position = chart.paths[crossing.line].on_segment(crossing.segment, crossing.fraction)
-      full_height = chart.form(last.line, 0).height
-      return if runs_together(chart, crossing.line, position, full_height) { none } else { :end }
-    }
-
-    (passed, passed_at) = (crossing.line, crossing.range)
-
-    outranks = may_replace and chart.is_major(crossing.line) and not chart.is_major(last.line)
-    last_form = max(seed_form, chart.first_fit[crossing.line])
-    for form in 0..min(last_form + 1, chart.form_count(crossing.line)) {
-      rung = rung_at(chart, board, crossing, form, last) else continue
-      if outranks or not rung.box.touches(last.box) { return :rung(rung) }
-    }
-
-    none
-  })
-
-  if step is :rung(rung) { rung } else { none }
+// Leaving each line at right angles bends the ladder with the slope.
+fn Climb.onto(self, rung: Spot) -> Climb {
+  across = perpendicular(rung.direction)
+  direction = if across.dot(@direction) > 0.0 { across } else { -across }
+  Climb { ..self, last: rung, direction, is_at_seed: false }
 }
 
+// Steps over lines that have no room, and ends where the slope turns or the reach runs out.
+fn next_step(chart: Chart, board: Board, climb: Climb) -> Step {
+  claim if result is :add(rung) | :replace_last(rung) { rung.is_on(chart) }
+
+  reach = chart.options.ladder_reach * climb.last.height(chart)
+  ray = Ray { origin: climb.last.box.center, direction: climb.direction, reach }
+  var passed = Passed { line: climb.last.line, range: 0.0 }
+  chart.lines.first_along<Step>(ray, crossing => match meaning_of(chart, climb, passed, crossing) {
+    :wiggle | :cliff => none
+    :turn => some(Step.end)
+    :next_line => {
+      passed = Passed { line: crossing.line, range: crossing.range }
+      step_onto(chart, board, climb, crossing)
+    }
+  }) else :end
+}
+
+// The furthest line along the slope that a step has come to, and how far that is from the last
+// rung.
+data Passed { line: Int, range: F64 }
+
+// What it means for a step to cross a line.
+type Meaning =
+  // The slope goes on the same way.
+  | next_line
+  // It's the line that was just passed, again.
+  | wiggle
+  // Lines run together there. They're crossed in no sure order, so they don't show a turn.
+  | cliff
+  // The slope has turned, at a ridge or a valley.
+  | turn
+
+fn meaning_of(chart: Chart, climb: Climb, passed: Passed, crossing: Crossing) -> Meaning {
+  if crossing.line == passed.line
+      and crossing.range - passed.range <= wiggle_size * climb.last.height(chart) {
+    return :wiggle
+  }
+
+  if (chart.values[crossing.line] - chart.values[passed.line]) * climb.rise > 0.0 {
+    return :next_line
+  }
+
+  position = chart.paths[crossing.line].on_segment(crossing.segment, crossing.fraction)
+  full_height = chart.form(climb.last.line, 0).height
+  if runs_together(chart, crossing.line, position, full_height) { :cliff } else { :turn }
+}
+
+// A rung on the line that's crossed, in the largest form that will go there. It's smaller than the
+// seed only on a line where nothing larger fits, so that it takes no room from a larger label.
+fn step_onto(chart: Chart, board: Board, climb: Climb, crossing: Crossing) -> Step? {
+  claim if result is some(:add(rung) | :replace_last(rung)) { rung.is_on(chart) }
+
+  last_form = max(climb.seed_form, chart.first_fit[crossing.line])
+  for form in 0..min(last_form + 1, chart.form_count(crossing.line)) {
+    rung = rung_at(chart, board, crossing, form, climb.last) else continue
+    if not rung.box.touches(climb.last.box) { return :add(rung) }
+    if may_replace_last(chart, climb, rung) { return :replace_last(rung) }
+  }
+
+  none
+}
+
+// Where lines are too close for a label on each, a major rung takes the place of a minor one. The
+// seed always stays, since the ladder's other side starts from it too.
+fn may_replace_last(chart: Chart, climb: Climb, rung: Spot) -> Bool {
+  not climb.is_at_seed and chart.is_major(rung.line) and not chart.is_major(climb.last.line)
+}
+
+// A free spot at or near a crossing, whose text is turned little enough from `last`.
 fn rung_at(chart: Chart, board: Board, crossing: Crossing, form: Int, last: Spot) -> Spot? {
   claim if result is some(rung) { rung.is_on(chart) }
 
