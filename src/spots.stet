@@ -110,7 +110,7 @@ pub fn spot_at(chart: Chart, line: Int, distance: F64, form: Int = 0) -> Spot? {
   claim if result is some(spot) { spot.line == line and spot.is_on(chart) }
 
   path = chart.paths[line]
-  spot = try straight_stretch(chart, line, distance, form)
+  spot = try spot_on_line(chart, line, distance, form)
   if chart.options.frame is some(frame) {
     if not Bounds.between(frame.from, frame.to).encloses(spot.box.bounds()) { return none }
   }
@@ -128,61 +128,81 @@ fn is_cut_by(spot: Spot, path: Path, segment: Segment) -> Bool {
     and (segment.index - first).floor_mod(path.segment_count()) <= last - first
 }
 
-fn straight_stretch(chart: Chart, line: Int, distance: F64, form: Int) -> Spot? {
+// The spot that a label would have if there were nothing else on the map.
+fn spot_on_line(chart: Chart, line: Int, distance: F64, form: Int) -> Spot? {
   path = chart.paths[line]
   size = chart.form(line, form)
   options = chart.options
   margin = (options.clearance + slack) * size.height
   half_gap = size.width / 2.0 + max(options.padding * size.height, margin + slack * size.height)
-  if path.length <= 2.0 * half_gap { return none }
+  most_stray = options.max_bend * size.height + slack * size.height
+  stretch = try straight_stretch(path, distance, half_gap, most_stray)
 
+  is_level = is_set_level(chart, line, stretch.direction)
+  box = Rectangle {
+    center: stretch.center.point,
+    axis: if is_level { point(stretch.direction.x.sign(), 0) } else { stretch.direction },
+    half_width: size.width / 2.0 + margin,
+    half_height: size.height / 2.0 + margin,
+  }
+
+  gap = if is_level { try level_gap(path, stretch, box, half_gap) } else { stretch.extent }
+  if not leaves_stubs(path, gap, size.height) { return none }
+  Spot {
+    line,
+    level: chart.level_index(line),
+    form,
+    distance: stretch.center.distance,
+    direction: stretch.direction,
+    box,
+    gap,
+    bend: stretch.stray / size.height,
+  }
+}
+
+// A part of a line that runs in `direction`, and strays from that by `stray` at most.
+data Stretch { center: Position, direction: Point, extent: Gap, stray: F64 }
+
+// The stretch that reaches `half_length` each way from a place on a path, if it's straight enough.
+inline fn straight_stretch(
+  path: Path,
+  distance: F64,
+  half_length: F64,
+  most_stray: F64,
+) -> Stretch? {
+  if path.length <= 2.0 * half_length { return none }
   center = try path.at(distance)
-  behind = try path.at(distance - half_gap)
-  ahead = try path.at(distance + half_gap)
+  behind = try path.at(distance - half_length)
+  ahead = try path.at(distance + half_length)
   direction = try (ahead.point - behind.point).normalize()
 
   // The line has to run through this from end to end.
   lane = Rectangle {
     center: center.point,
     axis: direction,
-    half_width: half_gap,
-    half_height: options.max_bend * size.height + slack * size.height,
+    half_width: half_length,
+    half_height: most_stray,
   }
 
   (from, stray_behind) = try exit_from(lane, path, center, -1)
   (to, stray_ahead) = try exit_from(lane, path, center, 1)
+  Stretch { center, direction, extent: Gap { from, to }, stray: max(stray_behind, stray_ahead) }
+}
 
-  var gap = Gap { from, to }
-  var box = Rectangle {
-    ..lane,
-    half_width: size.width / 2.0 + margin,
-    half_height: size.height / 2.0 + margin,
-  }
+// A level label's corners would reach the ends of the stretch, so its gap is measured along its own
+// box. The bend has been judged, so this lane is tall enough for the line's slope and the whole
+// label.
+inline fn level_gap(path: Path, stretch: Stretch, box: Rectangle, half_gap: F64) -> Gap? {
+  rise = half_gap * (stretch.direction.y / stretch.direction.x).abs()
+  lane = Rectangle { ..box, half_width: half_gap, half_height: box.half_height + rise }
+  (from, _) = try exit_from(lane, path, stretch.center, -1)
+  (to, _) = try exit_from(lane, path, stretch.center, 1)
+  Gap { from, to }
+}
 
-  // A level label's corners would reach the ends of that gap, so it needs one of its own. The bend
-  // has been judged, so this lane is tall enough for the line's slope and the whole label.
-  if is_set_level(chart, line, direction) {
-    box.axis = point(direction.x.sign(), 0)
-    rise = half_gap * (direction.y / direction.x).abs()
-    level_lane = Rectangle { ..box, half_width: half_gap, half_height: box.half_height + rise }
-    gap.from = (try exit_from(level_lane, path, center, -1)).0
-    gap.to = (try exit_from(level_lane, path, center, 1)).0
-  }
-
-  // A label at the very end of a line wouldn't look like a part of it.
-  has_stubs = gap.from.distance >= size.height and gap.to.distance <= path.length - size.height
-  if not path.is_closed and not has_stubs { return none }
-
-  Spot {
-    line,
-    level: chart.level_index(line),
-    form,
-    distance: center.distance,
-    direction,
-    box,
-    gap,
-    bend: max(stray_behind, stray_ahead) / size.height,
-  }
+// A label at the very end of a line wouldn't look like a part of it.
+fn leaves_stubs(path: Path, gap: Gap, stub: F64) -> Bool {
+  path.is_closed or (gap.from.distance >= stub and gap.to.distance <= path.length - stub)
 }
 
 // Follows the path from the lane's center, forward if `step` is 1 and back if it's -1. Returns
