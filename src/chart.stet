@@ -2,18 +2,18 @@
 
 import ../contours { Area, Form, Level, Line, Options, Side }
 import ./checks { value_key }
-import ./geometry { Point, perpendicular }
 import ./obstacles { Areas, Lines }
 import ./path { Path }
-import ./slope { find_uphill_sides }
-import ./spots { find_first_fit, fits_anywhere }
+import ./slope { Ground, find_uphill_sides }
+import ./spots { Site, sample_step }
 
 // `paths`, `values`, `level_of`, `uphill` and `first_fit` have an item for each line, and
-// `lines_of` and `is_tight` have one for each level.
+// `lines_of` and `sample_steps` have one for each level.
 pub data Chart {
   paths: List<Path>,
   values: List<F64>,
   level_of: List<Int?>,
+  // The side that the caller gave, or else the one that was found, if any.
   uphill: List<Side?>,
   // The largest form that has a spot on the line, or else its last.
   first_fit: List<Int>,
@@ -21,13 +21,14 @@ pub data Chart {
   // The number of forms of the level that has most.
   most_forms: Int,
   lines_of: List<List<Int>>,
-  // Whether the level is major and has no room at the usual points, so that closer ones are tried.
-  is_tight: List<Bool>,
+  // How many label heights apart the level's lines are tried.
+  sample_steps: List<F64>,
   lines: Lines,
   areas: Areas,
   options: Options,
 }
 
+// Each step is given just the earlier answers that it needs, and the chart is made last, whole.
 pub fn Chart.new(lines: [Line], levels: [Level], avoid: [Area], options: Options) -> Chart {
   claim identical(result.levels, levels) and identical(result.options, options)
   claim result.paths.size == lines.size
@@ -57,27 +58,51 @@ pub fn Chart.new(lines: [Line], levels: [Level], avoid: [Area], options: Options
   }
 
   paths = lines.map(line => Path(line.points))
+  values = lines.map(line => line.value)
   level_of = lines.map(line => by_value.get(value_key(line.value)))
-  var chart = Chart {
-    lines: Lines(paths, widest),
-    paths,
-    values: lines.map(line => line.value),
-    lines_of: lines_by_level(level_of, levels.size),
-    is_tight: List.filled(levels.size, false),
-    level_of,
-    uphill: lines.map(line => line.uphill),
-    first_fit: [],
-    levels,
-    most_forms: levels.map(level => level.form_count()).max() else 1,
-    areas: Areas(avoid),
-    options,
+  lines_of = lines_by_level(level_of, levels.size)
+  segments = Lines(paths, widest)
+  areas = Areas(avoid)
+
+  uphill = find_uphill_sides(
+    Ground { paths, values, lines: segments, y_axis: options.y_axis },
+    given: lines.map(line => line.uphill),
+    heights: level_of.map(level => levels[try level].height),
+  )
+
+  // The uphill side decides whether a label is set level, and so where it fits.
+  var sample_steps = List<F64>(), first_fit = List.filled(lines.size, 0)
+  for level_index, level in levels {
+    sites = lines_of[level_index].map(line => Site {
+      line,
+      path: paths[line],
+      level_index,
+      level,
+      uphill: uphill[line],
+      lines: segments,
+      areas,
+      options,
+    })
+
+    step = sample_step(level, sites)
+    sample_steps.push(step)
+    for site in sites { first_fit[site.line] = site.first_fit(step) }
   }
 
-  chart.uphill = find_uphill_sides(chart)
-  chart.is_tight =
-    List.filled_by(levels.size, level => levels[level].is_major and not fits_anywhere(chart, level))
-  chart.first_fit = List.filled_by(lines.size, line => find_first_fit(chart, line))
-  chart
+  Chart {
+    paths,
+    values,
+    level_of,
+    uphill,
+    first_fit,
+    levels,
+    most_forms: levels.map(level => level.form_count()).max() else 1,
+    lines_of,
+    sample_steps,
+    lines: segments,
+    areas,
+    options,
+  }
 }
 
 fn lines_by_level(level_of: [Int?], level_count: Int) -> List<List<Int>> {
@@ -110,11 +135,21 @@ pub fn Chart.form_count(self, line: Int) -> Int { @level(line)?.form_count() els
 
 pub fn Chart.is_major(self, line: Int) -> Bool { @level(line) is some(level) and level.is_major }
 
-// Returns the direction that's to one side of `heading`, as seen on the page.
-pub fn Chart.toward(self, side: Side, heading: Point) -> Point {
-  if (side == :left) == (@options.y_axis == :up) {
-    perpendicular(heading)
-  } else {
-    -perpendicular(heading)
+pub fn Chart.ground(self) -> Ground {
+  Ground { paths: @paths, values: @values, lines: @lines, y_axis: @options.y_axis }
+}
+
+// For a line that has a level.
+pub fn Chart.site(self, line: Int) -> Site {
+  level_index = @level_index(line)
+  Site {
+    line,
+    path: @paths[line],
+    level_index,
+    level: @levels[level_index],
+    uphill: @uphill[line],
+    lines: @lines,
+    areas: @areas,
+    options: @options,
   }
 }

@@ -1,6 +1,6 @@
 // Chooses which of the two ways along its line a label reads, and whether it's set level.
 
-import ../contours { Side }
+import ../contours { Options, Side }
 import ./chart { Chart }
 import ./geometry { Point }
 import ./spots { Spot }
@@ -14,18 +14,18 @@ pub fn facing_at(chart: Chart, spot: Spot) -> Facing {
     identical(result.angle, 0.0) or result.angle.abs() > chart.options.snap_angle
   }
 
-  facing_along(chart, spot.line, spot.direction)
+  facing_along(spot.direction, chart.uphill[spot.line], chart.options)
 }
 
 // Whether a label is set level where its line runs in `direction`.
-pub fn is_set_level(chart: Chart, line: Int, direction: Point) -> Bool {
-  chart.options.snap_angle > 0.0 and facing_along(chart, line, direction).angle == 0.0
+pub fn is_set_level(direction: Point, uphill: Side?, options: Options) -> Bool {
+  options.snap_angle > 0.0 and facing_along(direction, uphill, options).angle == 0.0
 }
 
-fn facing_along(chart: Chart, line: Int, direction: Point) -> Facing {
+fn facing_along(direction: Point, uphill: Side?, options: Options) -> Facing {
   heading = direction.y.atan2(direction.x).to_degrees()
-  turned = facing(heading, chart.uphill[line], chart.options.max_tilt)
-  limit = chart.options.snap_angle
+  turned = facing(heading, uphill, options.max_tilt)
+  limit = options.snap_angle
   if limit > 0.0 and turned.angle.abs() <= limit { Facing { ..turned, angle: 0.0 } } else { turned }
 }
 

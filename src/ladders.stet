@@ -94,7 +94,7 @@ pub fn ladder_through(chart: Chart, board: Board, seed: Spot, max_steps: Int) ->
 
   if not is_free(chart, board, seed) { return [] }
   side = chart.uphill[seed.line] else return [seed]
-  uphill = chart.toward(side, seed.direction)
+  uphill = chart.ground().toward(side, seed.direction)
   up = Climb { rise: 1.0, seed_form: seed.form, last: seed, direction: uphill, is_at_seed: true }
   below = rungs_from(chart, board, Climb { ..up, rise: -1.0, direction: -uphill }, max_steps)
   below.reversed() + [seed] + rungs_from(chart, board, up, max_steps)
@@ -184,7 +184,7 @@ fn meaning_of(chart: Chart, climb: Climb, passed: Passed, crossing: Crossing) ->
 
   position = chart.paths[crossing.line].on_segment(crossing.segment, crossing.fraction)
   full_height = chart.form(climb.last.line, 0).height
-  if runs_together(chart, crossing.line, position, full_height) { :cliff } else { :turn }
+  if runs_together(chart.ground(), crossing.line, position, full_height) { :cliff } else { :turn }
 }
 
 // A rung on the line that's crossed, in the largest form that will go there. It's smaller than the

@@ -1,9 +1,8 @@
 // Works out which side of each line is uphill, from the values of its neighbors.
 
-import ../contours { Side }
-import ./chart { Chart }
-import ./geometry { Rectangle }
-import ./obstacles { Ray }
+import ../contours { Side, YAxis }
+import ./geometry { Point, Rectangle, perpendicular }
+import ./obstacles { Lines, Ray }
 import ./path { Path, Position }
 
 // Each line looks to both sides from this many points. One view can mislead, as where it leaves the
@@ -24,30 +23,42 @@ const near = 4.0
 // Two sides balance if they differ by no more than this share of their sum.
 const rounding = 1e-9
 
+// The parts of a chart that show the slope. They're borrowed, so that the uphill sides can be found
+// before the chart that holds them is made.
+pub data Ground { paths: [Path], values: [F64], lines: read Lines, y_axis: YAxis }
+
 // Looking to `side` of a line, the first thing in view is line `seen`, which shows its `seen_side`.
 data View { side: Side, seen: Int, seen_side: Side, weight: F64 }
 
 // The side that a line's views favor, and by what weight.
 data Verdict { side: Side, lead: F64 }
 
-// Returns a side for each line, or none where there's no telling or no label to turn. A side that
-// the chart already has is kept.
-pub fn find_uphill_sides(chart: Chart) -> List<Side?> {
-  views = List.filled_by(chart.paths.size, line => views_from(chart, line))
+// Returns a side for each line, or none where there's no telling or no label to turn. `given` has
+// the caller's sides, which are kept. `heights` has that of each line's full-size label, if it has
+// a level.
+pub fn find_uphill_sides(ground: Ground, given: [Side?], heights: [F64?]) -> List<Side?> {
+  views = List.filled_by(ground.paths.size, line => {
+    if given[line] is none and heights[line] is some(height) {
+      views_from(ground, line, height)
+    } else {
+      []
+    }
+  })
+
   by_value = List.filled_by(views.size, line => {
-    chart.uphill[line].map(side => Verdict { side, lead: F64.infinity() })
-      else count_votes(chart, line, views[line], _ => none)
+    given[line].map(side => Verdict { side, lead: F64.infinity() })
+      else count_votes(ground, line, views[line], _ => none)
   })
 
   // A twin is a neighbor of the same value. It counts here only if it's surer of its side, so that
   // a line that's misled by a far one is put right by its twin, and doesn't mislead the twin.
   var sides = List.filled_by(views.size, line => {
     verdict =
-      count_votes(chart, line, views[line], twin => if_surer(by_value[twin], by_value[line]))
-    chart.uphill[line] else verdict?.side
+      count_votes(ground, line, views[line], twin => if_surer(by_value[twin], by_value[line]))
+    given[line] else verdict?.side
   })
 
-  spread_to_twins(chart, views, edit sides)
+  spread_to_twins(ground, views, edit sides)
   sides
 }
 
@@ -57,7 +68,7 @@ fn if_surer(verdict: Verdict?, than: Verdict?) -> Side? {
 
 // A ring inside another of the same value, as in a crater, sees no other value. It takes its side
 // from that twin, and passes it on to any ring inside it.
-fn spread_to_twins(chart: Chart, views: [List<View>], edit sides: List<Side?>) {
+fn spread_to_twins(ground: Ground, views: [List<View>], edit sides: List<Side?>) {
   var undecided = List<Int>(), seen_by = List.filled(views.size, List<Int>())
   for line, side in sides {
     if side is not none { continue }
@@ -68,7 +79,7 @@ fn spread_to_twins(chart: Chart, views: [List<View>], edit sides: List<Side?>) {
   // A line votes again only when one that it sees has just been decided.
   while not undecided.is_empty() {
     decided = undecided.filter_map(line => {
-      count_votes(chart, line, views[line], twin => sides[twin])
+      count_votes(ground, line, views[line], twin => sides[twin])
         .map(verdict => (line, verdict.side))
     })
 
@@ -79,13 +90,18 @@ fn spread_to_twins(chart: Chart, views: [List<View>], edit sides: List<Side?>) {
   }
 }
 
+// Returns the direction that's to one side of `heading`, as seen on the page.
+pub fn Ground.toward(self, side: Side, heading: Point) -> Point {
+  if (side == :left) == (@y_axis == :up) { perpendicular(heading) } else { -perpendicular(heading) }
+}
+
 fn opposite(side: Side) -> Side {
   if side == :left { :right } else { :left }
 }
 
 // `side_of` gives the uphill side of each twin that's to count.
-fn vote(chart: Chart, line: Int, view: View, side_of: fn(Int) -> Side?) -> Side? {
-  (own, seen) = (chart.values[line], chart.values[view.seen])
+fn vote(ground: Ground, line: Int, view: View, side_of: fn(Int) -> Side?) -> Side? {
+  (own, seen) = (ground.values[line], ground.values[view.seen])
 
   // The ground between two lines of one value is uphill from both, or downhill from both.
   is_uphill = if seen == own { (try side_of(view.seen)) == view.seen_side } else { seen > own }
@@ -93,10 +109,10 @@ fn vote(chart: Chart, line: Int, view: View, side_of: fn(Int) -> Side?) -> Side?
 }
 
 // Returns none if the two sides balance.
-fn count_votes(chart: Chart, line: Int, views: [View], side_of: fn(Int) -> Side?) -> Verdict? {
+fn count_votes(ground: Ground, line: Int, views: [View], side_of: fn(Int) -> Side?) -> Verdict? {
   var left = 0.0, right = 0.0
   for view in views {
-    side = vote(chart, line, view, side_of) else continue
+    side = vote(ground, line, view, side_of) else continue
     if side == :left { left += view.weight } else { right += view.weight }
   }
 
@@ -105,17 +121,15 @@ fn count_votes(chart: Chart, line: Int, views: [View], side_of: fn(Int) -> Side?
   Verdict { side: if left > right { :left } else { :right }, lead }
 }
 
-fn views_from(chart: Chart, line: Int) -> List<View> {
-  if chart.level_of[line] is none or chart.uphill[line] is not none { return [] }
-
-  (path, height) = (chart.paths[line], chart.form(line, 0).height)
+fn views_from(ground: Ground, line: Int, height: F64) -> List<View> {
+  path = ground.paths[line]
   var views = List<View>()
-  for position in viewpoints_on(chart, line, height) {
+  for position in viewpoints_on(ground, line, height) {
     heading = path.along(position.segment).normalize() else continue
     for side in Side.all {
-      direction = chart.toward(side, heading)
+      direction = ground.toward(side, heading)
       ray = Ray { origin: position.point, direction, reach: F64.infinity() }
-      hit = chart.lines.first_along(ray, crossing => {
+      hit = ground.lines.first_along(ray, crossing => {
         if crossing.line == line and crossing.segment == position.segment {
           none
         } else {
@@ -123,12 +137,12 @@ fn views_from(chart: Chart, line: Int) -> List<View> {
         }
       }) else continue
 
-      seen = chart.paths[hit.line]
-      if runs_together(chart, hit.line, seen.on_segment(hit.segment, hit.fraction), height) {
+      seen = ground.paths[hit.line]
+      if runs_together(ground, hit.line, seen.on_segment(hit.segment, hit.fraction), height) {
         continue
       }
 
-      left_of_seen = chart.toward(:left, seen.along(hit.segment))
+      left_of_seen = ground.toward(:left, seen.along(hit.segment))
       seen_side: Side = if left_of_seen.dot(direction) < 0.0 { :left } else { :right }
       weight = if hit.range <= near * height { 1.0 } else { (near * height / hit.range).powi(2) }
       views.push(View { side, seen: hit.line, seen_side, weight })
@@ -140,15 +154,15 @@ fn views_from(chart: Chart, line: Int) -> List<View> {
 
 // Spreads the viewpoints over the parts of a line that don't run with another. A ring that's closed
 // along the edge of a large map may have very little of those, so they're searched for.
-fn viewpoints_on(chart: Chart, line: Int, height: F64) -> List<Position> {
-  path = chart.paths[line]
+fn viewpoints_on(ground: Ground, line: Int, height: F64) -> List<Position> {
+  path = ground.paths[line]
   even = evenly_along(path, viewpoints)
-  if not even.any(position => runs_together(chart, line, position, height)) { return even }
+  if not even.any(position => runs_together(ground, line, position, height)) { return even }
 
   heights =
     (path.length / height).to_int() else panic("a label is at least a billionth of its line")
   apart = evenly_along(path, max(heights, viewpoints))
-    .filter(position => not runs_together(chart, line, position, height))
+    .filter(position => not runs_together(ground, line, position, height))
   count = min(apart.size, viewpoints)
   List.filled_by(count, index => apart[(2 * index + 1) * apart.size / (2 * count)])
 }
@@ -166,9 +180,9 @@ fn evenly_along(path: Path, count: Int) -> List<Position> {
 // Whether a line of another value runs with a line at some position, as where contours are closed
 // along the map's edge. Chance decides which of those is in front, so they say nothing of the
 // slope. `height` is that of the full-size label of the line that's looking.
-pub fn runs_together(chart: Chart, line: Int, position: Position, height: F64) -> Bool {
-  axis = chart.paths[line].along(position.segment).normalize() else return false
+pub fn runs_together(ground: Ground, line: Int, position: Position, height: F64) -> Bool {
+  axis = ground.paths[line].along(position.segment).normalize() else return false
   reach = together * height
   around = Rectangle { center: position.point, axis, half_width: reach, half_height: reach }
-  chart.lines.touch(around, segment => chart.values[segment.line] == chart.values[line])
+  ground.lines.touch(around, segment => ground.values[segment.line] == ground.values[line])
 }

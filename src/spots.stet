@@ -1,14 +1,15 @@
 // Finds the places where a label would fit, if it were the only label on the map.
 
+import ../contours { Level, Options, Side }
 import ./chart { Chart }
 import ./cutting { Gap }
 import ./facing { is_set_level }
 import ./geometry { Bounds, Point, Rectangle, point }
-import ./obstacles { Segment }
+import ./obstacles { Areas, Lines, Segment }
 import ./path { Path, Position }
 
 // A line is tried at points that are this many label heights apart.
-const sample_step = 0.25
+const usual_step = 0.25
 
 // The same for the lines of a major level that has no room at any of those.
 const fine_step = 0.05
@@ -16,7 +17,7 @@ const fine_step = 0.05
 // Every margin has this share of the label's height added, so that rounding can't make it touch.
 pub const slack = 1e-4
 
-// Only this module can make or change one, so no label gets past the checks in `spot_at`.
+// Only this module can make or change one, so no label gets past the checks in `Site.spot_at`.
 pub type Spot {
   pub readonly line: Int,
   pub readonly level: Int,
@@ -50,6 +51,28 @@ pub spec fn are_on(spots: [Spot], chart: Chart) -> Bool {
 
 pub fn Spot.height(self, chart: Chart) -> F64 { chart.levels[@level].form(@form).height }
 
+// One line that has a level, and all else that decides where a label fits on it. The parts are
+// borrowed, so that a line can be tried before the chart that holds the answers is made.
+pub data Site {
+  line: Int,
+  path: read Path,
+  level_index: Int,
+  level: read Level,
+  uphill: Side?,
+  lines: read Lines,
+  areas: read Areas,
+  options: read Options,
+}
+
+// What `is_on` says, for a spot that was found at a site.
+spec fn Spot.is_at(self, site: Site) -> Bool {
+  @line == site.line
+    and site.path.passes_through(@box.center)
+    and site.path.has(@gap.from)
+    and site.path.has(@gap.to)
+    and 0 <= @form <= site.level.smaller_forms.size
+}
+
 // Returns a line's spots for each of its forms, from the largest.
 pub fn spots_on(chart: Chart, line: Int) -> List<Spot> {
   claim are_on(result, chart)
@@ -59,64 +82,74 @@ pub fn spots_on(chart: Chart, line: Int) -> List<Spot> {
   spots
 }
 
-// Returns one form's spots at evenly spaced points of a line, in order, and stops at `most`. Its
-// midpoint is one of those points, since that's where a short line has most room.
-pub fn spots_for(chart: Chart, line: Int, form: Int, most: Int = Int.max_value()) -> List<Spot> {
+// Returns one form's spots at the points where a line is tried, in order.
+pub fn spots_for(chart: Chart, line: Int, form: Int) -> List<Spot> {
   claim are_on(result, chart)
 
-  middle = chart.paths[line].length / 2.0
-  share = if chart.is_tight[chart.level_index(line)] { fine_step } else { sample_step }
-  step = chart.form(line, form).height * share
-  count = (middle / step).to_int() else panic("a label is at least a billionth of its line")
-  var spots = List<Spot>()
-
-  // On a ring, the first and last of those points can be up to two steps apart across the seam.
-  if chart.paths[line].is_closed and spot_at(chart, line, 0.0, form) is some(spot) {
-    spots.push(spot)
-  }
-
-  for index in -count..=count {
-    if spots.size >= most { break }
-    if spot_at(chart, line, middle + F64(index) * step, form) is some(spot) { spots.push(spot) }
-  }
-
-  spots
-}
-
-fn has_spot(chart: Chart, line: Int, form: Int) -> Bool {
-  not spots_for(chart, line, form, most: 1).is_empty()
-}
-
-// Whether a level has a spot in any form, on any of its lines. Its smallest form is tried first,
-// since that's the likeliest to end the search.
-pub fn fits_anywhere(chart: Chart, level: Int) -> Bool {
-  for form in reverse 0..chart.levels[level].form_count() {
-    if chart.lines_of[level].any(line => has_spot(chart, line, form)) { return true }
-  }
-
-  false
-}
-
-// Returns the largest form that has a spot on a line. The last form isn't searched, since it's also
-// the answer if none has.
-pub fn find_first_fit(chart: Chart, line: Int) -> Int {
-  var form = 0
-  while form + 1 < chart.form_count(line) and not has_spot(chart, line, form) { form += 1 }
-  form
+  site = chart.site(line)
+  site.spots(form, chart.sample_steps[site.level_index], most: Int.max_value())
 }
 
 // Returns none unless the line is straight enough there, and has room on both sides.
 pub fn spot_at(chart: Chart, line: Int, distance: F64, form: Int = 0) -> Spot? {
   claim if result is some(spot) { spot.line == line and spot.is_on(chart) }
 
-  path = chart.paths[line]
-  spot = try spot_on_line(chart, line, distance, form)
-  if chart.options.frame is some(frame) {
+  chart.site(line).spot_at(distance, form)
+}
+
+// How many label heights apart a level's lines are tried. `sites` has each of those lines.
+pub fn sample_step(level: Level, sites: [Site]) -> F64 {
+  if not level.is_major { return usual_step }
+
+  // The smallest form is tried first, since that's the likeliest to end the search.
+  for form in reverse 0..level.form_count() {
+    if sites.any(site => site.has_spot(form, usual_step)) { return usual_step }
+  }
+
+  fine_step
+}
+
+// Returns the largest form that has a spot at points `step` heights apart. The last form isn't
+// searched, since it's also the answer if none has.
+pub fn Site.first_fit(self, step: F64) -> Int {
+  var form = 0
+  while form + 1 < @level.form_count() and not @has_spot(form, step) { form += 1 }
+  form
+}
+
+fn Site.has_spot(self, form: Int, step: F64) -> Bool { not @spots(form, step, most: 1).is_empty() }
+
+// Returns one form's spots at points `step` heights apart, in order, and stops at `most`. The
+// line's midpoint is one of those points, since that's where a short line has most room.
+fn Site.spots(self, form: Int, step: F64, most: Int) -> List<Spot> {
+  claim every spot in result { spot.is_at(self) }
+
+  middle = @path.length / 2.0
+  apart = @level.form(form).height * step
+  count = (middle / apart).to_int() else panic("a label is at least a billionth of its line")
+  var spots = List<Spot>()
+
+  // On a ring, the first and last of those points can be up to two steps apart across the seam.
+  if @path.is_closed and @spot_at(0.0, form) is some(spot) { spots.push(spot) }
+
+  for index in -count..=count {
+    if spots.size >= most { break }
+    if @spot_at(middle + F64(index) * apart, form) is some(spot) { spots.push(spot) }
+  }
+
+  spots
+}
+
+fn Site.spot_at(self, distance: F64, form: Int) -> Spot? {
+  claim if result is some(spot) { spot.is_at(self) }
+
+  spot = try @spot_on_line(distance, form)
+  if @options.frame is some(frame) {
     if not Bounds.between(frame.from, frame.to).encloses(spot.box.bounds()) { return none }
   }
 
-  if chart.lines.touch(spot.box, segment => is_cut_by(spot, path, segment)) { return none }
-  if chart.areas.touch(spot.box) { return none }
+  if @lines.touch(spot.box, segment => is_cut_by(spot, @path, segment)) { return none }
+  if @areas.touch(spot.box) { return none }
   spot
 }
 
@@ -129,16 +162,14 @@ fn is_cut_by(spot: Spot, path: Path, segment: Segment) -> Bool {
 }
 
 // The spot that a label would have if there were nothing else on the map.
-fn spot_on_line(chart: Chart, line: Int, distance: F64, form: Int) -> Spot? {
-  path = chart.paths[line]
-  size = chart.form(line, form)
-  options = chart.options
-  margin = (options.clearance + slack) * size.height
-  half_gap = size.width / 2.0 + max(options.padding * size.height, margin + slack * size.height)
-  most_stray = options.max_bend * size.height + slack * size.height
-  stretch = try straight_stretch(path, distance, half_gap, most_stray)
+fn Site.spot_on_line(self, distance: F64, form: Int) -> Spot? {
+  size = @level.form(form)
+  margin = (@options.clearance + slack) * size.height
+  half_gap = size.width / 2.0 + max(@options.padding * size.height, margin + slack * size.height)
+  most_stray = @options.max_bend * size.height + slack * size.height
+  stretch = try straight_stretch(@path, distance, half_gap, most_stray)
 
-  is_level = is_set_level(chart, line, stretch.direction)
+  is_level = is_set_level(stretch.direction, @uphill, @options)
   box = Rectangle {
     center: stretch.center.point,
     axis: if is_level { point(stretch.direction.x.sign(), 0) } else { stretch.direction },
@@ -146,11 +177,11 @@ fn spot_on_line(chart: Chart, line: Int, distance: F64, form: Int) -> Spot? {
     half_height: size.height / 2.0 + margin,
   }
 
-  gap = if is_level { try level_gap(path, stretch, box, half_gap) } else { stretch.extent }
-  if not leaves_stubs(path, gap, size.height) { return none }
+  gap = if is_level { try level_gap(@path, stretch, box, half_gap) } else { stretch.extent }
+  if not leaves_stubs(@path, gap, size.height) { return none }
   Spot {
-    line,
-    level: chart.level_index(line),
+    line: @line,
+    level: @level_index,
     form,
     distance: stretch.center.distance,
     direction: stretch.direction,
