@@ -1,9 +1,10 @@
 // The sizes of repeats, on long waves that run close together in places.
 
 import ../contours { Layout }
-import ../tests/maps { with_random_snap }
-import ../tests/rules { Job, faults, is_repeat }
+import ../tests/maps { Job, with_random_snap }
+import ../tests/rules { faults, is_repeat }
 import ../tests/waves { wavy_job }
+import ./charts { chart_of, spots_in }
 import ./geometry { Rectangle }
 import ./placing { arrange }
 import ./results { layout_of }
@@ -13,10 +14,9 @@ import ./spots { spots_for }
 data Finished { chart: Chart, layout: Layout, spots: List<Spot> }
 
 fn finish(job: Job) -> Finished {
-  chart = Chart(job.lines, job.levels, job.avoid, job.options)
+  chart = chart_of(job)
   board = arrange(chart)
-  spots = board.labels().map(id => board.spot(id))
-  Finished { layout: layout_of(chart, board), chart, spots }
+  Finished { layout: layout_of(chart, board), chart, spots: spots_in(board) }
 }
 
 // Whether a repeat at `spot` would be far enough from a label, on a line that's open.

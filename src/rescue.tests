@@ -2,11 +2,12 @@
 // sizes. Every spot of every bare line is judged by the labels that the caller is left with.
 
 import math { tau }
-import random { Rng }
-import ../contours { Area, Label, Layout, Level, Line, Options, place }
-import ../tests/maps { across, level, three_forms, with_random_forms, with_random_snap }
-import ../tests/rules { Job, faults, size_of }
+import random
+import ../contours { Area, Label, Layout, Level, Line, Options }
+import ../tests/maps { Job, across, level, run, three_forms, with_random_forms, with_random_snap }
+import ../tests/rules { faults, size_of }
 import ../tests/waves { wavy_job }
+import ./charts { chart_of, spots_in }
 import ./geometry { Rectangle, point }
 import ./placing { arrange }
 import ./spots { slack, spot_at }
@@ -58,8 +59,6 @@ fn windowed_job(seed: Int) -> Job {
   min_distance = if rng.chance(0.5) { 10.0 } else { F64.infinity() }
   Job { lines, levels, avoid, options: Options { min_distance } }
 }
-
-fn run(job: Job) -> Layout { place(job.lines, job.levels, job.avoid, job.options) }
 
 fn box_of(job: Job, label: Label) -> Rectangle {
   size = size_of(job, label)
@@ -114,7 +113,7 @@ fn losers(layout: Layout, kept: [Label]) -> List<Int> {
 // one of the labels in the way to a free spot in any form, or for a major level's sake, onto lesser
 // labels. A major line keeps its size for a minor one.
 fn missed_chance(job: Job, layout: Layout) -> Text? {
-  chart = Chart(job.lines, job.levels, job.avoid, job.options)
+  chart = chart_of(job)
   labeled = layout.labels.map(label => label.line)
   before = standing(job, labeled)
   for bare in layout.unlabeled {
@@ -189,7 +188,7 @@ fn can_all_fit(choices: [List<Rectangle>], taken: [Rectangle]) -> Bool {
 // Returns a major level that has no label, though on an empty map it could have one together with
 // all those that do. This tries every arrangement, and knows nothing of how labels are moved.
 fn needlessly_bare_level(job: Job, layout: Layout) -> Int? {
-  chart = Chart(job.lines, job.levels, job.avoid, job.options)
+  chart = chart_of(job)
   var boxes = List.filled(job.levels.size, List<Rectangle>())
   for line in 0..job.lines.size {
     for spot in spots_on(chart, line) { boxes[chart.level_index(line)].push(spot.box) }
@@ -242,7 +241,7 @@ test "with no smaller forms, labels go just where they did when this total was t
 
 // Returns a line that can have a larger form than any that it got, and that form.
 fn needlessly_small(job: Job, layout: Layout) -> (Int, Int)? {
-  chart = Chart(job.lines, job.levels, job.avoid, job.options)
+  chart = chart_of(job)
   boxes = layout.labels.map(label => (label, box_of(job, label)))
   for line in 0..job.lines.size {
     got = largest(layout.labels, line)
@@ -281,7 +280,7 @@ test "nor on fixed maps, where many lines do get less than fits on them" {
     expect (seed, needlessly_small(job, layout), missed_chance(job, layout)) == (seed, none, none)
     expect (seed, needlessly_bare_level(job, layout)) == (seed, none)
 
-    chart = Chart(job.lines, job.levels, job.avoid, job.options)
+    chart = chart_of(job)
     crowded += layout.unlabeled.count(bare => bare.reason == :crowded)
     shrunk += chart.lines_of
       .flat_map(lines => lines)
@@ -344,8 +343,6 @@ fn most_missed(job: Job, labels: [Spot], others: [Spot]) -> Int {
   places.min() else 6
 }
 
-fn spots_in(board: Board) -> List<Spot> { board.labels().map(id => board.spot(id)) }
-
 // The labels that there are once a spot has been made its line's only one.
 fn pushed_in(spots: [Spot], spot: Spot) -> List<Spot> {
   spots.filter(other => other.line != spot.line and not other.box.touches(spot.box)) + [spot]
@@ -354,7 +351,7 @@ fn pushed_in(spots: [Spot], spot: Spot) -> List<Spot> {
 // Returns a line that could have a label, or a larger one, if one other moved aside, and all that
 // was lost came later in README.md's list.
 fn missed_move(job: Job) -> Int? {
-  chart = Chart(job.lines, job.levels, job.avoid, job.options)
+  chart = chart_of(job)
   now = spots_in(arrange(chart))
   choices = List.filled_by(job.lines.size, line => spots_on(chart, line))
   for spot in choices.flat_map(spots => spots) {
@@ -409,7 +406,7 @@ test "a rescue costs only what matters less than it gains, wherever the labels w
   var rescues = 0
   for seed in 0..1500 {
     job = if seed % 3 == 0 { windowed_job(seed) } else { crowded_job_with_forms(seed) }
-    chart = Chart(job.lines, job.levels, job.avoid, job.options)
+    chart = chart_of(job)
     var board = Board(chart), rng = random.new(seed)
     spots = List.filled_by(job.lines.size, line => spots_on(chart, line)).flat_map(each => each)
     for spot in rng.sample(spots, min(spots.size, 30)) { _ = board.add_ladder([spot]) }

@@ -1,7 +1,7 @@
 import contours {
   Area, Frame, Label, Layout, Level, Line, Options, Point, Side, Unlabeled, YAxis, place,
 }
-import ./maps { across, at, circle, level, three_forms, usual }
+import ./maps { across, at, circle, level, one_each, three_forms, usual }
 
 // The direction from a label's center to the top of its text.
 fn top_of(label: Label, y_axis: YAxis = :down) -> Point {
@@ -136,7 +136,7 @@ test "the slope is found however the lines are divided into segments" {
       lines.map(line => divided(line, parts, copies)),
       [level(0), level(1)],
       [],
-      Options { min_distance: F64.infinity(), max_tilt: 180.0 },
+      Options { ..one_each, max_tilt: 180.0 },
     )
 
     expect layout.ladders == [[1, 0]]
@@ -180,7 +180,7 @@ test "every ring faces uphill, however the ground rises and falls toward the mid
 // The one label of a line 1,600 long, whose only neighbor is a short, higher line up the screen.
 fn below_a_summit(from: F64, to: F64) -> Label {
   lines = [across(1, 0, to: 1600), across(2, -40, from, to)]
-  labels = place(lines, [level(1)], [], Options { min_distance: F64.infinity() }).labels
+  labels = place(lines, [level(1)], [], one_each).labels
   expect labels.size == 1
   labels[0]
 }
@@ -212,8 +212,6 @@ fn is_one_ladder(layout: Layout, count: Int, angle: F64, faces_uphill: Bool) -> 
         and label.faces_uphill == faces_uphill
     })
 }
-
-const one_each = Options { min_distance: F64.infinity() }
 
 // Goes round a map that rises from its corner at (0, 0), and cuts `cut` off that corner's sides.
 fn closed_along_the_edge(value: F64, cut: F64, width: F64 = 400.0, height: F64 = 200.0) -> Line {

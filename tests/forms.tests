@@ -1,10 +1,8 @@
 // Smaller forms of a label. Unless a test says otherwise, a level is minor and has three.
 
 import contours { Form, Layout, Level, Line, Options, Unlabeled, place }
-import ./maps { across, circle, level, three_forms }
-import ./rules { Job, faults, length }
-
-const once = Options { min_distance: F64.infinity() }
+import ./maps { across, circle, level, one_each, three_forms }
+import ./rules { checked, length }
 
 fn row(value: F64, y: F64) -> Line { across(value, y, to: 60) }
 
@@ -12,13 +10,6 @@ fn short_row(value: F64, y: F64) -> Line { across(value, y, from: 10, to: 50) }
 
 fn sized(value: F64, sizes: [(F64, F64)]) -> Level {
   Level { ..level(value), smaller_forms: sizes.map(((width, height)) => Form { width, height }) }
-}
-
-// The layout, which has passed the slow checker.
-fn checked(lines: [Line], levels: [Level], options: Options = once) -> Layout {
-  layout = place(lines, levels, [], options)
-  expect faults(Job { lines, levels, avoid: [], options }, layout) == []
-  layout
 }
 
 // For each line, the forms of its labels.
@@ -29,7 +20,7 @@ fn forms(layout: Layout) -> List<List<Int>> {
 }
 
 fn place_row(sizes: [(F64, F64)]) -> Layout {
-  place([row(1, 0)], [level(0), sized(1, sizes)], [], once)
+  place([row(1, 0)], [level(0), sized(1, sizes)], [], one_each)
 }
 
 test "a form that's wider or taller than the one before is refused" {

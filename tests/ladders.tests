@@ -1,7 +1,5 @@
 import contours { Area, Layout, Level, Line, Options, Point, Unlabeled, place }
-import ./maps { across, at, circle, level }
-
-const once = Options { min_distance: F64.infinity() }
+import ./maps { across, at, circle, level, one_each }
 
 // Lines with the values 0, 1, 2 and so on, rising up the screen. Each starts and ends further along
 // than the last, so that their middles don't line up.
@@ -24,7 +22,7 @@ fn is_one_column(layout: Layout) -> Bool {
 test "labels line up across a whole slope, whatever order the lines come in" {
   var lines = staggered(30, 20.0)
   if each(false, true) { lines.reverse() }
-  layout = place(lines, levels(30), [], once)
+  layout = place(lines, levels(30), [], one_each)
   expect ladder_values(layout) == [List.filled_by(30, value => F64(value))]
   expect is_one_column(layout)
 }
@@ -41,25 +39,25 @@ test "ladders run out from a summit like spokes" {
 
 test "a ladder goes where every rung has room" {
   avoid = [Area.rectangle(at(0, -45), at(340, -35))]
-  layout = place(staggered(5, 20.0), levels(5), avoid, once)
+  layout = place(staggered(5, 20.0), levels(5), avoid, one_each)
   expect ladder_values(layout) == [[0.0, 1.0, 2.0, 3.0, 4.0]] and layout.labels[0].center.x > 350.0
 }
 
 test "a ladder steps over lines that have no level" {
-  layout = place(staggered(9, 15.0), [level(0), level(4), level(8)], [], once)
+  layout = place(staggered(9, 15.0), [level(0), level(4), level(8)], [], one_each)
   expect ladder_values(layout) == [[0.0, 4.0, 8.0]] and is_one_column(layout)
 }
 
 test "on close lines a ladder skips rungs, but not the major ones" {
   var all = levels(8)
   for value in [0, 3, 6] { all[value].is_major = true }
-  layout = place(staggered(8, 9.0), all, [], once)
+  layout = place(staggered(8, 9.0), all, [], one_each)
   expect ladder_values(layout).has([0.0, 3.0, 6.0]) and layout.unlabeled.is_empty()
 }
 
 test "a ladder ends at a ridge" {
   lines = List.filled_by(6, row => across(F64(min(row, 5 - row)), 20.0 * F64(row), to: 600))
-  expect ladder_values(place(lines, levels(3), [], once)) == [[0.0, 1.0, 2.0], [0.0, 1.0, 2.0]]
+  expect ladder_values(place(lines, levels(3), [], one_each)) == [[0.0, 1.0, 2.0], [0.0, 1.0, 2.0]]
 }
 
 test "a ladder steps over a cliff where lines run together, whatever order they come in" {
@@ -73,13 +71,13 @@ test "a ladder steps over a cliff where lines run together, whatever order they 
     if line.value == 2.0 { line = across(2, -40.0 + hair) }
   }
 
-  expect ladder_values(place(lines, levels(6), [], once)) == [[0.0, 1.0, 4.0, 5.0]]
+  expect ladder_values(place(lines, levels(6), [], one_each)) == [[0.0, 1.0, 4.0, 5.0]]
 }
 
 test "a ladder takes no step longer than its reach" {
-  expect place(staggered(3, 99.0), levels(3), [], once).ladders.size == 1
-  expect place(staggered(3, 101.0), levels(3), [], once).ladders.is_empty()
-  none_wanted = place(staggered(3, 20.0), levels(3), [], Options { ..once, ladder_reach: 0.0 })
+  expect place(staggered(3, 99.0), levels(3), [], one_each).ladders.size == 1
+  expect place(staggered(3, 101.0), levels(3), [], one_each).ladders.is_empty()
+  none_wanted = place(staggered(3, 20.0), levels(3), [], Options { ..one_each, ladder_reach: 0.0 })
   expect none_wanted.ladders.is_empty() and none_wanted.labels.size == 3
 }
 
@@ -105,7 +103,7 @@ test "a major label that takes a minor one's place is in the ladder only if it's
   )
 
   lines = rows(ys)
-  layout = place(lines, levels_for(lines, [1, 3]), [], Options { ..once, ladder_reach })
+  layout = place(lines, levels_for(lines, [1, 3]), [], Options { ..one_each, ladder_reach })
   expect is_only_crowded(layout, 1)
   expect ladder_values(layout) == if is_within { [[1.0, 3.0]] } else { [] }
 }
@@ -117,7 +115,7 @@ test "a major label that takes a minor one's place isn't in the ladder if it tur
     Line { value: 3, points: [at(1, 36), at(47, 72)] },
   ]
 
-  layout = place(lines, levels_for(lines, [1, 3]), [], once)
+  layout = place(lines, levels_for(lines, [1, 3]), [], one_each)
   expect is_only_crowded(layout, 1)
   expect layout.labels.map(label => label.angle.round()) == [0.0, 38.0]
   expect layout.ladders == []
@@ -125,7 +123,7 @@ test "a major label that takes a minor one's place isn't in the ladder if it tur
 
 test "the labels on each side of a long step are ladders of their own" {
   lines = rows([0, 20, 115, 124, 144])
-  layout = place(lines, levels_for(lines, [1, 4]), [], once)
+  layout = place(lines, levels_for(lines, [1, 4]), [], one_each)
   expect is_only_crowded(layout, 2)
   expect ladder_values(layout) == [[1.0, 2.0], [4.0, 5.0]]
 }
@@ -137,14 +135,14 @@ test "a ladder steps over a line whose label would turn too far" {
     across(3, 80, to: 60),
   ]
 
-  layout = place(lines, levels_for(lines, [1]), [], once)
+  layout = place(lines, levels_for(lines, [1]), [], one_each)
   expect layout.unlabeled.is_empty() and ladder_values(layout) == [[1.0, 3.0]]
 }
 
 test "a step is measured between the labels, and not between their lines" {
   (from, ladders) = each((0.0, 1), (5.0, 0))
   lines = [across(1, 0, to: 60), across(2, 100, from, from + 60.0)]
-  layout = place(lines, levels_for(lines, [1]), [], once)
+  layout = place(lines, levels_for(lines, [1]), [], one_each)
   expect layout.unlabeled.is_empty() and layout.ladders.size == ladders
 }
 
@@ -157,7 +155,7 @@ test "a ladder whose middle label is moved aside holds only if the other two are
     across(4, 2.0 * spacing, to: 60),
   ]
 
-  layout = place(lines, levels_for(lines, [1]), [], once)
+  layout = place(lines, levels_for(lines, [1]), [], one_each)
   expect layout.unlabeled.is_empty() and layout.labels[1].center.x < 30.0
   expect ladder_values(layout) == List.filled(ladders, [1.0, 4.0])
 }
@@ -168,7 +166,7 @@ test "a tall label reaches a short one as far as its own height allows, up or do
   var all = levels_for(lines, [])
   edit tall = all[each(0, 1)]
   tall = Level { ..tall, height: 20.0, is_major: true }
-  layout = place(lines, all, [], once)
+  layout = place(lines, all, [], one_each)
   expect layout.unlabeled.is_empty() and layout.ladders.size == ladders
 }
 
@@ -177,7 +175,7 @@ test "a ladder ends at a ridge that's all within one winding line" {
   points = [at(0, 0), at(200, 0), at(200, 25), at(-100, 25), at(-100, 50), at(200, 50)]
   lines = [Line { value: 1, points, uphill: :right }, across(2, 75)]
   avoid = [Area.rectangle(at(-200, 20), at(300, 55))]
-  layout = place(lines, levels_for(lines, [1]), avoid, once)
+  layout = place(lines, levels_for(lines, [1]), avoid, one_each)
   expect layout.unlabeled.is_empty() and layout.ladders == []
 }
 
@@ -207,7 +205,7 @@ test "two labels are a ladder just when the ground rises all the way between the
 
   between = Area.rectangle(at(-9, 7.5), at(209, 88.5)).corners.map(point => point.rotate(rotation))
   first = each(0.0, 2.0)
-  layout = place(lines, levels_for(lines, [first]), [Area { corners: between }], once)
+  layout = place(lines, levels_for(lines, [first]), [Area { corners: between }], one_each)
   expect layout.labels.size == 2 and layout.ladders.size == Int(is_one_slope)
 }
 
@@ -219,7 +217,7 @@ fn across_a_fold(ys: [F64; 3]) -> List<Line> {
 }
 
 test "a ladder ends at a ridge that's narrower than a label is high" {
-  layout = place(across_a_fold([30, 36, 42]), [level(1), level(3)], [], once)
+  layout = place(across_a_fold([30, 36, 42]), [level(1), level(3)], [], one_each)
   expect layout.labels.map(label => label.line) == [0, 2] and layout.ladders == []
 }
 
@@ -228,6 +226,6 @@ test "a ladder goes over a fold that's half a label's height across, and no wide
   (share, ladders) = each((0.5, 1), (0.501, 0))
   all = [1.0, 3.0].map(value => Level { ..level(value, is_major: value == first), height })
   lines = across_a_fold([30.0, 31.0, 30.0 + share * height])
-  layout = place(lines, all, [], Options { ..once, ladder_reach: 30.0 })
+  layout = place(lines, all, [], Options { ..one_each, ladder_reach: 30.0 })
   expect layout.labels.size == 2 and layout.ladders.size == ladders
 }

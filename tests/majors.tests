@@ -1,5 +1,5 @@
 import contours { Area, Form, Layout, Level, Line, Options, Unlabeled, place }
-import ./maps { across, at, level, usual }
+import ./maps { across, at, level, one_each, usual }
 
 test "where there's room for one of two labels, the major one gets it" {
   major = each(0, 1)
@@ -31,10 +31,7 @@ test "a line's only label moves aside for a line that has nowhere else to go" {
     level(1, is_major: each(false, true)),
     level(2, is_major: true),
   ]
-  layout = place(lines, levels, [], Options {
-    min_distance: F64.infinity(),
-    ladder_reach: each(0.0, 10.0),
-  })
+  layout = place(lines, levels, [], Options { ..one_each, ladder_reach: each(0.0, 10.0) })
 
   expect layout.unlabeled.is_empty()
 }
@@ -48,7 +45,7 @@ test "a major level doesn't go without so that another can keep two lines' label
   ]
 
   levels = [Level { ..level(0, is_major: true), height: 3.0 }, level(1, is_major: true)]
-  layout = place(lines, levels, [], Options { min_distance: F64.infinity(), ladder_reach: 0.0 })
+  layout = place(lines, levels, [], Options { ..one_each, ladder_reach: 0.0 })
   expect layout.unlabeled == [Unlabeled { line: 0, reason: :crowded }]
 }
 
@@ -71,7 +68,7 @@ test "a major line chooses its spot before a long ladder of minor labels does" {
   minors = List.filled_by(6, row => across(F64(row), 20.0 * F64(row + 1), from: 170, to: 230))
   lines = minors.map(line => Line { ..line, uphill: :right }) + [across(9, 0, to: 400)]
   levels = minors.map(line => level(line.value)) + [level(9, is_major: true)]
-  layout = place(lines, levels, [], Options { min_distance: F64.infinity() })
+  layout = place(lines, levels, [], one_each)
   expect layout.unlabeled.is_empty() and layout.labels[6].center == at(200, 0)
 }
 
@@ -89,7 +86,7 @@ test "a major level doesn't go without because a lesser label is where its rival
   })
 
   levels = [level(0, is_major: true), level(1, is_major: true), level(2, each(false, true))]
-  layout = place(lines, levels, avoid, Options { min_distance: F64.infinity(), ladder_reach: 0.0 })
+  layout = place(lines, levels, avoid, Options { ..one_each, ladder_reach: 0.0 })
   expect layout.unlabeled == [Unlabeled { line: 2, reason: :crowded }]
 }
 
@@ -103,7 +100,7 @@ test "a major level doesn't go without because a minor label is beside its rival
   ].map(line => Line { ..line, uphill: :left })
 
   levels = [level(0, is_major: true), level(1, is_major: true), level(2)]
-  layout = place(lines, levels, [], Options { min_distance: F64.infinity(), ladder_reach: 0.0 })
+  layout = place(lines, levels, [], Options { ..one_each, ladder_reach: 0.0 })
   expect layout.labels.map(label => label.line) == [0, 2]
 }
 
@@ -129,7 +126,7 @@ fn chain_of_rows(moves: Int, is_last_major: Bool, smaller_forms: [Form] = []) ->
   })
 
   place(lines.map(line => Line { ..line, uphill: :left }), levels, avoid, Options {
-    min_distance: F64.infinity(),
+    ..one_each,
     ladder_reach: 0.0,
   })
 }
@@ -163,7 +160,7 @@ test "a major level doesn't go without because thousands of its rival's spots le
 
   wide = Level { ..level(4, is_major: true), width: 5970.0 }
   levels = [level(1, is_major: true), level(2, is_major: true), level(3), wide]
-  layout = place(lines, levels, [], Options { min_distance: F64.infinity(), ladder_reach: 0.0 })
+  layout = place(lines, levels, [], Options { ..one_each, ladder_reach: 0.0 })
   expect layout.labels.map(label => label.line) == [0, 2, 5]
   expect layout.unlabeled == [1, 3, 4].map(line => Unlabeled { line, reason: :crowded })
 }
@@ -188,7 +185,7 @@ fn is_saved(dead_ends: Int, moves: Int) -> Bool {
 
   var levels = List.filled_by(moves + 2, value => level(F64(value), is_major: true))
   levels[0].width = length - 30.0
-  layout = place(lines, levels, [], Options { min_distance: F64.infinity(), ladder_reach: 0.0 })
+  layout = place(lines, levels, [], Options { ..one_each, ladder_reach: 0.0 })
   layout.labels.any(label => label.value == 0.0)
 }
 
@@ -215,7 +212,7 @@ fn with_one_way_aside(third: Line, is_third_major: Bool = false) -> Layout {
   })
 
   levels = [level(0, is_major: true), level(1, is_major: true), level(2, is_third_major)]
-  place(lines, levels, avoid, Options { min_distance: F64.infinity() })
+  place(lines, levels, avoid, one_each)
 }
 
 test "a label that moves aside for a major line takes the place of a minor one" {
@@ -273,7 +270,7 @@ fn between_areas(from: F64, to: F64, first_line: Int = 0) -> Layout {
   ]
   avoid = [Area.rectangle(at(0, 38), at(from, 42)), Area.rectangle(at(to, 38), at(102, 42))]
   levels = [level(0, is_major: true), level(1), level(2, is_major: true)]
-  place(lines[first_line..], levels, avoid, Options { min_distance: F64.infinity() })
+  place(lines[first_line..], levels, avoid, one_each)
 }
 
 test "a major level gets a label that only just fits, beside a minor level or by itself" {

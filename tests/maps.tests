@@ -1,10 +1,18 @@
-// Small maps that the tests share.
+// The parts that the tests build their maps from.
 
-import contours { Form, Level, Line, Options, Point }
+import contours { Area, Form, Layout, Level, Line, Options, Point, place }
 import math { tau }
 import random
 
 pub const usual = Options { min_distance: 150.0 }
+
+// With this, a line gets one label at most.
+pub const one_each = Options { min_distance: F64.infinity() }
+
+// All that `place` is given.
+pub data Job { lines: List<Line>, levels: List<Level>, avoid: List<Area>, options: Options }
+
+pub fn run(job: Job) -> Layout { place(job.lines, job.levels, job.avoid, job.options) }
 
 pub fn at(x: F64, y: F64) -> Point { Point { x, y } }
 

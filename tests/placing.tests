@@ -1,5 +1,5 @@
 import contours { Area, Label, Level, Line, Options, Unlabeled, place }
-import ./maps { across, at, circle, level, usual }
+import ./maps { across, at, circle, level, one_each, usual }
 
 test "a short line gets one label in its middle, and is cut open beneath it" {
   layout = place([across(5, 0, to: 144)], [level(4), level(5)], [], usual)
@@ -16,7 +16,7 @@ test "a gap reaches past each end of its label by the padding, or the clearance 
     each((0.0, 0.0, 0.0), (0.1, 0.0, 0.1), (2.0, 0.15, 2.0), (0.1, 0.5, 0.5))
 
   height = each(10.0, 4.0)
-  options = Options { min_distance: F64.infinity(), padding, clearance }
+  options = Options { ..one_each, padding, clearance }
   layout = place([across(1, 0)], [Level { ..level(1), height }], [], options)
   half_gap = 15.0 + past_end * height
   expect layout.lines[0].gaps is [[from, to]]
@@ -41,15 +41,13 @@ test "a label goes on the straight stretch of a ragged line" {
 test "a line that winds for over twice the straight distance has no room, even within max_bend" {
   (count, step, has_room) = each((600, 0.5, false), (300, 1.0, true))
   points = List.filled_by(count + 1, index => at(step * F64(index), F64(index % 2)))
-  layout =
-    place([Line { value: 1, points }], [level(1)], [], Options { min_distance: F64.infinity() })
+  layout = place([Line { value: 1, points }], [level(1)], [], one_each)
   expect layout.labels.size == Int(has_room)
   expect layout.unlabeled == if has_room { [] } else { [Unlabeled { line: 0, reason: :no_room }] }
 }
 
 test "a line that's given twice has no room" {
-  layout =
-    place([across(1, 0), across(1, 0)], [level(1)], [], Options { min_distance: F64.infinity() })
+  layout = place([across(1, 0), across(1, 0)], [level(1)], [], one_each)
   expect layout.unlabeled == [0, 1].map(line => Unlabeled { line, reason: :no_room })
 }
 
@@ -68,8 +66,8 @@ test "a long line is labeled again and again, unless the minimum distance is inf
   lines = [across(1, 700, to: 4000), circle(1, 640)]
   layout = place(lines, [level(1)], [], usual)
   expect layout.lines.all(line => 14 <= line.gaps.size <= 22)
-  once = place(lines, [level(1)], [], Options { min_distance: F64.infinity() })
-  expect once.labels.map(label => label.line) == [0, 1]
+  single = place(lines, [level(1)], [], one_each)
+  expect single.labels.map(label => label.line) == [0, 1]
 }
 
 test "each unlabeled line is listed with its reason, and comes back whole" {
@@ -109,9 +107,7 @@ test "a line at minus zero has the level of zero" {
 }
 
 test "a line whose value is a rounding error off a level's has no level" {
-  layout = place([across(0.30000000000000004, 0)], [level(0.3)], [], Options {
-    min_distance: F64.infinity(),
-  })
+  layout = place([across(0.30000000000000004, 0)], [level(0.3)], [], Options { ..one_each })
 
   expect layout.unlabeled == [Unlabeled { line: 0, reason: :no_level }]
 }

@@ -1,8 +1,8 @@
-import contours { Area, Frame, Label, Layout, Level, Line, Options, Point, place }
+import contours { Area, Frame, Label, Layout, Level, Line, Options, Point }
 import math { tau }
 import random { Rng }
-import ./maps { across, at, level, usual, with_random_forms, with_random_snap }
-import ./rules { Job, faults, length }
+import ./maps { Job, across, at, level, run, usual, with_random_forms, with_random_snap }
+import ./rules { faults, length }
 
 // Nested rings, as round a hill.
 fn hill(edit rng: Rng) -> List<Line> {
@@ -84,8 +84,6 @@ fn random_job(seed: Int) -> Job {
 
   Job { lines, levels, avoid, options }
 }
-
-fn run(job: Job) -> Layout { place(job.lines, job.levels, job.avoid, job.options) }
 
 // The same map in other units, far from the origin.
 fn moved(take job: Job, scale: F64, shift: F64) -> Job {

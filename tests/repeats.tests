@@ -1,6 +1,6 @@
 import contours { Line, Options, place }
 import ./maps { across, at, level }
-import ./rules { Job, faults }
+import ./rules { checked }
 
 const packed = Options { min_distance: 0.0, clearance: 0.0, ladder_reach: 0.0 }
 
@@ -40,13 +40,5 @@ test "rounding never leaves less than the minimum distance, where that's just wh
   // Spots are 2.5 apart and a gap is 36 long, so two can have exactly 64 between them.
   turn = F64(each(1..40))
   line = Line { value: 1.0, points: [at(0, 0), at(turn.cos(), turn.sin()) * 2000.0] }
-  job = Job {
-    lines: [line],
-    levels: [level(1)],
-    avoid: [],
-    options: Options { min_distance: 64.0 },
-  }
-
-  layout = place(job.lines, job.levels, job.avoid, job.options)
-  expect layout.labels.size >= 12 and faults(job, layout) == []
+  expect checked([line], [level(1)], Options { min_distance: 64.0 }).labels.size >= 12
 }

@@ -2,9 +2,15 @@
 // does, and shares no geometry with the package.
 
 import contours { Area, Form, Label, Layout, Level, Line, Options, Point }
-import ./maps { at }
+import ./maps { Job, at, one_each, run }
 
-pub data Job { lines: List<Line>, levels: List<Level>, avoid: List<Area>, options: Options }
+// Lays out a map that has no areas, and expects every rule to hold.
+pub fn checked(lines: [Line], levels: [Level], options: Options = one_each) -> Layout {
+  job = Job { lines, levels, avoid: [], options }
+  layout = run(job)
+  expect faults(job, layout) == []
+  layout
+}
 
 // Returns a description of each rule that's broken.
 pub fn faults(job: Job, layout: Layout) -> List<Text> {

@@ -3,21 +3,9 @@
 import contours { Area, Layout, Line, Options, Point, place }
 import math { tau }
 import ./maps { at, level }
-import ./rules { Job, faults, length }
+import ./rules { checked, length }
 
-// Lays out one line, and checks every rule.
-fn laid_out(points: [Point], min_distance: F64) -> Layout {
-  job = Job {
-    lines: [Line { value: 1, points }],
-    levels: [level(1)],
-    avoid: [],
-    options: Options { min_distance },
-  }
-
-  layout = place(job.lines, job.levels, job.avoid, job.options)
-  expect faults(job, layout) == []
-  layout
-}
+fn through(points: [Point]) -> Line { Line { value: 1, points } }
 
 // The length of the piece before the first gap and the piece after the last.
 fn round_the_seam(layout: Layout) -> F64 {
@@ -35,13 +23,13 @@ test "repeats keep their distance round a circle whose last point was computed" 
     at(turn.cos(), turn.sin()) * 245.0
   })
 
-  layout = laid_out(points, 300)
+  layout = checked([through(points)], [level(1)], Options { min_distance: 300.0 })
   expect points[0] != points[90]
   expect round_the_seam(layout) >= 300.0 and 2 <= layout.labels.size <= 4
 }
 
 test "repeats keep their distance where a line's ends meet, and it keeps both ends" {
-  layout = laid_out(square_ending_at(0.001), 300)
+  layout = checked([through(square_ending_at(0.001))], [level(1)], Options { min_distance: 300.0 })
   expect round_the_seam(layout) >= 300.0 and 2 <= layout.labels.size <= 4
 
   pieces = layout.lines[0].pieces
@@ -49,7 +37,8 @@ test "repeats keep their distance where a line's ends meet, and it keeps both en
 }
 
 test "ends that are over a millionth of the line's length apart don't limit its repeats" {
-  expect laid_out(square_ending_at(0.002), 300).labels.size == 5
+  layout = checked([through(square_ending_at(0.002))], [level(1)], Options { min_distance: 300.0 })
+  expect layout.labels.size == 5
 }
 
 test "ends meet at exactly a millionth of the line's length, and not beyond" {
@@ -60,7 +49,7 @@ test "ends meet at exactly a millionth of the line's length, and not beyond" {
   expect length(corners + [at(0, miss)]) == 1e6 * miss
 
   (end, do_meet) = each((miss, true), (miss.nextafter(1.0), false))
-  layout = laid_out(corners + [at(0, end)], 350)
+  layout = checked([through(corners + [at(0, end)])], [level(1)], Options { min_distance: 350.0 })
   expect layout.labels.size >= 2 and (round_the_seam(layout) >= 350.0) == do_meet
 }
 
@@ -69,11 +58,11 @@ test "a line whose ends meet is still open, so no label sits across its seam" {
   (end, labels) = each((0.0, 1), (-0.0001, 0))
   points = [at(0, 0), at(30, 0), at(30, 100), at(-30, 100), at(-30, 0), at(end, 0)]
   avoid = [Area.rectangle(at(-50, 20), at(50, 120))]
-  layout = place([Line { value: 1, points }], [level(1)], avoid, Options { min_distance: 300.0 })
+  layout = place([through(points)], [level(1)], avoid, Options { min_distance: 300.0 })
   expect layout.labels.size == labels
 }
 
 test "a single label needs no room round the seam" {
   points = [at(0, 0), at(100, 0), at(100, 20), at(-100, 20), at(-100, 0), at(-0.0001, 0)]
-  expect laid_out(points, 1000).labels.size == 1
+  expect checked([through(points)], [level(1)], Options { min_distance: 1000.0 }).labels.size == 1
 }

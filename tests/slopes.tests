@@ -4,7 +4,7 @@ import contours { Label, Layout, Level, Line, Options, Side, place }
 import math { tau }
 import random { Rng }
 import ../demo/terrain { Terrain }
-import ./maps { across, at, level, three_forms }
+import ./maps { across, at, level, one_each, three_forms }
 
 // Smooth ground from about -6 to 6 high.
 fn random_ground(edit rng: Rng) -> Terrain {
@@ -48,7 +48,7 @@ fn traced(ground: Terrain, edit rng: Rng) -> Traced {
 // Every label whose line has an uphill side is turned to face it.
 fn laid_out(lines: [Line]) -> Layout {
   levels = List.filled_by(13, step => level(F64(step - 6)))
-  place(lines, levels, [], Options { min_distance: F64.infinity(), max_tilt: 180.0 })
+  place(lines, levels, [], Options { ..one_each, max_tilt: 180.0 })
 }
 
 // The side of its line that the top of a line's only label is toward.
@@ -135,7 +135,7 @@ test "each sighting counts by its distance, and a line whose sides balance has n
       lines.map(line => Line { ..line, points: line.points.map(each => x * each.x + y * each.y) }),
       [Level { ..three_forms(1), height }],
       [],
-      Options { min_distance: F64.infinity(), max_tilt: 180.0 },
+      Options { ..one_each, max_tilt: 180.0 },
     )
 
     label = layout.labels[0]

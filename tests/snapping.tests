@@ -1,9 +1,9 @@
 // Labels that are set level. Unless a test says otherwise, that's those within 5 degrees.
 
 import contours { Label, Level, Line, Options, Point, Unlabeled, place }
-import ./maps { at, level, three_forms }
+import ./maps { at, level, one_each, three_forms }
 
-const snapping = Options { min_distance: F64.infinity(), snap_angle: 5.0 }
+const snapping = Options { ..one_each, snap_angle: 5.0 }
 
 fn within(snap_angle: F64) -> Options { Options { ..snapping, snap_angle } }
 
@@ -41,7 +41,7 @@ test "a label that's turned by exactly the limit is level, and any further it's 
   y = each(3.0, -3.0)
   var line = line_to(60, y)
   if each(false, true) { line.points.reverse() }
-  turned = only_label(line, Options { min_distance: F64.infinity() })
+  turned = only_label(line, one_each)
   expect turned.angle.is_near(2.86 * y.sign(), 0.005)
   expect only_label(line, within(each(0.0, 2.0, turned.angle.abs().nextafter(0.0)))) == turned
   expect is_level_at(only_label(line, within(turned.angle.abs())), turned.center)

@@ -1,7 +1,7 @@
-import contours { Level, Line, Options, Point, place }
+import contours { Level, Options, Point }
 import ../demo/terrain { Terrain, hills }
 import ./maps { at }
-import ./rules { Job, faults }
+import ./rules { checked }
 
 // The way that the ground rises in the grid cell that holds a point.
 fn gradient(terrain: Terrain, point: Point) -> Point {
@@ -20,8 +20,7 @@ test "on traced hills the rules hold, labels face the real slope, and most are i
   })
 
   options = Options { min_distance: 250.0, max_tilt: 180.0 }
-  layout = place(lines, levels, [], options)
-  expect faults(Job { lines, levels, avoid: [], options }, layout) == []
+  layout = checked(lines, levels, options)
   for label in layout.labels {
     top = at(label.angle.to_radians().sin(), -label.angle.to_radians().cos())
     expect label.faces_uphill and top.dot(gradient(terrain, label.center)) > 0.0
@@ -42,7 +41,6 @@ test "the rules hold on steep hills, where labels compete and ladders lose rungs
 
   lines = levels.flat_map(level => terrain.trace(level.value))
   options = Options { min_distance: 150.0, ladder_reach: each(3.0, 10.0) }
-  layout = place(lines, levels, [], options)
-  expect faults(Job { lines, levels, avoid: [], options }, layout) == []
+  layout = checked(lines, levels, options)
   expect layout.ladders.sum(ladder => ladder.size) > layout.labels.size / 2
 }

@@ -1,13 +1,9 @@
 // Lines whose only room is a window between two areas, which is barely wider than a label.
 
-import contours { Area, Form, Layout, Level, Line, Options, Unlabeled, place }
+import contours { Area, Form, Level, Line, Unlabeled, place }
 import random
-import ./maps { across, at, level, three_forms, with_random_forms }
-import ./rules { Job, faults }
-
-const one_each = Options { min_distance: F64.infinity() }
-
-fn run(job: Job) -> Layout { place(job.lines, job.levels, job.avoid, job.options) }
+import ./maps { Job, across, at, level, one_each, run, three_forms, with_random_forms }
+import ./rules { faults }
 
 // Covers a line that runs from 0 to 200 at `y`, but for room for a form and `spare` of its heights.
 fn window(y: F64, middle: F64, form: Form, spare: F64) -> List<Area> {

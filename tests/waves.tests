@@ -3,8 +3,7 @@
 import contours { Level, Line, Options }
 import math { tau }
 import random
-import ./maps { at, with_random_forms }
-import ./rules { Job }
+import ./maps { Job, at, with_random_forms }
 
 pub fn wavy_job(seed: Int) -> Job {
   var rng = random.new(seed), y = 0.0
