@@ -1,12 +1,12 @@
-import ../contours { Area, Options }
-import ../tests/maps { across, at, three_forms }
+import ../contours { Options }
+import ../tests/maps { across, three_forms, walls }
 import ./spots { spot_at }
 
 test "a repeat that grows lets its line spare a full-size label for a bare line" {
   // The full size fits at 30, beside line 1, and at -201, which is between two points that are
   // tried.
   lines = [across(0, 0, from: -300, to: 60), across(1, 9, to: 60)]
-  avoid = [Area.rectangle(at(-300, -1), at(-217.6, 1)), Area.rectangle(at(-184.4, -1), at(13, 1))]
+  avoid = walls(0, [(-300, -217.6), (-184.4, 13)])
   levels = [three_forms(0, is_major: true), three_forms(1)]
   chart = Chart(lines, levels, avoid, Options { min_distance: 50.0 })
   var board = Board(chart)

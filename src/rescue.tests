@@ -4,7 +4,9 @@
 import math { tau }
 import random
 import ../contours { Area, Label, Layout, Level, Line, Options }
-import ../tests/maps { Job, across, level, run, three_forms, with_random_forms, with_random_snap }
+import ../tests/maps {
+  Job, across, level, run, three_forms, turned, walls, with_random_forms, with_random_snap,
+}
 import ../tests/rules { faults, size_of }
 import ../tests/waves { wavy_job }
 import ./charts { chart_of, spots_in }
@@ -47,7 +49,7 @@ fn windowed_job(seed: Int) -> Job {
     for x in [0.0, 80.0, 160.0, 240.0] {
       // A window may be shut, or too narrow for the full size.
       window = [0.0, 0.0, 0.0, 30.0, 38.0, 38.0][rng.below(6)]
-      avoid.push(Area.rectangle(point(x + window, y - 1.0), point(x + 80.0, y + 1.0)))
+      avoid.append(walls(y, [(x + window, x + 80.0)]))
     }
 
     across(F64(rng.below(5)), y, from: -20, to: 320)
@@ -301,13 +303,13 @@ test "nor on long lines with repeats in several forms" {
 
 // A crowded map that's turned so that its first arc is about level, with labels set level.
 fn crowded_job_with_snapping(seed: Int) -> Job {
-  var job = crowded_job_with_forms(seed)
+  job = crowded_job_with_forms(seed)
   way = (job.lines[0].points[8] - job.lines[0].points[0]).normalize_or_zero()
-  for edit line in job.lines {
-    line.points = line.points.map(each => point(way.dot(each), way.cross(each)))
+  Job {
+    ..job,
+    lines: turned(job.lines, point(way.x, -way.y)),
+    options: with_random_snap(job.options, seed / 2),
   }
-
-  Job { ..job, options: with_random_snap(job.options, seed / 2) }
 }
 
 test "nor where labels are set level" {
@@ -425,11 +427,6 @@ test "a rescue costs only what matters less than it gains, wherever the labels w
   expect rescues > 1500
 }
 
-// Areas that block some stretches of the line at y = 0.
-fn blocking(stretches: [(F64, F64)]) -> List<Area> {
-  stretches.map(((from, to)) => Area.rectangle(point(from, -1), point(to, 1)))
-}
-
 // Starts with labels that each have a line, an x and a form. Returns each line's forms once the
 // lines have been rescued.
 fn rescued(
@@ -461,7 +458,7 @@ test "a bare line takes the place of two repeats before it makes a label shrink"
     across(1, 10.5, from: 120, to: 180),
   ]
   levels = [Level { ..three_forms(0), smaller_forms: [] }, three_forms(1)]
-  avoid = blocking([(0, 33), (67, 133), (167, 260)])
+  avoid = walls(0, [(0, 33), (67, 133), (167, 260)])
   labels: List<(Int, F64, Int)> = [(1, -200, 0), (1, 50, 0), (2, -200, 0), (2, 50, 0), (3, 150, 0)]
   expect rescued(lines, levels, avoid, labels) == [[0], [0], [0], [0]]
 }
@@ -469,6 +466,6 @@ test "a bare line takes the place of two repeats before it makes a label shrink"
 test "a major line's largest label may move onto its own small repeat, for a minor line's sake" {
   lines = [across(0, 0, from: -300, to: 60), across(1, 9, to: 60)]
   levels = [three_forms(0, is_major: true), three_forms(1)]
-  avoid = blocking([(-300, -217), (-183, 13)])
+  avoid = walls(0, [(-300, -217), (-183, 13)])
   expect rescued(lines, levels, avoid, [(0, -200, 2), (0, 30, 0)]) == [[0], [0]]
 }

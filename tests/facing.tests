@@ -1,7 +1,7 @@
 import contours {
   Area, Frame, Label, Layout, Level, Line, Options, Point, Side, Unlabeled, YAxis, place,
 }
-import ./maps { across, at, circle, level, one_each, three_forms, usual }
+import ./maps { across, at, circle, heading, level, one_each, three_forms, turned, usual }
 
 // The direction from a label's center to the top of its text.
 fn top_of(label: Label, y_axis: YAxis = :down) -> Point {
@@ -31,14 +31,18 @@ test "a label that would be upside down reads upright instead" {
   lines = [either_way(across(1, 0)), across(2, 30)]
   upright = place(lines, [level(1)], [], usual).labels[0]
   expect upright.angle == 0.0 and not upright.faces_uphill
-  turned = place(lines, [level(1)], [], always_uphill).labels[0]
-  expect turned.angle.abs() == 180.0 and turned.faces_uphill
+  flipped = place(lines, [level(1)], [], always_uphill).labels[0]
+  expect flipped.angle.abs() == 180.0 and flipped.faces_uphill
 }
 
 test "a label leans a little past vertical to face uphill, but no further" {
   degrees = each(80.0, 95.0, 105.0, -95.0, -105.0)
-  heading = at(degrees.to_radians().cos(), degrees.to_radians().sin())
-  line = Line { value: 1.0, points: [at(0, 0), heading * 100.0], uphill: :left }
+  line = Line {
+    value: 1.0,
+    points: [at(0, 0), heading(degrees.to_radians()) * 100.0],
+    uphill: :left,
+  }
+
   label = place([line], [level(1)], [], usual).labels[0]
   expect label.faces_uphill == (degrees.abs() < 100.0)
   expect label.angle.is_near(
@@ -229,12 +233,10 @@ fn closed_along_the_edge(value: F64, cut: F64, width: F64 = 400.0, height: F64 =
 
 test "rings that are closed along the map's edge show the slope, in any order" {
   (max_tilt, turn, angle) = each((100.0, 0.0, -45.0), (180.0, 0.0, 135.0), (100.0, 30.0, -15.0))
-  (cos, sin) = (turn.to_radians().cos(), turn.to_radians().sin())
-  rings = [(90.0, 0.0), (100.0, 80.0), (110.0, 120.0)].map(((value, cut)) => {
-    points = closed_along_the_edge(value, cut).points
-    Line { value, points: points.map(point => at(cos, sin) * point.x + at(-sin, cos) * point.y) }
-  })
-
+  upright = [(90.0, 0.0), (100.0, 80.0), (110.0, 120.0)].map(
+    ((value, cut)) => closed_along_the_edge(value, cut)
+  )
+  rings = turned(upright, heading(turn.to_radians()))
   order = each([0, 1, 2], [0, 2, 1], [1, 0, 2], [1, 2, 0], [2, 0, 1], [2, 1, 0])
   options = Options { ..one_each, max_tilt }
   layout = place(order.map(ring => rings[ring]), [level(100), level(110)], [], options)

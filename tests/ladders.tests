@@ -1,5 +1,5 @@
 import contours { Area, Layout, Level, Line, Options, Point, Unlabeled, place }
-import ./maps { across, at, circle, level, one_each }
+import ./maps { across, at, circle, heading, level, one_each, turned, walls }
 
 // Lines with the values 0, 1, 2 and so on, rising up the screen. Each starts and ends further along
 // than the last, so that their middles don't line up.
@@ -38,7 +38,7 @@ test "ladders run out from a summit like spokes" {
 }
 
 test "a ladder goes where every rung has room" {
-  avoid = [Area.rectangle(at(0, -45), at(340, -35))]
+  avoid = walls(-40, [(0, 340)], reach: 5)
   layout = place(staggered(5, 20.0), levels(5), avoid, one_each)
   expect ladder_values(layout) == [[0.0, 1.0, 2.0, 3.0, 4.0]] and layout.labels[0].center.x > 350.0
 }
@@ -197,13 +197,9 @@ test "two labels are a ladder just when the ground rises all the way between the
   is_one_slope = low.size == 1 and high.size == 1 and middle[0] >= 47.0
 
   // Only the two outermost rows have room. The ladder may start from either, at any angle.
-  turn = each(0.0, 0.7, 4.0)
-  rotation = at(turn.cos(), turn.sin())
-  lines = [winding(0, low), winding(1, middle), winding(2, high)].map(line => {
-    Line { ..line, points: line.points.map(point => point.rotate(rotation)) }
-  })
-
-  between = Area.rectangle(at(-9, 7.5), at(209, 88.5)).corners.map(point => point.rotate(rotation))
+  way = heading(each(0.0, 0.7, 4.0))
+  lines = turned([winding(0, low), winding(1, middle), winding(2, high)], way)
+  between = Area.rectangle(at(-9, 7.5), at(209, 88.5)).corners.map(point => point.rotate(way))
   first = each(0.0, 2.0)
   layout = place(lines, levels_for(lines, [first]), [Area { corners: between }], one_each)
   expect layout.labels.size == 2 and layout.ladders.size == Int(is_one_slope)

@@ -1,5 +1,5 @@
 import contours { Area, Form, Layout, Level, Line, Options, Unlabeled, place }
-import ./maps { across, at, level, one_each, usual }
+import ./maps { across, at, level, one_each, usual, walls }
 
 test "where there's room for one of two labels, the major one gets it" {
   major = each(0, 1)
@@ -81,10 +81,7 @@ test "a major level doesn't go without because a lesser label is where its rival
     across(2, 500),
   ].map(line => Line { ..line, uphill: :left })
 
-  avoid = [(-400.0, -17.0), (17.0, 283.0), (317.0, 400.0)].map(((from, to)) => {
-    Area.rectangle(at(from, -1), at(to, 1))
-  })
-
+  avoid = walls(0, [(-400, -17), (17, 283), (317, 400)])
   levels = [level(0, is_major: true), level(1, is_major: true), level(2, each(false, true))]
   layout = place(lines, levels, avoid, Options { ..one_each, ladder_reach: 0.0 })
   expect layout.unlabeled == [Unlabeled { line: 2, reason: :crowded }]
@@ -113,9 +110,7 @@ fn chain_of_rows(moves: Int, is_last_major: Bool, smaller_forms: [Form] = []) ->
   for row in 1..=moves {
     (x, y) = (100.0 * F64(row - 1), 8.0 * F64(row))
     lines.push(across(F64(row), y, from: x - 140.0, to: x + 140.0))
-    for (from, to) in [(x - 140.0, x - 17.0), (x + 17.0, x + 83.0)] {
-      avoid.push(Area.rectangle(at(from, y - 1.0), at(to, y + 1.0)))
-    }
+    avoid.append(walls(y, [(x - 140.0, x - 17.0), (x + 17.0, x + 83.0)]))
   }
 
   (last, x) = (moves + 1, 100.0 * F64(moves))
@@ -207,10 +202,7 @@ fn with_one_way_aside(third: Line, is_third_major: Bool = false) -> Layout {
     third,
   ]
 
-  avoid = [(-140.0, -18.0), (18.0, 82.0), (118.0, 140.0)].map(((from, to)) => {
-    Area.rectangle(at(from, 7), at(to, 9))
-  })
-
+  avoid = walls(8, [(-140, -18), (18, 82), (118, 140)])
   levels = [level(0, is_major: true), level(1, is_major: true), level(2, is_third_major)]
   place(lines, levels, avoid, one_each)
 }
@@ -242,12 +234,7 @@ test "a label that moves aside takes the place of what matters least" {
     across(3, 16, from: 70, to: 630),
   ]
 
-  avoid = [
-    Area.rectangle(at(-82, 7), at(-18, 9)),
-    Area.rectangle(at(18, 7), at(82, 9)),
-    Area.rectangle(at(118, 15), at(582, 17)),
-  ]
-
+  avoid = walls(8, [(-82, -18), (18, 82)]) + walls(16, [(118, 582)])
   levels = [level(0, is_major: true), level(1, is_major: true), level(2), level(3)]
   options = Options { min_distance: 400.0 }
   labels = place(lines, levels, avoid, options).labels
@@ -268,7 +255,7 @@ fn between_areas(from: F64, to: F64, first_line: Int = 0) -> Layout {
     Line { value: 1, points: [at(0, 15), at(60, 25)] },
     across(2, 40, to: 102),
   ]
-  avoid = [Area.rectangle(at(0, 38), at(from, 42)), Area.rectangle(at(to, 38), at(102, 42))]
+  avoid = walls(40, [(0, from), (to, 102)], reach: 2)
   levels = [level(0, is_major: true), level(1), level(2, is_major: true)]
   place(lines[first_line..], levels, avoid, one_each)
 }

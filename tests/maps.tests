@@ -62,3 +62,16 @@ pub fn circle(value: F64, radius: F64) -> Line {
     }),
   }
 }
+
+// The unit vector that's some radians from the x axis, toward the y axis.
+pub fn heading(radians: F64) -> Point { at(radians.cos(), radians.sin()) }
+
+// The same lines, turned about the origin so that the x axis goes along the unit vector `way`.
+pub fn turned(lines: [Line], way: Point) -> List<Line> {
+  lines.map(line => Line { ..line, points: line.points.map(point => point.rotate(way)) })
+}
+
+// Areas that block some stretches of the row at `y`, and go `reach` above and below it.
+pub fn walls(y: F64, stretches: [(F64, F64)], reach: F64 = 1.0) -> List<Area> {
+  stretches.map(((from, to)) => Area.rectangle(at(from, y - reach), at(to, y + reach)))
+}

@@ -1,5 +1,5 @@
 import contours { Area, Label, Level, Line, Options, Unlabeled, place }
-import ./maps { across, at, circle, level, one_each, usual }
+import ./maps { across, at, circle, level, one_each, usual, walls }
 
 test "a short line gets one label in its middle, and is cut open beneath it" {
   layout = place([across(5, 0, to: 144)], [level(4), level(5)], [], usual)
@@ -54,11 +54,7 @@ test "a line that's given twice has no room" {
 test "room that's a quarter of a height longer than a label needs is found, wherever it lies" {
   // With its clearance the label is 33 long. The room stays clear of the line's ends.
   from = 12.0 + F64(each(0..200)) * 0.7
-  avoid = [
-    Area.rectangle(at(-9, -9), at(from, 9)),
-    Area.rectangle(at(from + 33.0 + 2.51, -9), at(209, 9)),
-  ]
-
+  avoid = walls(0, [(-9, from), (from + 33.0 + 2.51, 209)], reach: 9)
   expect place([across(1, 0)], [level(1)], avoid, usual).labels.size == 1
 }
 
@@ -81,7 +77,7 @@ test "each unlabeled line is listed with its reason, and comes back whole" {
     Line { value: 1.0, points: [at(0, 400)] },
   ]
 
-  layout = place(lines, [level(1)], [Area.rectangle(at(-9, 250), at(209, 350))], usual)
+  layout = place(lines, [level(1)], walls(300, [(-9, 209)], reach: 50), usual)
   expect layout.labels.size == 1 and layout.labels[0].line <= 1
   expect layout.unlabeled == [
     Unlabeled { line: 1 - layout.labels[0].line, reason: :crowded },
@@ -118,11 +114,7 @@ test "bad input is refused" {
 
 test "room that's a quarter of a height longer than a label needs is found at a ring's seam" {
   points = [at(100, 0), at(200, 0), at(200, 52), at(0, 52), at(0, 0), at(100, 0)]
-  avoid = [
-    Area.rectangle(at(-9, -9), at(100.0 - 17.76, 9)),
-    Area.rectangle(at(100.0 + 17.76, -9), at(209, 9)),
-    Area.rectangle(at(-9, 9), at(209, 99)),
-  ]
-
+  avoid = walls(0, [(-9, 100.0 - 17.76), (100.0 + 17.76, 209)], reach: 9)
+    + [Area.rectangle(at(-9, 9), at(209, 99))]
   expect place([Line { value: 1, points }], [level(1)], avoid, usual).labels.size == 1
 }

@@ -1,7 +1,9 @@
 import contours { Area, Frame, Label, Layout, Level, Line, Options, Point }
 import math { tau }
 import random { Rng }
-import ./maps { Job, across, at, level, run, usual, with_random_forms, with_random_snap }
+import ./maps {
+  Job, across, at, heading, level, run, turned, usual, with_random_forms, with_random_snap,
+}
 import ./rules { faults, length }
 
 // Nested rings, as round a hill.
@@ -198,13 +200,11 @@ test "they hold on fixed maps with smaller forms in any units, which do use thos
 fn with_snapping(take job: Job, seed: Int) -> Job {
   var rng = random.new(seed)
   turn = (24.0 * rng.float() - 12.0).to_radians()
-  for edit line in job.lines {
-    line.points = line.points.map(point => {
-      at(turn.cos(), turn.sin()) * point.x + at(-turn.sin(), turn.cos()) * point.y
-    })
+  Job {
+    ..job,
+    lines: turned(job.lines, heading(turn)),
+    options: with_random_snap(job.options, seed),
   }
-
-  Job { ..job, options: with_random_snap(job.options, seed) }
 }
 
 test "the rules hold on any map with labels set level" (seed: Int) {
@@ -418,22 +418,22 @@ test "the checker notices each kind of fault in a ladder" {
 }
 
 test "the checker notices each kind of fault in a level label" {
-  turned = Job {
+  unsnapped = Job {
     lines: [Line { value: 1, points: [at(0, 0), at(60, 3)] }],
     levels: [level(1)],
     avoid: [],
     options: usual,
   }
 
-  job = Job { ..turned, options: Options { ..usual, snap_angle: 5.0 } }
+  job = Job { ..unsnapped, options: Options { ..usual, snap_angle: 5.0 } }
   good = run(job)
   expect faults(job, good) == []
-  expect faults(job, run(turned)) == ["label 0 is nearly level"]
-  expect faults(turned, good) == ["label 0 isn't along its line"]
+  expect faults(job, run(unsnapped)) == ["label 0 is nearly level"]
+  expect faults(unsnapped, good) == ["label 0 isn't along its line"]
   expect faults(Job { ..job, options: Options { ..usual, snap_angle: 2.8 } }, good)
     == ["label 0 is level on a steep line"]
 
-  var bad = run(turned)
+  var bad = run(unsnapped)
   bad.labels[0].angle = 0.0
   expect faults(job, bad) == ["label 0 has the wrong padding"]
   bad = copy good

@@ -4,7 +4,7 @@ import contours { Label, Layout, Level, Line, Options, Side, place }
 import math { tau }
 import random { Rng }
 import ../demo/terrain { Terrain }
-import ./maps { across, at, level, one_each, three_forms }
+import ./maps { across, at, heading, level, one_each, three_forms, turned }
 
 // Smooth ground from about -6 to 6 high.
 fn random_ground(edit rng: Rng) -> Terrain {
@@ -130,13 +130,10 @@ test "each sighting counts by its distance, and a line whose sides balance has n
     var rng = random.new(seed)
     (height, turn) = (10.0 + 10.0 * rng.float(), tau * rng.float())
     (lines, lead) = among_dashes(height, edit rng)
-    (x, y) = (at(turn.cos(), turn.sin()), at(-turn.sin(), turn.cos()))
-    layout = place(
-      lines.map(line => Line { ..line, points: line.points.map(each => x * each.x + y * each.y) }),
-      [Level { ..three_forms(1), height }],
-      [],
-      Options { ..one_each, max_tilt: 180.0 },
-    )
+    layout = place(turned(lines, heading(turn)), [Level { ..three_forms(1), height }], [], Options {
+      ..one_each,
+      max_tilt: 180.0,
+    })
 
     label = layout.labels[0]
     found = if label.faces_uphill { some(top_side(layout, label)) } else { none }

@@ -2,16 +2,13 @@
 
 import contours { Area, Form, Level, Line, Unlabeled, place }
 import random
-import ./maps { Job, across, at, level, one_each, run, three_forms, with_random_forms }
+import ./maps { Job, across, at, level, one_each, run, three_forms, walls, with_random_forms }
 import ./rules { faults }
 
 // Covers a line that runs from 0 to 200 at `y`, but for room for a form and `spare` of its heights.
 fn window(y: F64, middle: F64, form: Form, spare: F64) -> List<Area> {
   half = (form.width + (0.3 + spare) * form.height) / 2.0
-  [
-    Area.rectangle(at(0, y - 1.0), at(middle - half, y + 1.0)),
-    Area.rectangle(at(middle + half, y - 1.0), at(200, y + 1.0)),
-  ]
+  walls(y, [(0, middle - half), (middle + half, 200)])
 }
 
 test "a major level that has a twentieth of a height to spare gets a label, whatever else is there" (
