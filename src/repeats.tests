@@ -1,9 +1,9 @@
 // The sizes of repeats, on long waves that run close together in places.
 
 import ../contours { Layout }
+import ../tests/crowded_maps { wavy_job }
 import ../tests/maps { Job, with_random_snap }
 import ../tests/rules { faults, is_repeat }
-import ../tests/waves { wavy_job }
 import ./charts { chart_of, spots_in }
 import ./geometry { Rectangle }
 import ./placing { arrange }

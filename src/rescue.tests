@@ -1,66 +1,18 @@
 // Who gets a label when there isn't room for all, on curved and leaning lines with labels of many
 // sizes. Every spot of every bare line is judged by the labels that the caller is left with.
 
-import math { tau }
 import random
 import ../contours { Area, Label, Layout, Level, Line, Options }
-import ../tests/maps {
-  Job, across, level, run, three_forms, turned, walls, with_random_forms, with_random_snap,
+import ../tests/crowded_maps {
+  crowded_job, crowded_job_with_forms, crowded_job_with_snapping, wavy_job, windowed_job,
+  with_a_level_each,
 }
+import ../tests/maps { Job, across, level, run, three_forms, walls }
 import ../tests/rules { faults, size_of }
-import ../tests/waves { wavy_job }
 import ./charts { chart_of, spots_in }
 import ./geometry { Rectangle, point }
 import ./placing { arrange }
 import ./spots { slack, spot_at }
-
-// Short arcs round one center, packed so that labels on neighbors would touch.
-fn crowded_job(seed: Int) -> Job {
-  var rng = random.new(seed), radius = 60.0 + 200.0 * rng.float()
-  (middle, level_count) = (tau * rng.float(), rng.between(2, 6))
-  lines = List.filled_by(rng.between(2, 9), _ => {
-    radius += 6.5 + 4.0 * rng.float()
-    (from, length) = (-60.0 * rng.float(), 50.0 + 110.0 * rng.float().powi(3))
-    var points = List.filled_by(9, index => {
-      turn = middle + (from + length * F64(index) / 8.0) / radius
-      point(turn.cos(), turn.sin()) * radius
-    })
-
-    if rng.chance(0.5) { points.reverse() }
-    Line { value: F64(rng.below(level_count)), points }
-  })
-
-  levels = List.filled_by(level_count, value => Level {
-    value: F64(value),
-    width: 12.0 + 26.0 * rng.float(),
-    height: 6.0 + 4.0 * rng.float(),
-    is_major: rng.chance(0.6),
-  })
-
-  ladder_reach = if rng.chance(0.3) { 0.0 } else { 10.0 }
-  Job { lines, levels, avoid: [], options: Options { min_distance: 10.0, ladder_reach } }
-}
-
-// Rows whose labels would touch, where areas leave each row room in just a few of four columns.
-fn windowed_job(seed: Int) -> Job {
-  var rng = random.new(seed), avoid = List<Area>()
-  lines = List.filled_by(rng.between(3, 12), row => {
-    y = 9.0 * F64(row)
-    for x in [0.0, 80.0, 160.0, 240.0] {
-      // A window may be shut, or too narrow for the full size.
-      window = [0.0, 0.0, 0.0, 30.0, 38.0, 38.0][rng.below(6)]
-      avoid.append(walls(y, [(x + window, x + 80.0)]))
-    }
-
-    across(F64(rng.below(5)), y, from: -20, to: 320)
-  })
-
-  avoid.push(Area.rectangle(point(-20, -1), point(0, 200)))
-  var levels = List.filled_by(5, value => level(F64(value), is_major: rng.chance(0.5)))
-  if rng.chance(0.5) { levels = with_random_forms(levels, seed) }
-  min_distance = if rng.chance(0.5) { 10.0 } else { F64.infinity() }
-  Job { lines, levels, avoid, options: Options { min_distance } }
-}
 
 fn box_of(job: Job, label: Label) -> Rectangle {
   size = size_of(job, label)
@@ -204,18 +156,6 @@ fn needlessly_bare_level(job: Job, layout: Layout) -> Int? {
   })
 }
 
-// The same lines, where every one has a level of its own, and most of those are major.
-fn with_a_level_each(take job: Job) -> Job {
-  levels = List.filled_by(job.lines.size, line => {
-    level =
-      job.levels.first_where(each => each.value == job.lines[line].value) else panic("it has one")
-    Level { ..level, value: F64(line), is_major: line % 4 != 3 }
-  })
-
-  for line, edit each in job.lines { each.value = F64(line) }
-  Job { ..job, levels }
-}
-
 test "a major level goes without only if no arrangement has room for it too" (seed: Int) {
   job = if each(false, true) { with_a_level_each(crowded_job(seed)) } else { crowded_job(seed) }
   expect needlessly_bare_level(job, run(job)) is none
@@ -260,11 +200,6 @@ fn needlessly_small(job: Job, layout: Layout) -> (Int, Int)? {
   none
 }
 
-fn crowded_job_with_forms(seed: Int) -> Job {
-  job = if seed % 2 == 0 { with_a_level_each(crowded_job(seed)) } else { crowded_job(seed) }
-  Job { ..job, levels: with_random_forms(job.levels, seed) }
-}
-
 test "with smaller forms, no line or major level has less than it could" (seed: Int) {
   job = crowded_job_with_forms(seed)
   layout = run(job)
@@ -298,17 +233,6 @@ test "nor on long lines with repeats in several forms" {
     job = wavy_job(seed)
     layout = run(job)
     expect (seed, needlessly_small(job, layout), missed_chance(job, layout)) == (seed, none, none)
-  }
-}
-
-// A crowded map that's turned so that its first arc is about level, with labels set level.
-fn crowded_job_with_snapping(seed: Int) -> Job {
-  job = crowded_job_with_forms(seed)
-  way = (job.lines[0].points[8] - job.lines[0].points[0]).normalize_or_zero()
-  Job {
-    ..job,
-    lines: turned(job.lines, point(way.x, -way.y)),
-    options: with_random_snap(job.options, seed / 2),
   }
 }
 
