@@ -1,4 +1,4 @@
-import contours { Area, Label, Level, Line, Options, Unlabeled, place }
+import contours { Label, Level, Line, Options, Unlabeled, place }
 import ./maps { across, at, circle, level, one_each, usual, walls }
 
 test "a short line gets one label in its middle, and is cut open beneath it" {
@@ -49,13 +49,6 @@ test "a line that winds for over twice the straight distance has no room, even w
 test "a line that's given twice has no room" {
   layout = place([across(1, 0), across(1, 0)], [level(1)], [], one_each)
   expect layout.unlabeled == [0, 1].map(line => Unlabeled { line, reason: :no_room })
-}
-
-test "room that's a quarter of a height longer than a label needs is found, wherever it lies" {
-  // With its clearance the label is 33 long. The room stays clear of the line's ends.
-  from = 12.0 + F64(each(0..200)) * 0.7
-  avoid = walls(0, [(-9, from), (from + 33.0 + 2.51, 209)], reach: 9)
-  expect place([across(1, 0)], [level(1)], avoid, usual).labels.size == 1
 }
 
 test "a long line is labeled again and again, unless the minimum distance is infinite" {
@@ -110,11 +103,4 @@ test "a line whose value is a rounding error off a level's has no level" {
 
 test "bad input is refused" {
   expect place([across(1, F64.nan())], [level(1)], [], usual) fails :bad_line(0)
-}
-
-test "room that's a quarter of a height longer than a label needs is found at a ring's seam" {
-  points = [at(100, 0), at(200, 0), at(200, 52), at(0, 52), at(0, 0), at(100, 0)]
-  avoid = walls(0, [(-9, 100.0 - 17.76), (100.0 + 17.76, 209)], reach: 9)
-    + [Area.rectangle(at(-9, 9), at(209, 99))]
-  expect place([Line { value: 1, points }], [level(1)], avoid, usual).labels.size == 1
 }

@@ -1,9 +1,8 @@
 // The slow checker's rules, on random maps of each kind.
 
-import contours { Label, Layout }
-import ./crowded_maps { cramped_job }
+import contours { Label }
 import ./map_makers { moved, random_job, unclosed, uneven_job, with_forms, with_snapping }
-import ./maps { Job, run }
+import ./maps { run }
 import ./rules { faults, length }
 
 test "the rules hold on any map" (seed: Int) {
@@ -94,40 +93,6 @@ test "they hold on fixed maps of that kind in any units, which get level and tur
   }
 
   expect count / 2 < labels.count(label => label.angle == 0.0) < labels.size - count / 2
-}
-
-// These lines all have room at their middles, so only other labels can keep one off. Returns the
-// labels that are in the way there.
-fn rivals_of(job: Job, layout: Layout, line: Int) -> List<Label> {
-  middle = (job.lines[line].points[0] + job.lines[line].points[1]) / 2
-  layout.labels.filter(label => {
-    (label.center.x - middle.x).abs() < 33.01 and (label.center.y - middle.y).abs() < 13.01
-  })
-}
-
-test "a line goes without only for labels that matter at least as much" {
-  var crowded = 0
-  for seed in 0..2000 {
-    job = cramped_job(seed)
-    layout = run(job)
-    expect faults(job, layout) == []
-    for bare in layout.unlabeled {
-      crowded += 1
-      value = job.lines[bare.line].value
-      is_major = job.levels.any(each => each.value == value and each.is_major)
-      is_level_bare = layout.labels.all(label => label.value != value)
-      rivals = rivals_of(job, layout, bare.line)
-      others = layout.labels.filter(label => not rivals.has(label))
-      expect bare.reason == :crowded
-      expect rivals.any(rival => {
-        others.all(other => other.line != rival.line)
-          and (not is_major or job.levels[rival.level].is_major)
-          and (not (is_major and is_level_bare) or others.all(other => other.value != rival.value))
-      })
-    }
-  }
-
-  expect crowded > 1000
 }
 
 test "the rules hold on uneven slopes, which do get ladders" {

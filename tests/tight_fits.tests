@@ -1,9 +1,25 @@
 // Lines whose only room is a window between two areas, which is barely wider than a label.
 
-import contours { Area, Form, Level, Line, Unlabeled, place }
+import contours { Area, Form, Layout, Level, Line, Unlabeled, place }
 import random
-import ./maps { Job, across, at, level, one_each, run, three_forms, walls, with_random_forms }
+import ./maps {
+  Job, across, at, level, one_each, run, three_forms, usual, walls, with_random_forms,
+}
 import ./rules { faults }
+
+test "room that's a quarter of a height longer than a label needs is found, wherever it lies" {
+  // With its clearance the label is 33 long. The room stays clear of the line's ends.
+  from = 12.0 + F64(each(0..200)) * 0.7
+  avoid = walls(0, [(-9, from), (from + 33.0 + 2.51, 209)], reach: 9)
+  expect place([across(1, 0)], [level(1)], avoid, usual).labels.size == 1
+}
+
+test "room that's a quarter of a height longer than a label needs is found at a ring's seam" {
+  points = [at(100, 0), at(200, 0), at(200, 52), at(0, 52), at(0, 0), at(100, 0)]
+  avoid = walls(0, [(-9, 100.0 - 17.76), (100.0 + 17.76, 209)], reach: 9)
+    + [Area.rectangle(at(-9, 9), at(209, 99))]
+  expect place([Line { value: 1, points }], [level(1)], avoid, usual).labels.size == 1
+}
 
 // Covers a line that runs from 0 to 200 at `y`, but for room for a form and `spare` of its heights.
 fn window(y: F64, middle: F64, form: Form, spare: F64) -> List<Area> {
@@ -73,4 +89,28 @@ test "priorities and reasons go by the closer points" {
   layout = place(lines, levels, between_points(0.1), one_each)
   expect layout.unlabeled is [Unlabeled { line, reason: :crowded }]
     and (is_rival_major or line == 1)
+}
+
+// The last line has room only between two areas, and its label needs a little over 33.
+fn between_areas(from: F64, to: F64, first_line: Int = 0) -> Layout {
+  lines = [
+    across(0, 0, to: 60),
+    Line { value: 1, points: [at(0, 15), at(60, 25)] },
+    across(2, 40, to: 102),
+  ]
+  avoid = walls(40, [(0, from), (to, 102)], reach: 2)
+  levels = [level(0, is_major: true), level(1), level(2, is_major: true)]
+  place(lines[first_line..], levels, avoid, one_each)
+}
+
+test "a major level gets a label that only just fits, beside a minor level or by itself" {
+  layout = between_areas(13, 47, first_line: each(0, 2))
+  expect layout.unlabeled.is_empty()
+  expect layout.labels.any(
+    label => label.value == 2.0 and (label.center - at(30, 40)).length() <= 0.5
+  )
+}
+
+test "a major level whose label doesn't quite fit has no room" {
+  expect between_areas(14, 46).unlabeled == [Unlabeled { line: 2, reason: :no_room }]
 }
