@@ -9,7 +9,7 @@ test "the demo draws a map with numbers on it" {
   expect ["10", "7.5", "6.25"].all(size => svg.contains("font-size='{size}'"))
 }
 
-test "its numbers are either level, or turned by 5 degrees or more" {
+test "the demo's numbers are either level, or turned by 5 degrees or more" {
   var stdout = FakeStdout.new()
   _ = with Console = edit stdout, Log = FakeLog.new() { main() }
   svg = stdout.out.utf8_lossy()

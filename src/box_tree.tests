@@ -6,7 +6,7 @@ fn random_box(edit rng: random.Rng) -> Bounds {
   Bounds { low, high: low + point(F64(rng.below(20)), F64(rng.below(20))) }
 }
 
-test "it finds just what a look at every box finds, at sizes around a full layer" {
+test "a tree finds just what a look at every box finds, at sizes around a full layer" {
   count = each(0, 1, 2, 7, 8, 9, 63, 64, 65, 700)
   var rng = random.new(count)
   boxes = List.filled_by(count, _ => random_box(edit rng))

@@ -57,7 +57,7 @@ test "a repeat is smaller only where a larger one won't go" (seed: Int) {
   expect faults(job, finished.layout) == [] and finished.needlessly_small() is none
 }
 
-test "that holds on fixed maps, which do get small repeats" {
+test "no repeat could be larger on fixed maps, which do get small repeats" {
   var small_repeats = 0
   for seed in 0..400 {
     job = wavy_job(seed)

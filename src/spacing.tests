@@ -22,7 +22,9 @@ test "a ring shorter than the minimum distance still gets one gap" {
   expect spacing.try_add(opening(-5, 5)) and not spacing.try_add(opening(45, 55))
 }
 
-test "it agrees with measuring to every other gap, both ways round a ring" (centers: List<u8>) {
+test "a spacing agrees with measuring to every other gap, both ways round a ring" (
+  centers: List<u8>,
+) {
   is_ring = each(false, true)
   var spacing = Spacing(20.0, if is_ring { 255.0 } else { none }), taken = List<Int>()
   for center in centers.map(each => Int(each)) {

@@ -65,7 +65,7 @@ test "a label shrinks so that a line of its own rank can have one" {
   expect forms(checked([row(1, 0), row(2, 9)], levels)) == [[2], [2]]
 }
 
-test "it shrinks no further than that line's smallest form needs" {
+test "a label shrinks no further than the other line's smallest form needs" {
   expect forms(checked([row(1, 0), row(2, 9.5)], [three_forms(1), three_forms(2)])) == [[1], [2]]
 }
 

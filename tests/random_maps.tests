@@ -40,7 +40,7 @@ test "the rules hold on any map whose rings don't quite close" (seed: Int) {
   expect faults(job, run(job)) == []
 }
 
-test "they hold on fixed maps of that kind in any units, where such rings do get repeats" {
+test "the rules hold on fixed maps in any units, whose rings don't quite close and get repeats" {
   scale = each(1.0, 1e-95, 1e95)
   var repeating = 0
   for seed in 0..200 {
@@ -61,7 +61,7 @@ test "the rules hold on any map with smaller forms" (seed: Int) {
   expect faults(job, run(job)) == []
 }
 
-test "they hold on fixed maps with smaller forms in any units, which do use those forms" {
+test "the rules hold on fixed maps with smaller forms in any units, which do use those forms" {
   (scale, shift, count) =
     each((1.0, 0.0, 500), (1e-95, 0.0, 100), (1e95, 0.0, 100), (1.0, 1e9, 100))
   var smaller = 0
@@ -80,7 +80,7 @@ test "the rules hold on any map with labels set level" (seed: Int) {
   expect faults(job, run(job)) == []
 }
 
-test "they hold on fixed maps of that kind in any units, which get level and turned labels" {
+test "the rules hold on fixed maps in any units, which get both level and turned labels" {
   (scale, shift, count) =
     each((1.0, 0.0, 800), (1e-95, 0.0, 100), (1e95, 0.0, 100), (1.0, 1e9, 100))
   var labels = List<Label>()
@@ -107,7 +107,7 @@ test "the rules hold on uneven slopes, which do get ladders" {
   expect ladders > 1500
 }
 
-test "and they hold there when some rungs are set level" {
+test "the rules hold on uneven slopes where some rungs are set level" {
   var mixed = 0
   for seed in 0..1000 {
     job = with_snapping(uneven_job(seed), seed)

@@ -76,7 +76,7 @@ test "on smooth ground, a label that says it faces uphill does" (seed: Int) {
   expect misleading(laid_out(map.lines), map.high_sides) == []
 }
 
-test "that holds on fixed maps, where nearly all say so, whether their lines are open or closed" {
+test "on fixed smooth ground, open or closed, nearly all labels say they face uphill, and do" {
   is_closed = each(false, true)
   var labels = List<Label>()
   for seed in 0..100 {

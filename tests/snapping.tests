@@ -69,12 +69,12 @@ test "a level label may face downhill, and one that's upside down isn't straight
   expect turned.angle.is_near(-177.14, 0.005) and turned.faces_uphill
 }
 
-test "a smaller form is set level too" {
+test "a smaller form is set level" {
   label = only_label(line_to(40, 2), snapping, three_forms(1))
   expect label.form == 2 and is_level_at(label, at(20, 1))
 }
 
-test "so are repeats" {
+test "repeats are set level" {
   options = Options { ..snapping, min_distance: 100.0 }
   labels = place([line_to(1000, 50)], [level(1)], [], options).labels
   expect labels.size >= 4

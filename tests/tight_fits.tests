@@ -76,7 +76,7 @@ test "closer points aren't tried for a minor level, or a major one with room on 
   expect layout.unlabeled == [Unlabeled { line: 0, reason: :no_room }]
 }
 
-test "nor for a major level with room in a smaller form" {
+test "closer points aren't tried for a major level with room in a smaller form" {
   layout = place([across(1, 0)], [three_forms(1, is_major: true)], between_points(0.1), one_each)
   expect layout.labels.map(label => label.form) == [1]
 }
