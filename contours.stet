@@ -163,11 +163,11 @@ pub data Options {
   // The least length of line that's left between two labels on the same line, both ways round if
   // it's closed or its ends meet.
   min_distance: F64,
-  // Labels stay inside this.
+  // Labels stay inside this. Lines outside it are still searched, so it saves little time.
   frame: Frame? = none,
   y_axis: YAxis = :down,
   // How many degrees from horizontal a label may turn in order to face uphill. At 90 no label is
-  // ever upside down, and at 180 every label faces uphill.
+  // ever upside down, and at 180 every label faces uphill if its line has an uphill side.
   max_tilt: F64 = 100.0,
   // A label that would be turned no more than this many degrees from horizontal is set exactly
   // level, and has to fit that way. At most 10.
@@ -210,7 +210,8 @@ pub data Label {
   // It's along the line, or exactly 0 if that's within `snap_angle` of 0.
   angle: F64,
   // Whether the top of the text is toward higher values. It's false where that would tilt the text
-  // too far, and where no neighbor was found that shows which side is higher.
+  // too far, and where the line has no uphill side: no neighbor was found that shows which side is
+  // higher, or what was seen on the two sides balances.
   faces_uphill: Bool,
   // 0 is the level's full size, 1 is the first of its smaller forms, and so on.
   form: Int = 0,
@@ -224,7 +225,7 @@ pub data Unlabeled { line: Int, reason: Reason }
 pub type Reason =
   // No Level has the line's value.
   | no_level
-  // No stretch was found that's long, straight and clear enough for any form.
+  // No point that was tried has a stretch that's long, straight and clear enough for any form.
   | no_room
   // There was such a stretch, but other labels are in the way.
   | crowded

@@ -1,4 +1,5 @@
-// The caller's input, measured and indexed. Nothing here changes while labels are placed.
+// The caller's input, measured and indexed, with each line's uphill side and the largest form that
+// fits on it. Nothing here changes while labels are placed.
 
 import ../contours { Area, Form, Level, Line, Options, Side }
 import ./checks { value_key }
@@ -15,7 +16,8 @@ pub data Chart {
   level_of: List<Int?>,
   // The side that the caller gave, or else the one that was found, if any.
   uphill: List<Side?>,
-  // The largest form that has a spot on the line, or else its last.
+  // The largest form that has a spot on the line, or else its last. It's 0 for a line with no
+  // level.
   first_fit: List<Int>,
   levels: List<Level>,
   // The number of forms of the level that has most.
@@ -116,9 +118,9 @@ fn lines_by_level(level_of: [Int?], level_count: Int) -> List<List<Int>> {
 
 pub fn Chart.level(self, line: Int) -> read Level? { @levels[try @level_of[line]] }
 
-// For a line that has a spot, and so must have a level.
+// For a line that has a level, as any with a spot does.
 pub fn Chart.level_index(self, line: Int) -> Int {
-  @level_of[line] else panic("only a line with a level has spots")
+  @level_of[line] else panic("only a line with a level is tried for spots")
 }
 
 pub fn Chart.form(self, line: Int, form: Int) -> Form { @levels[@level_index(line)].form(form) }

@@ -1,4 +1,5 @@
 // Lines labels up across neighboring contours, by walking straight up and down the slope from one.
+// Once all the labels are placed, it splits each ladder where neighbors aren't lined up after all.
 
 import ../contours { Label, Level }
 import ./board { Board }

@@ -1,5 +1,7 @@
-// Chooses which spots get labels: the best ladders first, in each form from the largest, and then
-// one for each line that they missed.
+// Chooses which spots get labels. The best ladders go first, in each form from the largest. Then
+// the lines that they left bare, or with too small a label, are rescued. Last, on a map with
+// smaller forms, the forms and repeats are settled: repeats grow, go or are added until nothing
+// changes.
 
 import ./board { Board }
 import ./chart { Chart }
@@ -45,7 +47,8 @@ pub fn arrange(chart: Chart) -> Board {
 
 // A rescue leaves room for repeats to grow, and for new small ones. Those can turn a line's largest
 // label into a repeat, which allows another rescue. This ends, since no line loses its largest form
-// but to a greater need, and between rescues the map only fills up.
+// but to a greater need, and between rescues the map only fills up, once the repeats that a rescue
+// jammed are gone.
 fn settle(chart: Chart, edit board: Board, small_seeds: [List<Spot>]) {
   proved require board.is_on(chart), every spots in small_seeds { are_on(spots, chart) }
 

@@ -26,8 +26,8 @@ pub fn tidy_repeats(chart: Chart, edit board: Board) -> Bool {
   has_changed
 }
 
-// A label that was rescued was placed with no regard for elbow room. That's
-// excused for as long as it's its line's only label, and otherwise the repeat has to go.
+// A rescued label may have been placed with no elbow room. That's excused for as long as it's its
+// line's only label, and otherwise the repeat has to go.
 fn is_jammed(chart: Chart, board: Board, id: Int) -> Bool {
   in_elbow_room(chart, board, board.spot(id)).any(other => {
     other != id
@@ -44,9 +44,8 @@ fn enlarged(chart: Chart, board: Board, id: Int) -> Spot? {
   small = board.spot(id)
   for form in 0..small.form {
     spot = spot_at(chart, small.line, small.distance, form) else continue
-    is_clear = in_elbow_room(chart, board, spot)
-      .all(other => { other == id or board.are_in_one_ladder(id, other) })
-
+    near = in_elbow_room(chart, board, spot)
+    is_clear = near.all(other => other == id or board.are_in_one_ladder(id, other))
     if is_clear and board.in_the_way(spot).all(other => other == id) { return spot }
   }
 

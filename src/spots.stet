@@ -1,4 +1,5 @@
-// Finds the places where a label would fit, if it were the only label on the map.
+// Finds the places where a label would fit, if it were the only label on the map, and chooses how
+// closely each line is searched for them.
 
 import ../contours { Level, Options, Side }
 import ./chart { Chart }
