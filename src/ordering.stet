@@ -27,7 +27,7 @@ pub fn cheapest_first(chart: Chart, board: Board, spots: [Spot]) -> List<Spot> {
   // A few repeats cost as much as a line's largest label, and a label that's moved aside may
   // shrink. So once any level has smaller forms, the worst loss comes before the total, or a line
   // would give up size to spare repeats. Otherwise no label can shrink, and the total decides by
-  // itself. Using one order for both would move labels on maps that have no smaller forms.
+  // itself. Using one order for both would move a few labels on maps that have no smaller forms.
   can_shrink = chart.most_forms > 1
   best_first(chart, board, spots).sorted_by(spot => {
     lost = losses(chart, board, spot)

@@ -3,7 +3,7 @@
 import random
 import ../contours { Area, Level, Line, Options }
 import ../tests/crowded_maps { crowded_job_with_forms, windowed_job }
-import ../tests/maps { across, three_forms, walls }
+import ../tests/maps { across, level, three_forms, walls }
 import ./charts { chart_of, spots_in }
 import ./slow_searches { most_missed }
 import ./spots { spot_at }
@@ -66,6 +66,21 @@ test "a bare line takes the place of two repeats before it makes a label shrink"
   avoid = walls(0, [(0, 33), (67, 133), (167, 260)])
   labels: List<(Int, F64, Int)> = [(1, -200, 0), (1, 50, 0), (2, -200, 0), (2, 50, 0), (3, 150, 0)]
   expect rescued(lines, levels, avoid, labels) == [[0], [0], [0], [0]]
+}
+
+test "with no smaller forms on the map, moving one label costs no more than dropping two repeats" {
+  // Line 0 has room at 50, between the repeats, and at 150, beside line 3's label, which can move.
+  // The two cost the same, so the one that's nearer the line's middle is taken.
+  lines = [
+    across(0, 0, to: 340),
+    across(1, 9, from: -300, to: 80),
+    across(1, -9, from: -300, to: 80),
+    across(1, 10.5, from: 120, to: 400),
+  ]
+  avoid = walls(0, [(0, 33), (67, 133), (167, 340)])
+  labels: List<(Int, F64, Int)> = [(1, -200, 0), (1, 50, 0), (2, -200, 0), (2, 50, 0), (3, 150, 0)]
+  expect rescued(lines, [level(0), level(1)], avoid, labels) == [[0], [0, 0], [0, 0], [0]]
+  expect rescued(lines, [level(0), three_forms(1)], avoid, labels) == [[0], [0], [0], [0]]
 }
 
 test "a major line's largest label may move onto its own small repeat, for a minor line's sake" {
